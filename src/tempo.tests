@@ -1,0 +1,52 @@
+fn sudden(count: WholeCount, per_minute: CountsPerMinute) -> TempoChange {
+  TempoChange { count, per_minute }
+}
+
+fn gradual(count: WholeCount, per_minute: CountsPerMinute) -> TempoChange {
+  TempoChange { count, per_minute, is_gradual: true }
+}
+
+test "a sudden change takes effect on its count" {
+  tempo = TempoMap.new([sudden(0, 120.0), sudden(8, 60.0)])
+  expect [0.0, 0.5, 8.0, 10.0].map(count => tempo.seconds_at(count)) == [0.0, 0.25, 4.0, 6.0]
+  expect [0.0, 0.25, 4.0, 6.5].map(seconds => tempo.count_at(seconds)) == [0.0, 0.5, 8.0, 10.5]
+}
+
+test "a gradual change takes as long as its many small parts" {
+  last = each(40.0, 100.0, 100.000000001, 200.0)
+  tempo = TempoMap.new([sudden(0, 100.0), gradual(16, last)])
+  var seconds = 0.0
+  for part in 0..16_000 {
+    middle = (F64(part) + 0.5) / 16_000.0
+    seconds += 0.001 * 60.0 / (100.0 + (last - 100.0) * middle)
+    expect tempo.seconds_at(F64(part + 1) / 1000.0).is_near(seconds, 1e-6)
+  }
+
+  expect tempo.seconds_at(17.0).is_near(seconds + 60.0 / last, 1e-6)
+}
+
+test "tempos that are missing or out of order are refused" {
+  expect TempoMap.new([]) fails :no_opening_tempo
+  expect TempoMap.new([sudden(1, 120.0)]) fails :no_opening_tempo
+  expect TempoMap.new([
+    sudden(0, 90.0),
+    sudden(8, 60.0),
+    gradual(each(4, 8), 70.0),
+  ]) fails :tempo_out_of_order(2)
+}
+
+test "a count's time leads back to it, exactly if it's whole" (
+  opening: CountsPerMinute,
+  later: List<TempoChange>,
+  count: WholeCount,
+) {
+  var changes = ([sudden(0, opening)] + later).sorted_by(change => change.count)
+  changes.dedup_by(change => change.count)
+  tempo = TempoMap.new(changes)
+
+  for whole in changes.map(change => F64(change.count)) + [F64(count)] {
+    expect tempo.count_at(tempo.seconds_at(whole)) == whole
+    expect tempo.count_at(tempo.seconds_at(whole + 0.3)).is_near(whole + 0.3, 1e-5)
+    expect tempo.seconds_at(whole) < tempo.seconds_at(whole + 0.3) < tempo.seconds_at(whole + 1.0)
+  }
+}

@@ -1,14 +1,17 @@
 // Marches a band between formations, and works out how it sounds from the stands.
 
+import ./src/drill { Drill, Formation }
+import ./src/point { Point }
 import ./src/problem { Problem }
 import ./src/tempo { TempoChange, TempoMap }
 import ./src/units { Count, Seconds }
 
 // A show that has been checked. It never changes, so make a new one after each edit.
-pub type Show { tempo: TempoMap }
+pub type Show { drill: Drill, tempo: TempoMap }
 
-export fn Show.new(tempos: [TempoChange]) -> Show fails Problem {
-  Show { tempo: TempoMap.new(tempos) }
+// Both lists have to begin on count 0, and be in order of their counts.
+export fn Show.new(formations: [Formation], tempos: [TempoChange]) -> Show fails Problem {
+  Show { drill: Drill.new(formations), tempo: TempoMap.new(tempos) }
 }
 
 // Returns the seconds from count 0 to `count`.
@@ -16,3 +19,12 @@ export fn Show.seconds_at(self, count: Count) -> F64 { @tempo.seconds_at(count) 
 
 // Returns the count that's reached `seconds` after count 0.
 export fn Show.count_at(self, seconds: Seconds) -> F64 { @tempo.count_at(seconds) }
+
+// Returns where each performer is on a count, or between two. After the last formation, everyone
+// stays in it.
+export fn Show.positions(self, count: Count) -> List<Point> { @drill.positions(count) }
+
+// Returns where each performer is `seconds` after count 0, for drawing a frame of playback.
+export fn Show.positions_at_seconds(self, seconds: Seconds) -> List<Point> {
+  @drill.positions(@tempo.count_at(seconds))
+}

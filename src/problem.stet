@@ -1,11 +1,22 @@
 // Why something was refused. Its numbers are indexes into the caller's lists, starting at 0.
-pub type Problem = no_opening_tempo | tempo_out_of_order(change: Size)
+pub type Problem =
+  | no_opening_tempo
+  | tempo_out_of_order(change: Size)
+  | no_opening_formation
+  | formation_out_of_order(formation: Size)
+  | wrong_number_of_spots(formation: Size)
+  | spot_out_of_range(formation: Size, performer: Size)
 
 pub Problem is Shown {
   fn text(self) -> Text {
     match self {
       :no_opening_tempo => "the show needs a tempo on count 0"
       :tempo_out_of_order(change) => "tempo change {change} isn't after the one before it"
+      :no_opening_formation => "the show needs a formation on count 0"
+      :formation_out_of_order(formation) => "formation {formation} isn't after the one before it"
+      :wrong_number_of_spots(formation) => "formation {formation} needs one spot for each performer"
+      :spot_out_of_range(formation, performer) =>
+        "performer {performer}'s spot in formation {formation} is out of range"
     }
   }
 }

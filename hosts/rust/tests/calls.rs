@@ -1,0 +1,51 @@
+//! Calls the library as an editor would.
+
+use stet_band::{stet::Error, *};
+
+fn points(pairs: &[(f64, f64)]) -> Vec<Point> {
+    pairs.iter().map(|&(x, y)| Point { x, y }).collect()
+}
+
+fn formation(count: i64, spots: &[(f64, f64)]) -> Formation {
+    Formation { count, spots: points(spots) }
+}
+
+fn show_of(formations: &[Formation]) -> Result<Show, Error<Problem>> {
+    let tempos = [
+        TempoChange::with_defaults(0, 120.0),
+        TempoChange::with_defaults(4, 132.0),
+        TempoChange { count: 12, per_minute: 71.0, is_gradual: true },
+    ];
+    Show::new(formations, &tempos)
+}
+
+#[test]
+fn playback_reaches_each_spot_on_its_count() {
+    let formations =
+        [formation(0, &[(0.0, 0.0)]), formation(7, &[(3.3, 0.1)]), formation(16, &[(0.7, 4.9)])];
+    let show = show_of(&formations).unwrap();
+    assert_eq!(show.seconds_at(4.0).unwrap(), 2.0);
+    assert_eq!(show.count_at(0.25).unwrap(), 0.5);
+    for formation in &formations {
+        let seconds = show.seconds_at(formation.count as f64).unwrap();
+        assert_eq!(show.positions_at_seconds(seconds).unwrap(), formation.spots);
+    }
+}
+
+#[test]
+fn a_refused_show_says_why() {
+    let Err(Error::Failed(problem)) = show_of(&[formation(0, &[(f64::NAN, 0.0)])]) else {
+        panic!("the show should have been refused");
+    };
+    assert_eq!(problem, Problem::SpotOutOfRange { formation: 0, performer: 0 });
+    assert_eq!(problem.to_string(), "performer 0's spot in formation 0 is out of range");
+}
+
+#[test]
+fn a_count_outside_its_range_is_rejected_and_the_show_still_works() {
+    let show = show_of(&[formation(0, &[(1.0, 2.0)])]).unwrap();
+    for count in [-1.0, f64::NAN, f64::INFINITY] {
+        assert!(show.positions(count).is_err());
+    }
+    assert_eq!(show.positions(3.0).unwrap(), points(&[(1.0, 2.0)]));
+}

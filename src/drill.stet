@@ -1,0 +1,44 @@
+// The formations of a show, and where everyone is on any count. Nothing here knows the tempo.
+
+import ./point { Point }
+import ./problem { Problem }
+import ./units { WholeCount }
+
+// Where everyone stands on a count. To hold still, give the same spots again on a later count.
+pub data Formation {
+  count: WholeCount,
+  // A spot for each performer, in the same order in every formation.
+  spots: List<Point>,
+}
+
+pub type Drill { pub readonly formations: List<Formation> }
+
+pub fn Drill.new(formations: [Formation]) -> Drill fails Problem {
+  if formations.is_empty() or formations[0].count != 0 { fail :no_opening_formation }
+
+  for index, formation in formations {
+    if index > 0 and formation.count <= formations[index - 1].count {
+      fail :formation_out_of_order(index)
+    }
+
+    if formation.spots.size != formations[0].spots.size { fail :wrong_number_of_spots(index) }
+    if formation.spots.find_where(spot => not spot.is_in_range()) is some(performer) {
+      fail :spot_out_of_range(index, performer)
+    }
+  }
+
+  Drill { formations }
+}
+
+// Returns where each performer is. After the last formation, everyone stays in it.
+pub fn Drill.positions(self, count: F64) -> List<Point> {
+  require count >= 0.0
+
+  next = @formations.partition_point(formation => F64(formation.count) <= count)
+  from = @formations[next - 1]
+  if next == @formations.size or F64(from.count) == count { return from.spots }
+
+  to = @formations[next]
+  fraction = (count - F64(from.count)) / F64(to.count - from.count)
+  List.filled_by(from.spots.size, who => from.spots[who].toward(to.spots[who], fraction))
+}

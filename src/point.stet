@@ -1,0 +1,17 @@
+// A place on the field, in yards. Any origin and axes will do.
+pub data Point { x: F64, y: F64 }
+pub Point is vector
+
+// How far from the origin a coordinate may be. This keeps out NaN, and keeps rounding errors small.
+pub const max_coordinate = 10_000.0
+
+pub fn Point.is_in_range(self) -> Bool { @x.abs() <= max_coordinate and @y.abs() <= max_coordinate }
+
+pub fn Point.dot(self, other: Point) -> F64 { @x * other.x + @y * other.y }
+
+pub fn Point.length(self) -> F64 { @dot(self).sqrt() }
+
+pub fn Point.distance_to(self, other: Point) -> F64 { (other - self).length() }
+
+// Returns the point that's `fraction` of the way to `other`.
+pub fn Point.toward(self, other: Point, fraction: F64) -> Point { self + (other - self) * fraction }

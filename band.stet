@@ -1,5 +1,6 @@
 // Marches a band between formations, and works out how it sounds from the stands.
 
+import ./src/curve { Shape, corners_through }
 import ./src/drill { Drill, Formation }
 import ./src/point { Point }
 import ./src/problem { Problem }
@@ -27,4 +28,10 @@ export fn Show.positions(self, count: Count) -> List<Point> { @drill.positions(c
 // Returns where each performer is `seconds` after count 0, for drawing a frame of playback.
 export fn Show.positions_at_seconds(self, seconds: Seconds) -> List<Point> {
   @drill.positions(@tempo.count_at(seconds))
+}
+
+// Returns the line that a route through `points` is marched on, so that an editor can draw it.
+export fn path_through(points: [Point], shape: Shape) -> List<Point> fails Problem {
+  if points.is_empty() or not points.all(point => point.is_in_range()) { fail :bad_path }
+  corners_through(points, shape).0
 }

@@ -2,6 +2,7 @@
 
 import ./point { Point }
 import ./problem { Problem }
+import ./route { Leg, Route, plan_legs }
 import ./units { WholeCount }
 
 // Where everyone stands on a count. To hold still, give the same spots again on a later count.
@@ -9,12 +10,32 @@ pub data Formation {
   count: WholeCount,
   // A spot for each performer, in the same order in every formation.
   spots: List<Point>,
+  // How performers get here from the formation before. Those who have no route go straight.
+  routes: List<Route> = [],
 }
 
-pub type Drill { pub readonly formations: List<Formation> }
+pub type Drill {
+  pub readonly formations: List<Formation>,
+  // `moves[i]` has each performer's leg from formation i to the next.
+  moves: List<List<Leg>>,
+}
 
 pub fn Drill.new(formations: [Formation]) -> Drill fails Problem {
+  check_formations(formations)
+
+  var moves = List<List<Leg>>()
+  for index in 1..formations.size {
+    (from, to) = (formations[index - 1], formations[index])
+    legs = plan_legs(from.spots, to.spots, to.routes) catch fault { fail :bad_route(index, fault) }
+    moves.push(legs)
+  }
+
+  Drill { formations, moves }
+}
+
+fn check_formations(formations: [Formation]) fails Problem {
   if formations.is_empty() or formations[0].count != 0 { fail :no_opening_formation }
+  if not formations[0].routes.is_empty() { fail :route_into_opening }
 
   for index, formation in formations {
     if index > 0 and formation.count <= formations[index - 1].count {
@@ -26,8 +47,6 @@ pub fn Drill.new(formations: [Formation]) -> Drill fails Problem {
       fail :spot_out_of_range(index, performer)
     }
   }
-
-  Drill { formations }
 }
 
 // Returns where each performer is. After the last formation, everyone stays in it.
@@ -40,5 +59,5 @@ pub fn Drill.positions(self, count: F64) -> List<Point> {
 
   to = @formations[next]
   fraction = (count - F64(from.count)) / F64(to.count - from.count)
-  List.filled_by(from.spots.size, who => from.spots[who].toward(to.spots[who], fraction))
+  @moves[next - 1].map(leg => leg.at(fraction))
 }

@@ -6,6 +6,9 @@ pub type Problem =
   | formation_out_of_order(formation: Size)
   | wrong_number_of_spots(formation: Size)
   | spot_out_of_range(formation: Size, performer: Size)
+  | route_into_opening
+  | bad_route(formation: Size, fault: RouteFault)
+  | bad_path
 
 pub Problem is Shown {
   fn text(self) -> Text {
@@ -17,6 +20,23 @@ pub Problem is Shown {
       :wrong_number_of_spots(formation) => "formation {formation} needs one spot for each performer"
       :spot_out_of_range(formation, performer) =>
         "performer {performer}'s spot in formation {formation} is out of range"
+      :route_into_opening =>
+        "the opening formation can't have routes, since nothing comes before it"
+      :bad_route(formation, fault) => "on the way to formation {formation}, {fault}"
+      :bad_path => "a path needs at least one point, and all of them in range"
+    }
+  }
+}
+
+// What's wrong with a route, and for which performer.
+pub type RouteFault = unknown_performer(Size) | routed_twice(Size) | point_out_of_range(Size)
+
+pub RouteFault is Shown {
+  fn text(self) -> Text {
+    match self {
+      :unknown_performer(who) => "performer {who} has a route but isn't in the band"
+      :routed_twice(who) => "performer {who} is routed twice"
+      :point_out_of_range(who) => "performer {who}'s route has a point that's out of range"
     }
   }
 }

@@ -2,16 +2,24 @@
 
 import ./drill { Formation }
 import ./point { Point }
+import ./route { Route }
 import ./units { WholeCount }
 
 pub fn point(x: F64, y: F64) -> Point { Point { x, y } }
 
 pub fn points(pairs: [(F64, F64)]) -> List<Point> { pairs.map(((x, y)) => point(x, y)) }
 
-pub fn formation(count: WholeCount, spots: [(F64, F64)]) -> Formation {
-  Formation { count, spots: points(spots) }
+pub fn formation(count: WholeCount, spots: [(F64, F64)], routes: [Route] = []) -> Formation {
+  Formation { count, spots: points(spots), routes }
 }
 
 pub fn is_near(a: Point, b: Point, tolerance: F64 = 1e-9) -> Bool {
   (a.x - b.x).hypot(a.y - b.y) <= tolerance
+}
+
+// A coordinate on a small grid, so that generated points often repeat or line up.
+pub type Cell = Int where -4 <= it <= 4
+
+pub fn on_grid(cells: [(Cell, Cell)]) -> List<Point> {
+  cells.map(((x, y)) => point(F64(x) * 1.1, F64(y) * 1.1))
 }

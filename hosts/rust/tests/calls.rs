@@ -7,7 +7,7 @@ fn points(pairs: &[(f64, f64)]) -> Vec<Point> {
 }
 
 fn formation(count: i64, spots: &[(f64, f64)]) -> Formation {
-    Formation { count, spots: points(spots) }
+    Formation::with_defaults(count, points(spots))
 }
 
 fn show_of(formations: &[Formation]) -> Result<Show, Error<Problem>> {
@@ -48,4 +48,19 @@ fn a_count_outside_its_range_is_rejected_and_the_show_still_works() {
         assert!(show.positions(count).is_err());
     }
     assert_eq!(show.positions(3.0).unwrap(), points(&[(1.0, 2.0)]));
+}
+
+#[test]
+fn a_curve_is_marched_on_the_line_that_the_editor_draws() {
+    let arch = points(&[(0.0, 0.0), (5.0, 4.0), (10.0, 0.0)]);
+    let mut last = formation(16, &[(10.0, 0.0)]);
+    last.routes.push(Route { leader: 0, via: vec![arch[1]], shape: Shape::Curved });
+    let show = show_of(&[formation(0, &[(0.0, 0.0)]), last]).unwrap();
+
+    let line = path_through(&arch, Shape::Curved).unwrap();
+    let here = &show.positions(3.0).unwrap()[0];
+    let part = line.windows(2).find(|part| part[1].x >= here.x).unwrap();
+    let fraction = (here.x - part[0].x) / (part[1].x - part[0].x);
+    assert!((part[0].y + (part[1].y - part[0].y) * fraction - here.y).abs() < 1e-9);
+    assert!(matches!(path_through(&[], Shape::Curved), Err(Error::Failed(Problem::BadPath))));
 }

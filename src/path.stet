@@ -1,0 +1,41 @@
+// A line on the field that's measured along its length, so that it can be marched at an even pace.
+
+import ./curve { Shape, corners_through }
+import ./point { Point }
+
+// `along` is the distance from the start of the path.
+pub data Corner { point: Point, along: F64 }
+
+pub type Path {
+  pub readonly corners: List<Corner>,
+  // The distance along the path to each of the points that it was made from.
+  pub readonly marks: List<F64>,
+}
+
+pub fn Path.through(points: [Point], shape: Shape) -> Path {
+  (places, corner_of) = corners_through(points, shape)
+  var corners = List<Corner>(), along = 0.0
+  for index, point in places {
+    if index > 0 { along += places[index - 1].distance_to(point) }
+    corners.push(Corner { point, along })
+  }
+
+  marks = corner_of.map(index => corners[index].along)
+  Path { corners, marks }
+}
+
+pub fn Path.length(self) -> F64 { @corners[@corners.size - 1].along }
+
+// Returns the index of the first corner that's further than `along`, or the number of corners.
+pub fn Path.corner_after(self, along: F64) -> Int {
+  @corners.partition_point(corner => corner.along <= along)
+}
+
+pub fn Path.point_at(self, along: F64) -> Point {
+  require along >= 0.0
+
+  next = @corner_after(along)
+  from = @corners[next - 1]
+  to = @corners.get(next) else return from.point
+  from.point.toward(to.point, (along - from.along) / (to.along - from.along))
+}

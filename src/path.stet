@@ -39,3 +39,26 @@ pub fn Path.point_at(self, along: F64) -> Point {
   to = @corners.get(next) else return from.point
   from.point.toward(to.point, (along - from.along) / (to.along - from.along))
 }
+
+// Finds the last time that the path comes within `tolerance` of `spot`, between the distances `low`
+// and `high`, and returns the distance along it at which it's then nearest.
+pub fn Path.last_pass(self, spot: Point, tolerance: F64, low: F64, high: F64) -> F64? {
+  var found: F64? = none, least_miss = tolerance
+  var to = Corner { point: @point_at(high), along: high }
+  for index in reverse 0..@corner_after(high) {
+    along = max(@corners[index].along, low)
+    from = Corner { point: @point_at(along), along }
+    fraction = spot.nearest_fraction(from.point, to.point)
+    miss = spot.distance_to(from.point.toward(to.point, fraction))
+    if miss <= least_miss {
+      least_miss = miss
+      found = from.along + (to.along - from.along) * fraction
+    }
+
+    has_left = found is not none and spot.distance_to(from.point) > tolerance
+    if has_left or along == low { break }
+    to = from
+  }
+
+  found
+}

@@ -15,3 +15,10 @@ pub fn Point.distance_to(self, other: Point) -> F64 { (other - self).length() }
 
 // Returns the point that's `fraction` of the way to `other`.
 pub fn Point.toward(self, other: Point, fraction: F64) -> Point { self + (other - self) * fraction }
+
+// Returns the fraction of the way from `from` to `to` at which that line is nearest to this point.
+pub fn Point.nearest_fraction(self, from: Point, to: Point) -> F64 {
+  line = to - from
+  if line.dot(line) == 0.0 { return 0.0 }
+  ((self - from).dot(line) / line.dot(line)).clamp(0.0, 1.0)
+}

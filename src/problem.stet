@@ -29,7 +29,12 @@ pub Problem is Shown {
 }
 
 // What's wrong with a route, and for which performer.
-pub type RouteFault = unknown_performer(Size) | routed_twice(Size) | point_out_of_range(Size)
+pub type RouteFault =
+  | unknown_performer(Size)
+  | routed_twice(Size)
+  | point_out_of_range(Size)
+  | off_path(Size)
+  | out_of_order(Size)
 
 pub RouteFault is Shown {
   fn text(self) -> Text {
@@ -37,6 +42,8 @@ pub RouteFault is Shown {
       :unknown_performer(who) => "performer {who} has a route but isn't in the band"
       :routed_twice(who) => "performer {who} is routed twice"
       :point_out_of_range(who) => "performer {who}'s route has a point that's out of range"
+      :off_path(who) => "follower {who}'s spot isn't on the path"
+      :out_of_order(who) => "follower {who} would have to go backward or catch the one in front"
     }
   }
 }

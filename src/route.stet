@@ -4,37 +4,108 @@ import ./curve { Shape }
 import ./path { Path }
 import ./point { Point }
 import ./problem { RouteFault }
+import ./units { rounding }
 
-// A way to a performer's next spot, other than straight there.
+// A way to the next formation, other than straight there. Its path runs from the last follower,
+// through the performers in front, and through `via`, to the leader's next spot.
 pub data Route {
-  // The performer who takes it.
   leader: Size,
-  // The points to pass through on the way, in order.
+  // The points that the leader passes through on the way, in order.
   via: List<Point>,
   shape: Shape,
+  // Those who follow the leader, from front to back. Their next spots have to be on the path, in
+  // the same order.
+  followers: List<Size> = [],
+}
+
+// How far a follower's spot may be from the path, in yards. It's a quarter of an 8-to-5 step, which
+// is what drill charts are rounded to.
+pub const path_tolerance = 0.15625
+
+// The part of a path that one performer marches, as distances along it.
+pub data Span { start: F64, end: F64 }
+
+// Returns the distance along the path when `fraction` of the move's counts have gone by.
+pub fn Span.along(self, fraction: F64) -> F64 { @start + (@end - @start) * fraction }
+
+// Two performers whose distances only differ by rounding are level, so neither is behind.
+fn Span.is_behind(self, ahead: Span) -> Bool {
+  @start + rounding <= ahead.start and @end + rounding <= ahead.end
 }
 
 // One performer's march between two formations, at an even pace.
-pub type Leg { path: Path }
+pub type Leg {
+  path: Frozen<Path>,
+  span: Span,
+  // From the end of the span to the written spot. It's spread over the move, so that a follower
+  // whose spot is just off the path arrives without a jump.
+  drift: Point,
+}
+
+fn Leg.new(path: Frozen<Path>, span: Span, spot: Point) -> Leg {
+  Leg { path, span, drift: spot - path.point_at(span.end) }
+}
 
 // Returns where the performer is when `fraction` of the move's counts have gone by.
-pub fn Leg.at(self, fraction: F64) -> Point { @path.point_at(@path.length() * fraction) }
+pub fn Leg.at(self, fraction: F64) -> Point {
+  @path.point_at(@span.along(fraction)) + @drift * fraction
+}
 
 // Returns each performer's leg. Those who have no route go straight.
 pub fn plan_legs(from: [Point], to: [Point], routes: [Route]) -> List<Leg> fails RouteFault {
   require from.size == to.size
 
-  var legs =
-    List.filled_by(from.size, who => Leg { path: Path.through([from[who], to[who]], :straight) })
-  var has_route = List.filled(from.size, false)
+  check_routes(routes, from.size)
+  var legs = List.filled_by(from.size, who => straight_leg(from[who], to[who]))
   for route in routes {
-    who = route.leader
-    if who >= from.size { fail :unknown_performer(who) }
-    if has_route[who] { fail :routed_twice(who) }
-    has_route[who] = true
-    if not route.via.all(point => point.is_in_range()) { fail :point_out_of_range(who) }
-    legs[who] = Leg { path: Path.through([from[who]] + route.via + [to[who]], route.shape) }
+    file = route.file()
+    starts = file.reversed().map(who => from[who])
+    path = Frozen.of(Path.through(starts + route.via + [to[route.leader]], route.shape))
+    for place, span in spans_along(path, file, to) {
+      legs[file[place]] = Leg.new(path, span, to[file[place]])
+    }
   }
 
   legs
+}
+
+fn straight_leg(from: Point, to: Point) -> Leg {
+  path = Frozen.of(Path.through([from, to], :straight))
+  Leg.new(path, Span { start: 0.0, end: path.length() }, to)
+}
+
+// Returns everyone who takes the route, from front to back.
+fn Route.file(self) -> List<Size> { [@leader] + @followers }
+
+fn check_routes(routes: [Route], band_size: Size) fails RouteFault {
+  var has_route = List.filled(band_size, false)
+  for route in routes {
+    for who in route.file() {
+      if who >= band_size { fail :unknown_performer(who) }
+      if has_route[who] { fail :routed_twice(who) }
+      has_route[who] = true
+    }
+
+    if not route.via.all(point => point.is_in_range()) { fail :point_out_of_range(route.leader) }
+  }
+}
+
+// Returns the span of each performer in a file, from front to back. The path's first marks are
+// where they start, from back to front.
+fn spans_along(path: Path, file: [Size], to: [Point]) -> List<Span> fails RouteFault {
+  var spans: List<Span> = [Span { start: path.marks[file.size - 1], end: path.length() }]
+  for place in 1..file.size {
+    (who, ahead) = (file[place], spans[place - 1])
+    start = path.marks[file.size - 1 - place]
+    end = path.last_pass(to[who], path_tolerance, start, ahead.end) else {
+      is_on_path = path.last_pass(to[who], path_tolerance, 0.0, path.length()) is not none
+      fail if is_on_path { :out_of_order(who) } else { :off_path(who) }
+    }
+
+    span = Span { start, end }
+    if not span.is_behind(ahead) { fail :out_of_order(who) }
+    spans.push(span)
+  }
+
+  spans
 }

@@ -54,7 +54,7 @@ fn a_count_outside_its_range_is_rejected_and_the_show_still_works() {
 fn a_curve_is_marched_on_the_line_that_the_editor_draws() {
     let arch = points(&[(0.0, 0.0), (5.0, 4.0), (10.0, 0.0)]);
     let mut last = formation(16, &[(10.0, 0.0)]);
-    last.routes.push(Route { leader: 0, via: vec![arch[1]], shape: Shape::Curved });
+    last.routes.push(Route::with_defaults(0, vec![arch[1]], Shape::Curved));
     let show = show_of(&[formation(0, &[(0.0, 0.0)]), last]).unwrap();
 
     let line = path_through(&arch, Shape::Curved).unwrap();

@@ -1,0 +1,100 @@
+import ./sketch { is_near, point, points }
+
+// Three performers in a line that faces along the x axis, with the leader in front.
+const line = points([(4.0, 0.0), (2.0, 0.0), (0.0, 0.0)])
+
+fn follow(via: [(F64, F64)], ends: [(F64, F64)], shape: Shape = :straight) -> List<Leg> {
+  plan_legs(line, points(ends), [Route { leader: 0, followers: [1, 2], via: points(via), shape }])
+}
+
+fn are_at(legs: [Leg], fraction: F64, spots: [(F64, F64)]) -> Bool {
+  for who, spot in points(spots) {
+    if not is_near(legs[who].at(fraction), spot) { return false }
+  }
+
+  true
+}
+
+test "followers turn where the leader turned" {
+  legs = follow([(6.0, 0.0)], [(6.0, 6.0), (6.0, 4.0), (6.0, 2.0)])
+  expect are_at(legs, 0.5, [(6.0, 2.0), (6.0, 0.0), (4.0, 0.0)])
+  expect are_at(legs, 0.75, [(6.0, 4.0), (6.0, 2.0), (6.0, 0.0)])
+}
+
+test "a file can hold, move less than its own length, or close up" {
+  ends = each(
+    [(4.0, 0.0), (2.0, 0.0), (0.0, 0.0)],
+    [(5.0, 0.0), (3.0, 0.0), (1.0, 0.0)],
+    [(4.0, 0.0), (3.0, 0.0), (2.0, 0.0)],
+  )
+
+  expect are_at(follow([], ends, each(Shape.all)), 1.0, ends)
+}
+
+test "a file that marches a lap back to its own spots goes all the way round" {
+  lap = [(4.0, 4.0), (0.0, 4.0), (0.0, 0.0)]
+  legs = follow(lap, [(4.0, 0.0), (2.0, 0.0), (0.0, 0.0)])
+  expect are_at(legs, 0.5, [(0.0, 4.0), (2.0, 4.0), (4.0, 4.0)])
+}
+
+test "a spot where the path crosses itself is taken on the pass that's behind the one in front" {
+  // The path crosses (6, 0) after 6 yards, and again after 14.
+  loop_around = [(8.0, 0.0), (8.0, 2.0), (6.0, 2.0)]
+  legs = follow(loop_around, [(6.0, -2.0), (6.0, 0.0), (6.0, 2.0)])
+  expect legs.map(leg => leg.span.end) == [16.0, 14.0, 12.0]
+
+  early = follow(loop_around, [(6.0, -2.0), (8.0, 1.0), (6.0, 0.0)])
+  expect early.map(leg => leg.span.end) == [16.0, 9.0, 6.0]
+}
+
+test "a spot that's just off the path is reached by drifting to it" {
+  legs = follow([], [(8.0, 0.0), (6.0, 0.15), (4.0, 0.0)])
+  expect are_at(legs, 0.5, [(6.0, 0.0), (4.0, 0.075), (2.0, 0.0)])
+  expect follow([], [(8.0, 0.0), (6.0, 0.16), (4.0, 0.0)]) fails :off_path(1)
+}
+
+test "a follower can't pass, draw level or go backward" {
+  expect follow([], [(9.0, 0.0), (5.0, 0.0), (each(7.0, 5.1, 5.0), 0.0)]) fails :out_of_order(2)
+  expect follow([], [(9.0, 0.0), (1.0, 0.0), (0.0, 0.0)]) fails :out_of_order(1)
+}
+
+test "followers have to be in the band, and in one route each" {
+  plain = Route { leader: 0, via: [], shape: :straight }
+  expect plan_legs(line, line, [Route { ..plain, followers: [3] }]) fails :unknown_performer(3)
+  expect plan_legs(line, line, [Route { ..plain, followers: [1, 0] }]) fails :routed_twice(0)
+  expect plan_legs(line, line, [
+    Route { ..plain, followers: [1] },
+    Route { ..plain, leader: 1 },
+  ]) fails :routed_twice(1)
+}
+
+type Share = F64 where 0.0 <= it <= 1.0
+type Swerve = F64 where -1.0 <= it <= 1.0
+
+// The path always heads along the x axis, so the order along it can be read from x alone.
+test "followers stay on a winding path and in order, however their gaps change" (
+  swerves: [Swerve; 4],
+  shares: [Share; 2],
+  shape: Shape,
+) {
+  via = List.filled_by(4, i => point(8.0 + 4.0 * F64(i), 2.0 * swerves[i]))
+  goal = point(24.0, 0.0)
+  path = Path.through(line.reversed() + via + [goal], shape)
+  second = 3.0 + (path.length() - 4.0) * shares[0]
+  ends = [goal, path.point_at(second), path.point_at((second - 1.0) * shares[1])]
+  legs = plan_legs(line, ends, [Route { leader: 0, followers: [1, 2], via, shape }])
+
+  for tick in 0..=32 {
+    places = legs.map(leg => leg.at(F64(tick) / 32.0))
+    expect places[0].x > places[1].x > places[2].x
+    for place in places {
+      next = max(1, path.corners.count(corner => corner.point.x < min(place.x, goal.x)))
+      (a, b) = (path.corners[next - 1].point, path.corners[next].point)
+      expect place.y.is_near(a.y + (b.y - a.y) * (place.x - a.x) / (b.x - a.x), 1e-9)
+    }
+  }
+
+  for who, leg in legs {
+    expect is_near(leg.at(0.0), line[who]) and is_near(leg.at(1.0), ends[who])
+  }
+}

@@ -4,15 +4,24 @@ import ./src/curve { Shape, corners_through }
 import ./src/drill { Drill, Formation }
 import ./src/point { Point }
 import ./src/problem { Problem }
+import ./src/roster { Performer }
+import ./src/strides { LongStride, find_long_strides }
 import ./src/tempo { TempoChange, TempoMap }
 import ./src/units { Count, Seconds }
 
 // A show that has been checked. It never changes, so make a new one after each edit.
-pub type Show { drill: Drill, tempo: TempoMap }
+pub type Show { performers: List<Performer>, drill: Drill, tempo: TempoMap }
 
-// Both lists have to begin on count 0, and be in order of their counts.
-export fn Show.new(formations: [Formation], tempos: [TempoChange]) -> Show fails Problem {
-  Show { drill: Drill.new(formations), tempo: TempoMap.new(tempos) }
+// A performer is known everywhere by their index in `performers`. The formations and the tempos
+// each have to begin on count 0, and be in order of their counts.
+export fn Show.new(performers: [Performer], formations: [Formation], tempos: [TempoChange]) -> Show
+    fails Problem {
+  drill = Drill.new(formations)
+  if drill.band_size() != performers.size {
+    fail :wrong_band_size(performers.size, drill.band_size())
+  }
+
+  Show { performers, drill, tempo: TempoMap.new(tempos) }
 }
 
 // Returns the seconds from count 0 to `count`.
@@ -29,6 +38,9 @@ export fn Show.positions(self, count: Count) -> List<Point> { @drill.positions(c
 export fn Show.positions_at_seconds(self, seconds: Seconds) -> List<Point> {
   @drill.positions(@tempo.count_at(seconds))
 }
+
+// Returns each step that's too long for its performer, in order of count.
+export fn Show.long_strides(self) -> List<LongStride> { find_long_strides(@drill, @performers) }
 
 // Returns the line that a route through `points` is marched on, so that an editor can draw it.
 export fn path_through(points: [Point], shape: Shape) -> List<Point> fails Problem {

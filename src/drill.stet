@@ -3,6 +3,7 @@
 import ./point { Point }
 import ./problem { Problem }
 import ./route { Leg, Route, plan_legs }
+import ./step { Step }
 import ./units { WholeCount }
 
 // Where everyone stands on a count. To hold still, give the same spots again on a later count.
@@ -60,4 +61,20 @@ pub fn Drill.positions(self, count: F64) -> List<Point> {
   to = @formations[next]
   fraction = (count - F64(from.count)) / F64(to.count - from.count)
   @moves[next - 1].map(leg => leg.at(fraction))
+}
+
+pub fn Drill.band_size(self) -> Size { @formations[0].spots.size }
+
+pub fn Drill.last_count(self) -> WholeCount { @formations[@formations.size - 1].count }
+
+// Returns the step that lands on `count`. On count 0, everyone is standing.
+pub fn Drill.step(self, who: Size, count: Int) -> Step {
+  require 0 <= count <= @last_count()
+
+  if count == 0 { return Step.standing(@formations[0].spots[who]) }
+
+  next = @formations.partition_point(formation => formation.count < count)
+  start = @formations[next - 1].count
+  (done, counts) = (F64(count - start), F64(@formations[next].count - start))
+  @moves[next - 1][who].step((done - 1.0) / counts, done / counts)
 }

@@ -1,9 +1,10 @@
-// Why something was refused. Its numbers are indexes into the caller's lists, starting at 0.
+// Why something was refused. It names things by their indexes in the caller's lists, from 0.
 pub type Problem =
   | no_opening_tempo
   | tempo_out_of_order(change: Size)
   | no_opening_formation
   | formation_out_of_order(formation: Size)
+  | wrong_band_size(performers: Size, spots: Size)
   | wrong_number_of_spots(formation: Size)
   | spot_out_of_range(formation: Size, performer: Size)
   | route_into_opening
@@ -17,7 +18,9 @@ pub Problem is Shown {
       :tempo_out_of_order(change) => "tempo change {change} isn't after the one before it"
       :no_opening_formation => "the show needs a formation on count 0"
       :formation_out_of_order(formation) => "formation {formation} isn't after the one before it"
-      :wrong_number_of_spots(formation) => "formation {formation} needs one spot for each performer"
+      :wrong_band_size(performers, spots) => "there are {performers} performers for {spots} spots"
+      :wrong_number_of_spots(formation) =>
+        "formation {formation} doesn't have as many spots as the first"
       :spot_out_of_range(formation, performer) =>
         "performer {performer}'s spot in formation {formation} is out of range"
       :route_into_opening =>

@@ -4,6 +4,7 @@ import ./curve { Shape }
 import ./path { Path }
 import ./point { Point }
 import ./problem { RouteFault }
+import ./step { Step, Waypoint }
 import ./units { rounding }
 
 // A way to the next formation, other than straight there. Its path runs from the last follower,
@@ -49,6 +50,20 @@ fn Leg.new(path: Frozen<Path>, span: Span, spot: Point) -> Leg {
 // Returns where the performer is when `fraction` of the move's counts have gone by.
 pub fn Leg.at(self, fraction: F64) -> Point {
   @path.point_at(@span.along(fraction)) + @drift * fraction
+}
+
+// Returns the movement between two fractions of the move, with every corner that's turned.
+pub fn Leg.step(self, from: F64, to: F64) -> Step {
+  (low, high) = (@span.along(from), @span.along(to))
+  var waypoints: List<Waypoint> = [Waypoint { time: 0.0, point: @at(from) }]
+  for corner in @path.corners[@path.corner_after(low)..] {
+    if corner.along >= high { break }
+    time = (corner.along - low) / (high - low)
+    waypoints.push(Waypoint { time, point: corner.point + @drift * (from + (to - from) * time) })
+  }
+
+  waypoints.push(Waypoint { time: 1.0, point: @at(to) })
+  Step { waypoints }
 }
 
 // Returns each performer's leg. Those who have no route go straight.

@@ -2,6 +2,7 @@
 
 import ./drill { Formation }
 import ./point { Point }
+import ./roster { Instrument, Performer }
 import ./route { Route }
 import ./units { WholeCount }
 
@@ -11,6 +12,10 @@ pub fn points(pairs: [(F64, F64)]) -> List<Point> { pairs.map(((x, y)) => point(
 
 pub fn formation(count: WholeCount, spots: [(F64, F64)], routes: [Route] = []) -> Formation {
   Formation { count, spots: points(spots), routes }
+}
+
+pub fn player(instrument: Instrument) -> Performer {
+  Performer { section: instrument.name, instrument }
 }
 
 pub fn is_near(a: Point, b: Point, tolerance: F64 = 1e-9) -> Bool {

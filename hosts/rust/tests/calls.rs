@@ -16,7 +16,8 @@ fn show_of(formations: &[Formation]) -> Result<Show, Error<Problem>> {
         TempoChange::with_defaults(4, 132.0),
         TempoChange { count: 12, per_minute: 71.0, is_gradual: true },
     ];
-    Show::new(formations, &tempos)
+    let tuba = Performer::with_defaults("tubas".into(), Instrument::Sousaphone);
+    Show::new(&vec![tuba; formations[0].spots.len()], formations, &tempos)
 }
 
 #[test]
@@ -63,4 +64,11 @@ fn a_curve_is_marched_on_the_line_that_the_editor_draws() {
     let fraction = (here.x - part[0].x) / (part[1].x - part[0].x);
     assert!((part[0].y + (part[1].y - part[0].y) * fraction - here.y).abs() < 1e-9);
     assert!(matches!(path_through(&[], Shape::Curved), Err(Error::Failed(Problem::BadPath))));
+}
+
+#[test]
+fn a_long_stride_comes_with_its_length_and_limit() {
+    let show = show_of(&[formation(0, &[(0.0, 0.0)]), formation(1, &[(0.0, 1.0)])]).unwrap();
+    let expected = LongStride { count: 1, performer: 0, length: 1.0, limit: 5.0 / 6.0 };
+    assert_eq!(show.long_strides().unwrap(), [expected]);
 }

@@ -1,5 +1,6 @@
 // Marches a band between formations, and works out how it sounds from the stands.
 
+import ./src/collisions { Clearance, NearCollision, find_near_collisions }
 import ./src/curve { Shape, corners_through }
 import ./src/drill { Drill, Formation }
 import ./src/point { Point }
@@ -41,6 +42,12 @@ export fn Show.positions_at_seconds(self, seconds: Seconds) -> List<Point> {
 
 // Returns each step that's too long for its performer, in order of count.
 export fn Show.long_strides(self) -> List<LongStride> { find_long_strides(@drill, @performers) }
+
+// Returns each time that two performers come within `clearance` yards of each other, on a count or
+// between two, in the order that they begin.
+export fn Show.near_collisions(self, clearance: Clearance) -> List<NearCollision> {
+  find_near_collisions(@drill, clearance)
+}
 
 // Returns the line that a route through `points` is marched on, so that an editor can draw it.
 export fn path_through(points: [Point], shape: Shape) -> List<Point> fails Problem {

@@ -22,3 +22,35 @@ pub fn Step.length(self) -> F64 {
 
   length
 }
+
+// When two performers are nearest during a count, and how far apart they then are.
+pub data Approach { time: F64, distance: F64 }
+
+// Solves for the nearest moment, since samples could miss two performers who cross quickly. Until
+// either of them turns, the gap between them changes along a straight line.
+pub fn Step.closest_approach(self, other: Step) -> Approach {
+  origin = Point { x: 0.0, y: 0.0 }
+  var mine = 1, theirs = 1, time = 0.0, gap = other.waypoints[0].point - @waypoints[0].point
+  var closest = Approach { time, distance: gap.length() }
+  while mine < @waypoints.size and theirs < other.waypoints.size {
+    turn = min(@waypoints[mine].time, other.waypoints[theirs].time)
+    gap_at_turn = other.point_before(theirs, turn) - @point_before(mine, turn)
+    fraction = origin.nearest_fraction(gap, gap_at_turn)
+    distance = gap.toward(gap_at_turn, fraction).length()
+    if distance < closest.distance {
+      closest = Approach { time: time + (turn - time) * fraction, distance }
+    }
+
+    if @waypoints[mine].time == turn { mine += 1 } else { theirs += 1 }
+    (time, gap) = (turn, gap_at_turn)
+  }
+
+  closest
+}
+
+// Returns where the performer is at a time on the way to the waypoint at `index`.
+fn Step.point_before(self, index: Int, time: F64) -> Point {
+  (from, to) = (@waypoints[index - 1], @waypoints[index])
+  if time == to.time { return to.point }
+  from.point.toward(to.point, (time - from.time) / (to.time - from.time))
+}

@@ -72,3 +72,13 @@ fn a_long_stride_comes_with_its_length_and_limit() {
     let expected = LongStride { count: 1, performer: 0, length: 1.0, limit: 5.0 / 6.0 };
     assert_eq!(show.long_strides().unwrap(), [expected]);
 }
+
+#[test]
+fn two_who_trade_places_collide_between_counts() {
+    let (left, right) = ((0.0, 0.0), (2.0, 0.0));
+    let show = show_of(&[formation(0, &[left, right]), formation(3, &[right, left])]).unwrap();
+    let found = show.near_collisions(0.5).unwrap();
+    assert_eq!(found.len(), 1);
+    assert_eq!((found[0].performers, found[0].first_count, found[0].last_count), ((0, 1), 2, 2));
+    assert!((found[0].closest_count - 1.5).abs() < 1e-9);
+}

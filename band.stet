@@ -6,6 +6,7 @@ import ./src/drill { Drill, Formation }
 import ./src/point { Point }
 import ./src/problem { Problem }
 import ./src/roster { Performer }
+import ./src/sound { Arrival, Chord, Listener, Note, chords_of }
 import ./src/strides { LongStride, find_long_strides }
 import ./src/tempo { TempoChange, TempoMap }
 import ./src/units { Count, Seconds }
@@ -47,6 +48,26 @@ export fn Show.long_strides(self) -> List<LongStride> { find_long_strides(@drill
 // between two, in the order that they begin.
 export fn Show.near_collisions(self, clearance: Clearance) -> List<NearCollision> {
   find_near_collisions(@drill, clearance)
+}
+
+// Returns when each note is played and heard, in the order of `notes`. A note leaves from where its
+// performer is on its count.
+export fn Show.arrivals(self, notes: [Note], listener: Listener) -> List<Arrival> fails Problem {
+  if not listener.point.is_in_range() { fail :listener_out_of_range }
+  if notes.find_where(note => note.performer >= @performers.size) is some(index) {
+    fail :note_without_performer(index)
+  }
+
+  notes.map(note => {
+    played = @seconds_at(note.count)
+    source = @drill.position(note.performer, note.count)
+    Arrival { note, played, heard: played + listener.delay_from(source) }
+  })
+}
+
+// Returns a chord for each count on which notes begin, in order, with how late each section sounds.
+export fn Show.chords(self, notes: [Note], listener: Listener) -> List<Chord> fails Problem {
+  chords_of(@arrivals(notes, listener), @performers)
 }
 
 // Returns the line that a route through `points` is marched on, so that an editor can draw it.

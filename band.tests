@@ -9,6 +9,41 @@ test "a show needs as many performers as spots" {
   expect Show.new([player(:flute)], [opening], steady) fails :wrong_band_size(1, 2)
 }
 
+const front_row = Listener { point: point(0.0, -10.0), height: 0.0 }
+
+test "trumpets forty yards behind the drums are 107 milliseconds late, at any tempo" {
+  tempos = [TempoChange { count: 0, per_minute: each(60.0, 180.0) }]
+  show =
+    Show.new([player(:trumpet), player(:snare)], [formation(0, [(0.0, 40.0), (0.0, 0.0)])], tempos)
+  chords =
+    show.chords([Note { performer: 0, count: 8.0 }, Note { performer: 1, count: 8.0 }], front_row)
+  expect chords.size == 1 and chords[0].spread.is_near(0.1066, 1e-4)
+  expect chords[0].sections.map(delay => (delay.section, delay.earliest))
+    == [("snare", 0.0), ("trumpet", chords[0].spread)]
+}
+
+test "a note leaves from where its performer is as it's played" {
+  formations = [formation(0, [(0.0, 0.0)]), formation(16, [(0.0, 16.0)])]
+  tempos = steady[..] + [TempoChange { count: 4, per_minute: 60.0 }]
+  show = Show.new([player(:flute)], formations, tempos)
+  (count, played, yards) = each((0.0, 0.0, 10.0), (6.5, 4.5, 16.5), (20.0, 18.0, 26.0))
+  for arrival in show.arrivals([Note { performer: 0, count }], front_row) {
+    expect arrival.played == played and arrival.heard.is_near(played + yards / 375.344, 1e-6)
+  }
+}
+
+test "a note needs a performer, and a listener needs a place" {
+  show = Show.new([player(:flute)], [formation(0, [(0.0, 0.0)])], steady)
+  notes = [Note { performer: 0, count: 0.0 }, Note { performer: 1, count: 0.0 }]
+  expect show.chords(notes, front_row) fails :note_without_performer(1)
+  expect show.chords([], Listener {
+    ..front_row,
+    point: point(F64.nan(), 0.0),
+  }) fails :listener_out_of_range
+
+  expect show.chords([], front_row) == []
+}
+
 // The tests below generate whole shows, and check them against nothing but closely spaced
 // positions.
 

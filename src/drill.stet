@@ -50,17 +50,20 @@ fn check_formations(formations: [Formation]) fails Problem {
   }
 }
 
-// Returns where each performer is. After the last formation, everyone stays in it.
-pub fn Drill.positions(self, count: F64) -> List<Point> {
+// Returns where a performer is. After the last formation, everyone stays in it.
+pub fn Drill.position(self, who: Size, count: F64) -> Point {
   require count >= 0.0
 
   next = @formations.partition_point(formation => F64(formation.count) <= count)
   from = @formations[next - 1]
-  if next == @formations.size or F64(from.count) == count { return from.spots }
+  if next == @formations.size or F64(from.count) == count { return from.spots[who] }
 
-  to = @formations[next]
-  fraction = (count - F64(from.count)) / F64(to.count - from.count)
-  @moves[next - 1].map(leg => leg.at(fraction))
+  fraction = (count - F64(from.count)) / F64(@formations[next].count - from.count)
+  @moves[next - 1][who].at(fraction)
+}
+
+pub fn Drill.positions(self, count: F64) -> List<Point> {
+  List.filled_by(@band_size(), who => @position(who, count))
 }
 
 pub fn Drill.band_size(self) -> Size { @formations[0].spots.size }

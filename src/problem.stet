@@ -10,6 +10,8 @@ pub type Problem =
   | route_into_opening
   | bad_route(formation: Size, fault: RouteFault)
   | bad_path
+  | listener_out_of_range
+  | note_without_performer(note: Size)
 
 pub Problem is Shown {
   fn text(self) -> Text {
@@ -27,6 +29,8 @@ pub Problem is Shown {
         "the opening formation can't have routes, since nothing comes before it"
       :bad_route(formation, fault) => "on the way to formation {formation}, {fault}"
       :bad_path => "a path needs at least one point, and all of them in range"
+      :listener_out_of_range => "the listener's point is out of range"
+      :note_without_performer(note) => "note {note} is for a performer who isn't in the band"
     }
   }
 }

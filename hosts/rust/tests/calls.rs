@@ -82,3 +82,14 @@ fn two_who_trade_places_collide_between_counts() {
     assert_eq!((found[0].performers, found[0].first_count, found[0].last_count), ((0, 1), 2, 2));
     assert!((found[0].closest_count - 1.5).abs() < 1e-9);
 }
+
+#[test]
+fn a_chord_is_spread_by_the_distance_between_its_players() {
+    let show = show_of(&[formation(0, &[(0.0, 40.0), (0.0, 0.0)])]).unwrap();
+    let notes = [0, 1].map(|performer| Note { performer, count: 4.0 });
+    let seat = Listener::with_defaults(Point { x: 0.0, y: -10.0 }, 0.0);
+    let arrivals = show.arrivals(&notes, &seat).unwrap();
+    let chords = show.chords(&notes, &seat).unwrap();
+    assert_eq!(chords[0].spread, arrivals[0].heard - arrivals[1].heard);
+    assert_eq!((chords[0].spread * 1000.0).round(), 107.0);
+}

@@ -9,6 +9,7 @@ import ./src/roster { Performer }
 import ./src/sound { Arrival, Chord, Listener, Note, chords_of }
 import ./src/strides { LongStride, find_long_strides }
 import ./src/tempo { TempoChange, TempoMap }
+import ./src/trouble { Tolerances, TroublesomeCount, gather_troubles }
 import ./src/units { Count, Seconds }
 
 // A show that has been checked. It never changes, so make a new one after each edit.
@@ -68,6 +69,22 @@ export fn Show.arrivals(self, notes: [Note], listener: Listener) -> List<Arrival
 // Returns a chord for each count on which notes begin, in order, with how late each section sounds.
 export fn Show.chords(self, notes: [Note], listener: Listener) -> List<Chord> fails Problem {
   chords_of(@arrivals(notes, listener), @performers)
+}
+
+// Returns each count that has a long stride, a near collision or a ragged chord, in order.
+export fn Show.troublesome_counts(
+  self,
+  notes: [Note],
+  listener: Listener,
+  tolerances: Tolerances,
+) -> List<TroublesomeCount> fails Problem {
+  chords = @chords(notes, listener)
+  gather_troubles(
+    @long_strides(),
+    @near_collisions(tolerances.clearance),
+    chords,
+    tolerances.spread,
+  )
 }
 
 // Returns the line that a route through `points` is marched on, so that an editor can draw it.

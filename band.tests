@@ -44,6 +44,34 @@ test "a note needs a performer, and a listener needs a place" {
   expect show.chords([], front_row) == []
 }
 
+test "troublesome counts gather every kind of trouble, and leave out the clean counts" {
+  formations = [
+    formation(0, [(0.0, 0.0), (2.0, 0.0), (0.0, 30.0)]),
+    formation(3, [(2.0, 0.0), (0.0, 0.0), (0.0, 30.0)]),
+    formation(4, [(3.0, 0.0), (0.0, 0.0), (0.0, 30.0)]),
+  ]
+
+  show = Show.new([player(:snare), player(:flute), player(:trumpet)], formations, steady)
+  notes = [(0, 0.0), (1, 0.0), (1, 2.75), (2, 2.75), (1, 9.0), (2, 9.0 - 1e-12)].map(
+    ((performer, count)) => Note { performer, count }
+  )
+  [_, early, late] = show.chords(notes, front_row) else panic("there are three chords")
+  crossing = trouble.Trouble.near_collision(0, 1)
+  expect show.troublesome_counts(notes, front_row, Tolerances {}) == [
+    TroublesomeCount { count: 1, troubles: [crossing] },
+    TroublesomeCount { count: 2, troubles: [crossing, :ragged_chord(2.75, early.spread)] },
+    TroublesomeCount { count: 3, troubles: [crossing] },
+    TroublesomeCount { count: 4, troubles: [:long_stride(0)] },
+    TroublesomeCount { count: 9, troubles: [:ragged_chord(late.count, late.spread)] },
+  ]
+
+  lenient = Tolerances { clearance: 0.5, spread: late.spread }
+  expect show.troublesome_counts(notes, front_row, lenient) == [
+    TroublesomeCount { count: 2, troubles: [crossing] },
+    TroublesomeCount { count: 4, troubles: [:long_stride(0)] },
+  ]
+}
+
 // The tests below generate whole shows, and check them against nothing but closely spaced
 // positions.
 

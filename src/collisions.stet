@@ -45,7 +45,7 @@ fn NearCollision.continue_with(edit self, later: NearCollision) {
 }
 
 // Returns the near collisions during the step that lands on `count`, in order of their performers.
-pub fn near_collisions_on(drill: Drill, count: Int, clearance: Clearance) -> List<NearCollision> {
+fn near_collisions_on(drill: Drill, count: Int, clearance: Clearance) -> List<NearCollision> {
   steps = List.filled_by(drill.band_size(), who => drill.step(who, count))
   var found = List<NearCollision>()
   for (first, second) in pairs_within_reach(steps, clearance) {

@@ -1,6 +1,11 @@
 #!/bin/sh
-# Builds the crate, and runs the Rust caller's tests. It runs in the package's folder.
+# Builds the crate, and runs the Rust caller and its tests. It runs in the package's folder.
 set -eu
 
 stet build --lib rust band.stet -o dist/rust
 cargo test --offline --quiet --release --manifest-path hosts/rust/Cargo.toml
+
+report=$(cargo run --offline --quiet --release --manifest-path hosts/rust/Cargo.toml)
+for line in 'trumpets 105 to 105 ms late' '16  tubas #10 is too close to tubas #11' '33  tubas #11 oversteps'; do
+  echo "$report" | grep -qF "$line" || { echo "the demo didn't print: $line"; exit 1; }
+done

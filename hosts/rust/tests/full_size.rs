@@ -1,0 +1,91 @@
+//! Runs a show that's larger than any high school's: 400 performers, 1,600 counts and a note from
+//! everyone on each half count. Add `--nocapture` to see the times.
+
+use std::time::Instant;
+use stet_band::*;
+
+const SIDE: usize = 20;
+const MOVES: i64 = 100;
+const COUNTS_PER_MOVE: i64 = 16;
+
+/// A performer's spot in a block that's been turned about its center.
+fn spot(who: usize, angle: f64) -> Point {
+    let [x, y] = [who % SIDE, who / SIDE].map(|place| 2.0 * place as f64 - 19.0);
+    Point { x: x * angle.cos() - y * angle.sin(), y: x * angle.sin() + y * angle.cos() }
+}
+
+/// The block keeps turning, with everyone on a curve of their own.
+fn formation(index: i64) -> Formation {
+    let angle = 0.4 * index as f64;
+    let everyone = 0..SIDE * SIDE;
+    let curve = |who| Route::with_defaults(who, vec![spot(who, angle - 0.2)], Shape::Curved);
+    Formation {
+        count: index * COUNTS_PER_MOVE,
+        spots: everyone.clone().map(|who| spot(who, angle)).collect(),
+        routes: if index == 0 { vec![] } else { everyone.map(curve).collect() },
+    }
+}
+
+fn timed<T>(name: &str, work: impl FnOnce() -> T) -> T {
+    let start = Instant::now();
+    let result = work();
+    println!("{name}: {:?}", start.elapsed());
+    result
+}
+
+#[test]
+fn a_large_show_is_checked_in_full() {
+    let mut band = vec![Performer::with_defaults("brass".into(), Instrument::Trumpet); SIDE * SIDE];
+    band[0].instrument = Instrument::FrontEnsemble;
+    let formations: Vec<Formation> = (0..=MOVES).map(formation).collect();
+    let tempos = [TempoChange::with_defaults(0, 144.0)];
+    let counts = (MOVES * COUNTS_PER_MOVE) as usize;
+    let notes: Vec<Note> = (0..2 * counts)
+        .flat_map(|half| {
+            (0..band.len()).map(move |performer| Note { performer, count: half as f64 / 2.0 })
+        })
+        .collect();
+    let seat = Listener::with_defaults(Point { x: 0.0, y: -50.0 }, 10.0);
+
+    let show = timed("new", || Show::new(&band, &formations, &tempos).unwrap());
+    assert_eq!(timed("positions", || show.positions(801.5).unwrap()).len(), band.len());
+
+    // Only the performer who can't move at all oversteps.
+    let strides = timed("long_strides", || show.long_strides().unwrap());
+    assert!(strides.len() == counts && strides.iter().all(|stride| stride.performer == 0));
+
+    // Neighbors are two yards apart throughout.
+    assert_eq!(timed("near_collisions", || show.near_collisions(1.9).unwrap()), []);
+    assert_eq!(show.near_collisions(2.1).unwrap().len(), 2 * SIDE * (SIDE - 1));
+
+    assert_eq!(timed("chords", || show.chords(&notes, &seat).unwrap()).len(), 2 * counts);
+    let tolerances = Tolerances::with_defaults();
+    let troubles = timed("troublesome_counts", || {
+        show.troublesome_counts(&notes, &seat, &tolerances).unwrap()
+    });
+    assert_eq!(troubles.len(), counts + 1);
+}
+
+#[test]
+fn the_whole_band_can_follow_one_leader_around_a_circle() {
+    let size = SIDE * SIDE;
+    let on_circle = |place: usize| {
+        let angle = place as f64 / 100.0;
+        Point { x: 150.0 * angle.cos(), y: 150.0 * angle.sin() }
+    };
+    let spots = |moved: usize| (0..size).rev().map(|place| on_circle(place + moved)).collect();
+    let via = (size..size + 499).map(on_circle).collect();
+    let file = Route { leader: 0, followers: (1..size).collect(), via, shape: Shape::Curved };
+    let formations = [
+        Formation::with_defaults(0, spots(0)),
+        Formation { count: 1000, spots: spots(500), routes: vec![file] },
+    ];
+    let band = vec![Performer::with_defaults("tubas".into(), Instrument::Sousaphone); size];
+
+    let show = Show::new(&band, &formations, &[TempoChange::with_defaults(0, 120.0)]).unwrap();
+    assert_eq!(show.long_strides().unwrap(), []);
+    assert_eq!(show.near_collisions(1.4).unwrap(), []);
+    for (here, expected) in show.positions(500.0).unwrap().iter().zip::<Vec<Point>>(spots(250)) {
+        assert!((here.x - expected.x).hypot(here.y - expected.y) < 0.01);
+    }
+}

@@ -19,6 +19,9 @@ pub type Show { performers: List<Performer>, drill: Drill, tempo: TempoMap }
 // each have to begin on count 0, and be in order of their counts.
 export fn Show.new(performers: [Performer], formations: [Formation], tempos: [TempoChange]) -> Show
     fails Problem {
+  claim if succeeds { identical(result.drill.formations[..], formations) }
+  claim if succeeds { identical(result.performers[..], performers) }
+
   drill = Drill.new(formations)
   if drill.band_size() != performers.size {
     fail :wrong_band_size(performers.size, drill.band_size())
@@ -35,7 +38,14 @@ export fn Show.count_at(self, seconds: Seconds) -> F64 { @tempo.count_at(seconds
 
 // Returns where each performer is on a count, or between two. After the last formation, everyone
 // stays in it.
-export fn Show.positions(self, count: Count) -> List<Point> { @drill.positions(count) }
+export fn Show.positions(self, count: Count) -> List<Point> {
+  // On a formation's count, everyone is exactly on their written spot.
+  claim every formation in @drill.formations {
+    if count == F64(formation.count) { identical(result, formation.spots) }
+  }
+
+  @drill.positions(count)
+}
 
 // Returns where each performer is `seconds` after count 0, for drawing a frame of playback.
 export fn Show.positions_at_seconds(self, seconds: Seconds) -> List<Point> {

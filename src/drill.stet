@@ -20,8 +20,19 @@ pub type Drill {
   // `moves[i]` has each performer's leg from formation i to the next.
   moves: List<List<Leg>>,
 }
+  claim is_well_formed(@formations)
+
+// The formations begin on count 0, are in order, and are all for the same band.
+pub spec fn is_well_formed(formations: [Formation]) -> Bool {
+  formations.size > 0 and formations[0].count == 0 and every i in 0..formations.size {
+    formations[i].spots.size == formations[0].spots.size
+      and every earlier in 0..i { formations[earlier].count < formations[i].count }
+  }
+}
 
 pub fn Drill.new(formations: [Formation]) -> Drill fails Problem {
+  claim if succeeds { identical(result.formations[..], formations) }
+
   check_formations(formations)
 
   var moves = List<List<Leg>>()
@@ -35,6 +46,8 @@ pub fn Drill.new(formations: [Formation]) -> Drill fails Problem {
 }
 
 fn check_formations(formations: [Formation]) fails Problem {
+  claim if succeeds { is_well_formed(formations) }
+
   if formations.is_empty() or formations[0].count != 0 { fail :no_opening_formation }
   if not formations[0].routes.is_empty() { fail :route_into_opening }
 
@@ -52,7 +65,11 @@ fn check_formations(formations: [Formation]) fails Problem {
 
 // Returns where a performer is. After the last formation, everyone stays in it.
 pub fn Drill.position(self, who: Size, count: F64) -> Point {
-  require count >= 0.0
+  require count >= 0.0, who < @band_size()
+
+  claim every formation in @formations {
+    if count == F64(formation.count) { identical(result, formation.spots[who]) }
+  }
 
   next = @formations.partition_point(formation => F64(formation.count) <= count)
   from = @formations[next - 1]

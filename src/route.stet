@@ -34,6 +34,15 @@ fn Span.is_behind(self, ahead: Span) -> Bool {
   @start + rounding <= ahead.start and @end + rounding <= ahead.end
 }
 
+// A follower who is behind at both ends of a move is behind at every moment of it.
+pub proof fn follower_never_passes(follower: Span, ahead: Span, fraction: F64) {
+  require follower.is_behind(ahead), 0.0 <= fraction <= 1.0
+  require 0.0 <= follower.start <= 1e6, 0.0 <= follower.end <= 1e6
+  require 0.0 <= ahead.start <= 1e6, 0.0 <= ahead.end <= 1e6
+
+  claim follower.along(fraction) < ahead.along(fraction)
+}
+
 // One performer's march between two formations, at an even pace.
 pub type Leg {
   path: Frozen<Path>,
@@ -70,18 +79,80 @@ pub fn Leg.step(self, from: F64, to: F64) -> Step {
 pub fn plan_legs(from: [Point], to: [Point], routes: [Route]) -> List<Leg> fails RouteFault {
   require from.size == to.size
 
-  check_routes(routes, from.size)
+  claim if succeeds {
+    result.size == from.size and every route in routes { is_in_file(route.file(), result) }
+  }
+
   var legs = List.filled_by(from.size, who => straight_leg(from[who], to[who]))
-  for route in routes {
-    file = route.file()
-    starts = file.reversed().map(who => from[who])
-    path = Frozen.of(Path.through(starts + route.via + [to[route.leader]], route.shape))
-    for place, span in spans_along(path, file, to) {
-      legs[file[place]] = Leg.new(path, span, to[file[place]])
+  var has_route = List.filled(from.size, false)
+  for index, route in routes {
+    invariant legs.size == from.size and has_route.size == from.size
+    invariant every done in routes[..index] { is_in_file(done.file(), legs) }
+    invariant every done in routes[..index] {
+      every who in done.file() { has_route[who] }
     }
+
+    if not route.via.all(point => point.is_in_range()) { fail :point_out_of_range(route.leader) }
+    enlist(route.file(), edit has_route)
+    plan_route(route, from, to, edit legs)
   }
 
   legs
+}
+
+// Records that these performers have a route, which none of them may have already.
+fn enlist(file: [Size], edit has_route: [Bool]) fails RouteFault {
+  claim if succeeds {
+    has_no_repeats(file) and every who in file { who < has_route.size and not (old has_route)[who] }
+  }
+
+  claim if succeeds {
+    every who in 0..has_route.size { has_route[who] == ((old has_route)[who] or file.has(who)) }
+  }
+
+  for who in file {
+    if who >= has_route.size { fail :unknown_performer(who) }
+    if has_route[who] { fail :routed_twice(who) }
+    has_route[who] = true
+  }
+}
+
+// Sets the legs of those who take the route.
+fn plan_route(route: Route, from: [Point], to: [Point], edit legs: [Leg]) fails RouteFault {
+  proved require has_no_repeats(route.file())
+
+  claim if succeeds { is_in_file(route.file(), legs) }
+  claim every who in 0..legs.size {
+    route.file().has(who) or identical(legs[who], (old legs)[who])
+  }
+
+  file = route.file()
+  starts = file.reversed().map(who => from[who])
+  path = Frozen.of(Path.through(starts + route.via + [to[route.leader]], route.shape))
+  spans = spans_along(path, file, to)
+  for place, who in file {
+    invariant every done in 0..place {
+      file[done] < legs.size
+        and identical(legs[file[done]].path, path)
+        and identical(legs[file[done]].span, spans[done])
+    }
+
+    legs[who] = Leg.new(path, spans[place], to[who])
+  }
+}
+
+spec fn has_no_repeats(file: [Size]) -> Bool {
+  every place in 0..file.size {
+    every earlier in 0..place { file[earlier] != file[place] }
+  }
+}
+
+// Each performer in the file is on the same path as the one in front, and starts and ends behind.
+spec fn is_in_file(file: [Size], legs: [Leg]) -> Bool {
+  (every who in file { who < legs.size }) and every place in 1..file.size {
+    identical(legs[file[place]].path, legs[file[place - 1]].path)
+      and legs[file[place]].span.is_behind(legs[file[place - 1]].span)
+  }
 }
 
 fn straight_leg(from: Point, to: Point) -> Leg {
@@ -92,22 +163,14 @@ fn straight_leg(from: Point, to: Point) -> Leg {
 // Returns everyone who takes the route, from front to back.
 fn Route.file(self) -> List<Size> { [@leader] + @followers }
 
-fn check_routes(routes: [Route], band_size: Size) fails RouteFault {
-  var has_route = List.filled(band_size, false)
-  for route in routes {
-    for who in route.file() {
-      if who >= band_size { fail :unknown_performer(who) }
-      if has_route[who] { fail :routed_twice(who) }
-      has_route[who] = true
-    }
-
-    if not route.via.all(point => point.is_in_range()) { fail :point_out_of_range(route.leader) }
-  }
-}
-
 // Returns the span of each performer in a file, from front to back. The path's first marks are
 // where they start, from back to front.
 fn spans_along(path: Path, file: [Size], to: [Point]) -> List<Span> fails RouteFault {
+  claim if succeeds {
+    result.size == file.size
+      and every place in 1..file.size { result[place].is_behind(result[place - 1]) }
+  }
+
   var spans: List<Span> = [Span { start: path.marks[file.size - 1], end: path.length() }]
   for place in 1..file.size {
     (who, ahead) = (file[place], spans[place - 1])

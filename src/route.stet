@@ -86,7 +86,6 @@ pub fn plan_legs(from: [Point], to: [Point], routes: [Route]) -> List<Leg> fails
   var legs = List.filled_by(from.size, who => straight_leg(from[who], to[who]))
   var has_route = List.filled(from.size, false)
   for index, route in routes {
-    invariant legs.size == from.size and has_route.size == from.size
     invariant every done in routes[..index] { is_in_file(done.file(), legs) }
     invariant every done in routes[..index] {
       every who in done.file() { has_route[who] }

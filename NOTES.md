@@ -19,3 +19,23 @@
 5. A note is heard as long after it's played as sound takes from where its player then stands, and a
    chord's spread leaves out none of its notes.
 6. A show that can't be marched as written is refused with the reason, and never quietly changed.
+
+## Other rules
+- A step belongs to the count that it lands on, so count 5 covers the movement from 4 to 5. A chord
+  between two counts is listed under the earlier one, as a musician would name it.
+- A stride is the distance along the route during one count, so a corner doesn't shorten it.
+- A stride, an interval or a spread that's exactly at its limit is allowed.
+- Clearance is from center to center, and is the same for every instrument.
+- After the last formation the band stands still and may play on. Collisions are listed only up to
+  that formation's count.
+- A curve is a centripetal Catmull-Rom spline, marched as short lines within 0.005 yards of it.
+- Followers each keep an even pace, so their gaps may open or close. None may go backward along the
+  path, or start or end level with the one in front.
+- If the path passes a follower's spot more than once, they stop on the last pass that's behind the
+  one in front. If the spot is slightly off the path, they drift to it evenly over the move.
+- Tempo changes and formations fall on whole counts. A gradual change adds the same tempo on each count.
+- Notes that begin within a millionth of a count are one chord. A section's lateness is measured from
+  the first note of the chord to be heard.
+- Sound goes straight through still, dry air. Wind, echoes, loudness and facing are left out.
+- To keep rounding errors small, coordinates are within 10,000 yards of the origin, counts are at most
+  a million, and a tempo is from 1 to 10,000 counts a minute.

@@ -33,6 +33,8 @@
   path, or start or end level with the one in front.
 - If the path passes a follower's spot more than once, they stop on the last pass that's behind the
   one in front. If the spot is slightly off the path, they drift to it evenly over the move.
+- That drift counts toward the order. The show is refused if it would take a follower backward, or
+  level with the one in front, in any direction that the path heads along the part that they march.
 - Tempo changes and formations fall on whole counts. A gradual change adds the same tempo on each count.
 - Notes that begin within a millionth of a count are one chord. A section's lateness is measured from
   the first note of the chord to be heard.

@@ -40,6 +40,23 @@ pub fn Path.point_at(self, along: F64) -> Point {
   from.point.toward(to.point, (along - from.along) / (to.along - from.along))
 }
 
+// Returns each way that the path heads from the distance `low` to `high`.
+pub fn Path.headings(self, low: F64, high: F64) -> List<Point> {
+  var headings: List<Point> = [@heading_at(low), @heading_at(high)]
+  for index in @corner_after(low)..@corners.size {
+    from = @corners[index - 1]
+    if from.along >= high { break }
+    headings.push(from.point.heading_to(@corners[index].point))
+  }
+
+  headings
+}
+
+// It looks a little way to each side, so on a corner the heading is halfway through the turn.
+fn Path.heading_at(self, along: F64) -> Point {
+  @point_at(max(along - 1e-4, 0.0)).heading_to(@point_at(along + 1e-4))
+}
+
 // Finds the last time that the path comes within `tolerance` of `spot`, between the distances `low`
 // and `high`, and returns the distance along it at which it's then nearest.
 pub fn Path.last_pass(self, spot: Point, tolerance: F64, low: F64, high: F64) -> F64? {

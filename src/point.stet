@@ -13,6 +13,12 @@ pub fn Point.length(self) -> F64 { @dot(self).sqrt() }
 
 pub fn Point.distance_to(self, other: Point) -> F64 { (other - self).length() }
 
+// Returns one yard toward `other`, or no distance if that's too near to have a direction.
+pub fn Point.heading_to(self, other: Point) -> Point {
+  distance = @distance_to(other)
+  if distance > 1e-9 { (other - self) / distance } else { Point { x: 0.0, y: 0.0 } }
+}
+
 // Returns the point that's `fraction` of the way to `other`.
 pub fn Point.toward(self, other: Point, fraction: F64) -> Point { self + (other - self) * fraction }
 

@@ -61,6 +61,23 @@ pub fn Leg.at(self, fraction: F64) -> Point {
   @path.point_at(@span.along(fraction)) + @drift * fraction
 }
 
+// Returns the span with the drift added, as it counts where the path has this heading. A drift
+// that's sideways at the spot may be forward or backward before a turn.
+fn Leg.progress(self, heading: Point) -> Span {
+  Span { start: @span.start, end: @span.end + @drift.dot(heading) }
+}
+
+fn Leg.stays_behind(self, ahead: Leg) -> Bool {
+  headings = @path.headings(@span.start, ahead.span.end)
+  @span.is_behind(ahead.span)
+    and headings.all(heading => @progress(heading).is_behind(ahead.progress(heading)))
+}
+
+fn Leg.never_backs_up(self) -> Bool {
+  headings = @path.headings(@span.start, @span.end)
+  headings.all(heading => @progress(heading).end >= @span.start - rounding)
+}
+
 // Returns the movement between two fractions of the move, with every corner that's turned.
 pub fn Leg.step(self, from: F64, to: F64) -> Step {
   (low, high) = (@span.along(from), @span.along(to))
@@ -128,15 +145,13 @@ fn plan_route(route: Route, from: [Point], to: [Point], edit legs: [Leg]) fails 
   file = route.file()
   starts = file.reversed().map(who => from[who])
   path = Frozen.of(Path.through(starts + route.via + [to[route.leader]], route.shape))
-  spans = spans_along(path, file, to)
+  planned = legs_along(path, file, to)
   for place, who in file {
     invariant every done in 0..place {
-      file[done] < legs.size
-        and identical(legs[file[done]].path, path)
-        and identical(legs[file[done]].span, spans[done])
+      file[done] < legs.size and identical(legs[file[done]], planned[done])
     }
 
-    legs[who] = Leg.new(path, spans[place], to[who])
+    legs[who] = planned[place]
   }
 }
 
@@ -146,12 +161,24 @@ spec fn has_no_repeats(file: [Size]) -> Bool {
   }
 }
 
-// Each performer in the file is on the same path as the one in front, and starts and ends behind.
+// Each performer in the file follows the one in front.
 spec fn is_in_file(file: [Size], legs: [Leg]) -> Bool {
-  (every who in file { who < legs.size }) and every place in 1..file.size {
-    identical(legs[file[place]].path, legs[file[place - 1]].path)
-      and legs[file[place]].span.is_behind(legs[file[place - 1]].span)
-  }
+  (every who in file { who < legs.size })
+    and every place in 1..file.size { follows(legs[file[place]], legs[file[place - 1]]) }
+}
+
+// The follower is on the same path, and starts and ends behind on it. That's still so with their
+// drifts added, whichever way the path heads under them, and no drift takes the follower backward.
+spec fn follows(follower: Leg, ahead: Leg) -> Bool {
+  (path, span) = (follower.path, follower.span)
+  identical(path, ahead.path)
+    and span.is_behind(ahead.span)
+    and (every heading in path.headings(span.start, ahead.span.end) {
+      follower.progress(heading).is_behind(ahead.progress(heading))
+    })
+    and every heading in path.headings(span.start, span.end) {
+      follower.progress(heading).end >= span.start - 1e-6
+    }
 }
 
 fn straight_leg(from: Point, to: Point) -> Leg {
@@ -162,27 +189,31 @@ fn straight_leg(from: Point, to: Point) -> Leg {
 // Returns everyone who takes the route, from front to back.
 fn Route.file(self) -> List<Size> { [@leader] + @followers }
 
-// Returns the span of each performer in a file, from front to back. The path's first marks are
-// where they start, from back to front.
-fn spans_along(path: Path, file: [Size], to: [Point]) -> List<Span> fails RouteFault {
+// Returns the leg of each performer in a file, from front to back. The path's first marks are where
+// they start, from back to front.
+fn legs_along(path: Frozen<Path>, file: [Size], to: [Point]) -> List<Leg> fails RouteFault {
   claim if succeeds {
     result.size == file.size
-      and every place in 1..file.size { result[place].is_behind(result[place - 1]) }
+      and every place in 1..file.size { follows(result[place], result[place - 1]) }
   }
 
-  var spans: List<Span> = [Span { start: path.marks[file.size - 1], end: path.length() }]
+  lead = Span { start: path.marks[file.size - 1], end: path.length() }
+  var legs: List<Leg> = [Leg.new(path, lead, to[file[0]])]
   for place in 1..file.size {
-    (who, ahead) = (file[place], spans[place - 1])
+    invariant legs.size == place and every done in 1..place { follows(legs[done], legs[done - 1]) }
+
+    (who, ahead) = (file[place], legs[place - 1])
     start = path.marks[file.size - 1 - place]
-    end = path.last_pass(to[who], path_tolerance, start, ahead.end) else {
+    end = path.last_pass(to[who], path_tolerance, start, ahead.span.end) else {
       is_on_path = path.last_pass(to[who], path_tolerance, 0.0, path.length()) is not none
       fail if is_on_path { :out_of_order(who) } else { :off_path(who) }
     }
 
-    span = Span { start, end }
-    if not span.is_behind(ahead) { fail :out_of_order(who) }
-    spans.push(span)
+    leg = Leg.new(path, Span { start, end }, to[who])
+    if not (leg.stays_behind(ahead) and leg.never_backs_up()) { fail :out_of_order(who) }
+    prove follows(leg, ahead)
+    legs.push(leg)
   }
 
-  spans
+  legs
 }

@@ -58,6 +58,48 @@ test "a follower can't pass, draw level or go backward" {
   expect follow([], [(9.0, 0.0), (1.0, 0.0), (0.0, 0.0)]) fails :out_of_order(1)
 }
 
+test "a follower can't drift backward, whether or not the next one would pass them" {
+  last = each(1.95, 0.0)
+  expect follow([], [(4.0, 0.0), (1.86, 0.0), (last, 0.0)], each(Shape.all)) fails :out_of_order(1)
+}
+
+test "the last follower can't drift backward off the start of the path" {
+  expect follow([], [(4.0, 0.0), (2.0, 0.0), (each(-0.14, -0.001), 0.0)]) fails :out_of_order(2)
+}
+
+test "a follower who holds can drift sideways" {
+  ends = [(4.0, 0.0), (2.0, each(0.15, -0.15)), (0.0, each(0.15, -0.15))]
+  expect are_at(follow([], ends), 1.0, ends)
+}
+
+test "a follower who holds on a corner can drift across it, but not back along either side" {
+  bent = points([(2.0, 2.0), (2.0, 0.0), (0.0, 0.0)])
+  routes = [Route { leader: 0, followers: [1, 2], via: [], shape: each(Shape.all) }]
+  across = each(point(2.1, -0.1), point(1.9, 0.1))
+  expect is_near(plan_legs(bent, [bent[0], across, bent[2]], routes)[1].at(1.0), across)
+
+  back = each(point(1.86, 0.01), point(2.0, -0.14))
+  expect plan_legs(bent, [bent[0], back, bent[2]], routes) fails :out_of_order(1)
+}
+
+test "a follower can't cut a corner to a spot that's ahead of the one in front" {
+  // (5.99, 0.15) is within a quarter step of the path before the corner.
+  ahead = each((6.0, 0.0), (6.0, 0.05))
+  expect follow([(6.0, 0.0)], [(6.0, 4.0), ahead, (5.99, 0.15)]) fails :out_of_order(2)
+}
+
+test "a drift that's sideways at the spot can't take a follower past before the turn" {
+  close = points([(0.05, 0.0), (0.0, 0.0)])
+  routes = [Route { leader: 0, followers: [1], via: [point(9.0, 0.0)], shape: :straight }]
+  expect plan_legs(close, points([(9.0, 1.05), (9.15, 1.0)]), routes) fails :out_of_order(1)
+  expect plan_legs(close, points([(9.0, 1.05), (8.85, 1.0)]), routes) succeeds
+}
+
+test "followers on a straight path can end close together on either side of it" {
+  ends = [(8.0, 0.0), (6.0, 0.15), (5.99, -0.15)]
+  expect are_at(follow([], ends), 1.0, ends)
+}
+
 test "followers have to be in the band, and in one route each" {
   plain = Route { leader: 0, via: [], shape: :straight }
   expect plan_legs(line, line, [Route { ..plain, followers: [3] }]) fails :unknown_performer(3)

@@ -82,7 +82,8 @@ fn the_whole_band_can_follow_one_leader_around_a_circle() {
     ];
     let band = vec![Performer::with_defaults("tubas".into(), Instrument::Sousaphone); size];
 
-    let show = Show::new(&band, &formations, &[TempoChange::with_defaults(0, 120.0)]).unwrap();
+    let tempos = [TempoChange::with_defaults(0, 120.0)];
+    let show = timed("new, in one file", || Show::new(&band, &formations, &tempos).unwrap());
     assert_eq!(show.long_strides().unwrap(), []);
     assert_eq!(show.near_collisions(1.4).unwrap(), []);
     for (here, expected) in show.positions(500.0).unwrap().iter().zip::<Vec<Point>>(spots(250)) {

@@ -78,27 +78,33 @@ test "troublesome counts gather every kind of trouble, and leave out the clean c
 type Spot = (Cell, Cell)
 type Counts = Int where 1 <= it <= 4
 
-// One move for a band of four. `follows` asks for performer 1 to follow performer 0.
-data Move { counts: Counts, spots: [Spot; 4], vias: [[Spot; 2]?; 4], shape: Shape, follows: Bool }
+const largest_band = 16
+type BandSize = Int where 2 <= it <= largest_band
 
-fn write_formations(opening: [Spot; 4], moves: [Move]) -> List<Formation> {
+// One performer's part in a move. Unless `place` is 0, they ask to follow the performer before
+// them.
+data Part { spot: Spot, via: [Spot; 2]?, shape: Shape, place: Cell }
+data Move { counts: Counts, parts: [Part; largest_band], longest_file: FileSize }
+type FileSize = Int where 1 <= it <= largest_band
+
+fn write_formations(opening: [Spot], moves: [Move]) -> List<Formation> {
   var formations: List<Formation> = [Formation { count: 0, spots: on_grid(opening) }]
   for move in moves {
     before = formations[formations.size - 1]
-    var spots = on_grid(move.spots), routes = List<Route>()
-    for leader, cells in move.vias {
-      if cells is some(via) {
-        routes.push(Route { leader, via: on_grid(via), shape: move.shape })
-      }
-    }
+    parts = move.parts[..opening.size]
+    var spots = on_grid(parts.map(part => part.spot)), routes = List<Route>()
+    for file in files_of(before.spots, move) {
+      (leader, followers) = (file[0], file[1..])
+      var via = if parts[leader].via is some(cells) { on_grid(cells) } else { List<Point>() }
 
-    // The follower ends just off the path, near its second turn, if that keeps the two in order.
-    if move.follows and move.vias[0] is some(via) and move.vias[1] is none {
-      turn = on_grid(via)[1]
-      if before.spots[0] != before.spots[1] and turn != spots[0] {
-        routes[0].followers = [1]
-        spots[1] = turn + point(0.03, -0.02)
+      // The path turns beside each follower's spot, so that they end just off it.
+      for who in reverse followers {
+        via.push(spots[who])
+        spots[who] += point(0.03, -0.02) * F64(parts[who].place)
       }
+
+      if via.is_empty() { continue }
+      routes.push(Route { leader, followers, via, shape: parts[leader].shape })
     }
 
     formations.push(Formation { count: before.count + move.counts, spots, routes })
@@ -107,12 +113,33 @@ fn write_formations(opening: [Spot; 4], moves: [Move]) -> List<Formation> {
   formations
 }
 
+// Splits the band into files. Nobody follows a performer whose cell they start or end in.
+fn files_of(starts: [Point], move: Move) -> List<List<Size>> {
+  var files: List<List<Size>> = [[0]]
+  for who in 1..starts.size {
+    edit file = files[files.size - 1]
+    has_room =
+      apart(starts[who], starts[who - 1]) > 0.5 and move.parts[who].spot != move.parts[who - 1].spot
+    if move.parts[who].place != 0 and has_room and file.size < move.longest_file {
+      file.push(who)
+    } else {
+      files.push([who])
+    }
+  }
+
+  files
+}
+
 const quartet = [
   player(:trumpet),
   player(:sousaphone),
   player(:color_guard),
   player(:front_ensemble),
 ]
+
+const quartet_limits = [1.0, 5.0 / 6.0, 1.25, 0.0]
+
+fn band_of(size: BandSize) -> List<Performer> { List.filled_by(size, who => quartet[who % 4]) }
 
 const frames_per_count = 200
 
@@ -130,19 +157,37 @@ fn hops(frames: [List<Point>], who: Int) -> List<F64> {
   List.filled_by(frames_per_count, frame => apart(frames[frame][who], frames[frame + 1][who]))
 }
 
+// Returns how many of the editor's points a performer may turn at, in the move that has `count`.
+fn turns(formations: [Formation], who: Size, count: Int) -> Int {
+  next = formations.first_where(each => each.count >= count) else return 0
+  route =
+    next.routes.first_where(each => each.leader == who or each.followers.has(who)) else return 0
+  route.followers.size + route.via.size
+}
+
+fn pairs_in(size: BandSize) -> List<(Size, Size)> {
+  var pairs = List<(Size, Size)>()
+  for second in 0..size {
+    for first in 0..second { pairs.push((first, second)) }
+  }
+
+  pairs
+}
+
 test "everyone marches onto each spot on its count, whatever the tempo does" (
-  opening: [Spot; 4],
+  size: BandSize,
+  opening: [Spot; largest_band],
   moves: [Move; 3],
   tempos: [(CountsPerMinute, Bool); 4],
 ) {
-  formations = write_formations(opening, moves)
+  formations = write_formations(opening[..size], moves)
   changes = List.filled_by(4, i => TempoChange {
     count: 3 * i,
     per_minute: tempos[i].0,
     is_gradual: tempos[i].1,
   })
 
-  show = Show.new(quartet, formations, changes)
+  show = Show.new(band_of(size), formations, changes)
   for written in formations {
     count = F64(written.count)
     expect show.positions_at_seconds(show.seconds_at(count)) == written.spots
@@ -155,21 +200,23 @@ test "everyone marches onto each spot on its count, whatever the tempo does" (
 }
 
 test "the strides that are flagged are those that are seen to be too long" (
-  opening: [Spot; 4],
+  size: BandSize,
+  opening: [Spot; largest_band],
   moves: [Move; 2],
 ) {
-  formations = write_formations(opening, moves)
-  show = Show.new(quartet, formations, steady)
+  formations = write_formations(opening[..size], moves)
+  show = Show.new(band_of(size), formations, steady)
   flagged = show.long_strides()
   for count in 0..=formations[2].count + 1 {
     frames = film(show, count)
-    for who, limit in [1.0, 5.0 / 6.0, 1.25, 0.0] {
-      seen = hops(frames, who).sum()
+    for who in 0..size {
+      (seen, limit) = (hops(frames, who).sum(), quartet_limits[who % 4])
       if flagged.first_where(stride => stride.count == count and stride.performer == who)
           is some(stride) {
-        // The frames cut each of up to three sharp turns by at most one hop in 200.
+        // The frames cut each sharp turn by at most one hop, and a curve's bends by one more.
+        cut = F64(turns(formations, who, count) + 1) / F64(frames_per_count)
         expect stride.length > limit and stride.limit == limit
-        expect seen - 1e-9 <= stride.length <= seen * 1.02
+        expect stride.length * (1.0 - cut) <= seen <= stride.length + 1e-9
       } else {
         expect seen <= limit + 1e-6
       }
@@ -178,13 +225,14 @@ test "the strides that are flagged are those that are seen to be too long" (
 }
 
 test "the pairs that are flagged are those that are seen to be too close" (
-  opening: [Spot; 4],
+  size: BandSize,
+  opening: [Spot; largest_band],
   moves: [Move; 2],
   is_roomy: Bool,
 ) {
   clearance = if is_roomy { 2.0 } else { 0.5 }
-  formations = write_formations(opening, moves)
-  show = Show.new(quartet, formations, steady)
+  formations = write_formations(opening[..size], moves)
+  show = Show.new(band_of(size), formations, steady)
   flagged = show.near_collisions(clearance)
   for near in flagged {
     places = show.positions(near.closest_count)
@@ -195,7 +243,7 @@ test "the pairs that are flagged are those that are seen to be too close" (
 
   for count in 0..=formations[2].count {
     frames = film(show, count)
-    for (a, b) in [(0, 1), (0, 2), (0, 3), (1, 2), (1, 3), (2, 3)] {
+    for (a, b) in pairs_in(size) {
       seen = frames.map(places => apart(places[a], places[b])).min() else panic("there are frames")
       covering = flagged.filter(
         near => near.performers == (a, b) and near.first_count <= count <= near.last_count

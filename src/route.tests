@@ -140,3 +140,82 @@ test "followers stay on a winding path and in order, however their gaps change" 
     expect is_near(leg.at(0.0), line[who]) and is_near(leg.at(1.0), ends[who])
   }
 }
+
+// The tests below are in twentieths of a yard, so that the gaps are often smaller than the drifts.
+type Gap = Int where 1 <= it <= 8
+type Aside = Int where -3 <= it <= 3
+
+// How far a follower starts and ends behind the one in front, and how far off the path they end.
+data Place { start_gap: Gap, end_gap: Gap, aside: Aside }
+type Places = List<Place> where 1 <= it.size <= 8
+
+// Returns where the leader and each follower start and end, for a file that heads along the x axis.
+fn file_along_x(places: Places, advance: Int) -> (List<Point>, List<Point>) {
+  var start = 0, end = advance
+  var starts = points([(0.0, 0.0)]), ends = points([(F64(advance) / 20.0, 0.0)])
+  for place in places {
+    start -= place.start_gap
+    end -= place.end_gap
+    starts.push(point(F64(start), 0.0) / 20.0)
+    ends.push(point(F64(end), F64(place.aside)) / 20.0)
+  }
+
+  (starts, ends)
+}
+
+fn turned(spot: Point, degrees: Int) -> Point {
+  angle = F64(degrees).to_radians()
+  point(angle.cos(), angle.sin()) * spot.x + point(-angle.sin(), angle.cos()) * spot.y
+}
+
+fn route_for(places: Places, via: [Point], shape: Shape) -> Route {
+  Route { leader: 0, followers: List.filled_by(places.size, i => Size(i + 1)), via, shape }
+}
+
+test "a straight file is refused just when a spot is backward, and otherwise keeps its order" (
+  places: Places,
+  advance: Gap?,
+  degrees: u8,
+  shape: Shape,
+) {
+  (starts, ends) = file_along_x(places, advance else 0)
+  backward = List.filled_by(starts.size, who => ends[who].x < starts[who].x).find(true)
+  from = starts.map(spot => turned(spot, degrees))
+  to = ends.map(spot => turned(spot, degrees))
+  legs = plan_legs(from, to, [route_for(places, [], shape)]) catch fault {
+    who = backward else panic("a good file was refused: {fault}")
+    miss = max(starts[places.size].x - ends[who].x, 0.0).hypot(ends[who].y)
+    expect fault == if miss > 0.15625 { :off_path(who) } else { :out_of_order(who) }
+    return
+  }
+
+  expect backward is none
+  for tick in 0..=8 {
+    fraction = F64(tick) / 8.0
+    for who, leg in legs {
+      expect is_near(leg.at(fraction), from[who] * (1.0 - fraction) + to[who] * fraction)
+    }
+  }
+}
+
+test "a tight file that's let around a corner keeps its order on both sides of it" (
+  places: Places,
+) {
+  (from, beyond) = file_along_x(places, 100)
+  corner = point(5.0, 0.0)
+  to = beyond.map(spot => corner + turned(spot, 90))
+  legs = plan_legs(from, to, [route_for(places, [corner], :straight)]) catch fault {
+    // Before the corner, their drift would gain as much as the gap that they're to end with.
+    expect fault is :out_of_order(who)
+      and to[who].x - to[who - 1].x >= to[who - 1].y - to[who].y - 1e-9
+    return
+  }
+
+  for tick in 0..=200 {
+    now = legs.map(leg => leg.at(F64(tick) / 200.0))
+    for who in 1..now.size {
+      (ahead, follower) = (now[who - 1], now[who])
+      expect if ahead.y < 1e-9 { follower.x < ahead.x } else { follower.y < ahead.y }
+    }
+  }
+}

@@ -17,9 +17,13 @@ const flatness = 0.005
 pub fn corners_through(points: [Point], shape: Shape) -> (List<Point>, List<Size>) {
   require not points.is_empty()
 
+  claim lists_points(result.0, result.1, points)
+
   // A repeated point adds nothing, and a curve would have no direction there.
   var knots: List<Point> = [points[0]], knot_of = List<Size>()
-  for point in points {
+  for index, point in points {
+    invariant lists_points(knots, knot_of, points[..index])
+
     if knots[knots.size - 1].distance_to(point) > 0.0 { knots.push(point) }
     knot_of.push(knots.size - 1)
   }
@@ -28,11 +32,26 @@ pub fn corners_through(points: [Point], shape: Shape) -> (List<Point>, List<Size
 
   var corners: List<Point> = [knots[0]], corner_of: List<Size> = [0]
   for index in 1..knots.size {
+    invariant corner_of.size == index and every knot, corner in corner_of {
+      corner < corners.size and identical(corners[corner], knots[knot])
+    }
+
     add_corners(edit corners, piece_before(knots, index))
     corner_of.push(corners.size - 1)
   }
 
   (corners, knot_of.map(knot => corner_of[knot]))
+}
+
+// The corner at `corner_of[i]` is no distance from `points[i]`.
+spec fn lists_points(corners: [Point], corner_of: [Size], points: [Point]) -> Bool {
+  corners.size > 0 and corner_of.size == points.size and every i, corner in corner_of {
+    corner < corners.size and is_same_place(corners[corner], points[i])
+  }
+}
+
+pub spec fn is_same_place(a: Point, b: Point) -> Bool {
+  identical(a, b) or not (a.distance_to(b) > 0.0)
 }
 
 // A cubic Bézier curve.
@@ -71,6 +90,9 @@ fn Piece.at(self, t: F64) -> Point {
 }
 
 fn add_corners(edit corners: List<Point>, piece: Piece) {
+  claim corners.size > old corners.size and identical(corners[corners.size - 1], piece.to)
+  claim every i, corner in old corners { identical(corners[i], corner) }
+
   // With n equal parts, a cubic strays from them by at most 0.75 * bend / n².
   bend = max(
     (piece.from - piece.out * 2.0 + piece.into).length(),

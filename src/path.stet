@@ -1,6 +1,8 @@
 // A line on the field that's measured along its length, so that it can be marched at an even pace.
 
-import ./curve { Shape, corners_through }
+part proofs/path
+
+import ./curve { Shape, corners_through, is_same_place }
 import ./point { Point }
 
 // `along` is the distance from the start of the path.
@@ -11,12 +13,49 @@ pub type Path {
   // The distance along the path to each of the points that it was made from.
   pub readonly marks: List<F64>,
 }
+  claim @corners.size > 0 and is_measured(@corners)
+
+// The distances begin at 0, and each adds the length of one line.
+spec fn is_measured(corners: [Corner]) -> Bool {
+  (every corner in corners { corner.point.is_within(1e5) and corner.along >= 0.0 })
+    and (corners.size == 0 or corners[0].along == 0.0)
+    and (every i in 1..corners.size { is_line(corners[i - 1], corners[i]) })
+    and every i in 0..corners.size {
+      every earlier in 0..i { corners[earlier].along <= corners[i].along }
+    }
+}
+
+spec fn is_line(from: Corner, to: Corner) -> Bool {
+  identical(to.along, from.along + from.point.distance_to(to.point))
+}
+
+// The path has a corner on `point`, this far along it.
+pub spec fn Path.passes(self, point: Point, along: F64) -> Bool {
+  any corner in @corners {
+    identical(corner.along, along) and is_same_place(corner.point, point)
+  }
+}
+
+// On a longer path, rounding errors could add up to more than the proofs allow for.
+pub spec fn Path.is_ordinary(self) -> Bool { @length() <= 1e6 and @corners.size <= 1_000_000 }
 
 pub fn Path.through(points: [Point], shape: Shape) -> Path {
+  claim result.marks.size == points.size
+  claim every i, point in points { result.passes(point, result.marks[i]) }
+
   (places, corner_of) = corners_through(points, shape)
   var corners = List<Corner>(), along = 0.0
   for index, point in places {
-    if index > 0 { along += places[index - 1].distance_to(point) }
+    invariant corners.size == index and is_measured(corners)
+    invariant every i in 0..index { identical(corners[i].point, places[i]) }
+    invariant identical(along, if index == 0 { 0.0 } else { corners[index - 1].along })
+
+    if not point.is_within(1e5) { panic("a curve stays near its points, which are in range") }
+    if index > 0 {
+      proof line_adds_length(corners[index - 1], point)
+      along += places[index - 1].distance_to(point)
+    }
+
     corners.push(Corner { point, along })
   }
 
@@ -28,6 +67,9 @@ pub fn Path.length(self) -> F64 { @corners[@corners.size - 1].along }
 
 // Returns the index of the first corner that's further than `along`, or the number of corners.
 pub fn Path.corner_after(self, along: F64) -> Int {
+  claim 0 <= result <= @corners.size
+  claim every i, corner in @corners { (i < result) == (corner.along <= along) }
+
   @corners.partition_point(corner => corner.along <= along)
 }
 

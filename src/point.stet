@@ -5,7 +5,10 @@ pub Point is vector
 // How far from the origin a coordinate may be. This keeps out NaN, and keeps rounding errors small.
 pub const max_coordinate = 10_000.0
 
-pub fn Point.is_in_range(self) -> Bool { @x.abs() <= max_coordinate and @y.abs() <= max_coordinate }
+pub fn Point.is_in_range(self) -> Bool { @is_within(max_coordinate) }
+
+// Whether neither coordinate is further than `yards` from zero.
+pub fn Point.is_within(self, yards: F64) -> Bool { @x.abs() <= yards and @y.abs() <= yards }
 
 pub fn Point.dot(self, other: Point) -> F64 { @x * other.x + @y * other.y }
 

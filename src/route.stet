@@ -1,7 +1,9 @@
 // Works out how each performer gets from one formation to the next.
 
+part proofs/route
+
 import ./curve { Shape }
-import ./path { Path }
+import ./path { Path, is_at_mark, path_has_no_gap, stays_in_range }
 import ./point { Point }
 import ./problem { RouteFault }
 import ./step { Step, Waypoint }
@@ -53,7 +55,27 @@ pub type Leg {
 }
 
 fn Leg.new(path: Frozen<Path>, span: Span, spot: Point) -> Leg {
+  claim identical(result.path, path) and identical(result.span, span) and result.ends_on(spot)
+
   Leg { path, span, drift: spot - path.point_at(span.end) }
+}
+
+// The leg was planned between these spots. `leg_leads_there` shows that it's marched between them.
+pub spec fn Leg.joins(self, from: Point, to: Point) -> Bool {
+  opaque
+
+  @path.passes(from, @span.start) and @span.end <= @path.length() and @ends_on(to)
+}
+
+spec fn Leg.ends_on(self, spot: Point) -> Bool {
+  @span.end >= 0.0 and identical(@drift, spot - @path.point_at(@span.end))
+}
+
+pub spec fn Leg.is_ordinary(self) -> Bool { @path.is_ordinary() }
+
+// The yards that are marched, along the path and in drifting.
+pub spec fn Leg.yards(self) -> F64 {
+  (@span.end - @span.start).abs() + max(@drift.x.abs(), @drift.y.abs())
 }
 
 // Returns where the performer is when `fraction` of the move's counts have gone by.
@@ -100,9 +122,14 @@ pub fn plan_legs(from: [Point], to: [Point], routes: [Route]) -> List<Leg> fails
     result.size == from.size and every route in routes { is_in_file(route.file(), result) }
   }
 
+  claim if succeeds {
+    every who, leg in result { leg.joins(from[who], to[who]) }
+  }
+
   var legs = List.filled_by(from.size, who => straight_leg(from[who], to[who]))
   var has_route = List.filled(from.size, false)
   for index, route in routes {
+    invariant legs.size == from.size and every who, leg in legs { leg.joins(from[who], to[who]) }
     invariant every done in routes[..index] { is_in_file(done.file(), legs) }
     invariant every done in routes[..index] {
       every who in done.file() { has_route[who] }
@@ -136,16 +163,19 @@ fn enlist(file: [Size], edit has_route: [Bool]) fails RouteFault {
 // Sets the legs of those who take the route.
 fn plan_route(route: Route, from: [Point], to: [Point], edit legs: [Leg]) fails RouteFault {
   proved require has_no_repeats(route.file())
+  proved require from.size == legs.size and to.size == legs.size
 
   claim if succeeds { is_in_file(route.file(), legs) }
+  claim if succeeds {
+    every who in route.file() { who < legs.size and legs[who].joins(from[who], to[who]) }
+  }
+
   claim every who in 0..legs.size {
     route.file().has(who) or identical(legs[who], (old legs)[who])
   }
 
   file = route.file()
-  starts = file.reversed().map(who => from[who])
-  path = Frozen.of(Path.through(starts + route.via + [to[route.leader]], route.shape))
-  planned = legs_along(path, file, to)
+  planned = plan_file(route, file, from, to)
   for place, who in file {
     invariant every done in 0..place {
       file[done] < legs.size and identical(legs[file[done]], planned[done])
@@ -170,6 +200,8 @@ spec fn is_in_file(file: [Size], legs: [Leg]) -> Bool {
 // The follower is on the same path, and starts and ends behind on it. That's still so with their
 // drifts added, whichever way the path heads under them, and no drift takes the follower backward.
 spec fn follows(follower: Leg, ahead: Leg) -> Bool {
+  opaque
+
   (path, span) = (follower.path, follower.span)
   identical(path, ahead.path)
     and span.is_behind(ahead.span)
@@ -182,25 +214,37 @@ spec fn follows(follower: Leg, ahead: Leg) -> Bool {
 }
 
 fn straight_leg(from: Point, to: Point) -> Leg {
+  claim result.joins(from, to)
+
   path = Frozen.of(Path.through([from, to], :straight))
-  Leg.new(path, Span { start: 0.0, end: path.length() }, to)
+  Leg.new(path, Span { start: path.marks[0], end: path.length() }, to)
 }
 
 // Returns everyone who takes the route, from front to back.
 fn Route.file(self) -> List<Size> { [@leader] + @followers }
 
-// Returns the leg of each performer in a file, from front to back. The path's first marks are where
-// they start, from back to front.
-fn legs_along(path: Frozen<Path>, file: [Size], to: [Point]) -> List<Leg> fails RouteFault {
+// Returns the leg of each performer in a route's file, from front to back.
+fn plan_file(route: Route, file: [Size], from: [Point], to: [Point]) -> List<Leg> fails RouteFault {
   claim if succeeds {
     result.size == file.size
       and every place in 1..file.size { follows(result[place], result[place - 1]) }
   }
 
+  claim if succeeds {
+    every place, who in file {
+      who < from.size and who < to.size and result[place].joins(from[who], to[who])
+    }
+  }
+
+  path = Frozen.of(shared_path(route, file, from, to))
   lead = Span { start: path.marks[file.size - 1], end: path.length() }
   var legs: List<Leg> = [Leg.new(path, lead, to[file[0]])]
   for place in 1..file.size {
-    invariant legs.size == place and every done in 1..place { follows(legs[done], legs[done - 1]) }
+    invariant legs.size == place and identical(legs[place - 1].path, path)
+    invariant every done in 1..place { follows(legs[done], legs[done - 1]) }
+    invariant every done in 0..place {
+      file[done] < to.size and legs[done].joins(from[file[done]], to[file[done]])
+    }
 
     (who, ahead) = (file[place], legs[place - 1])
     start = path.marks[file.size - 1 - place]
@@ -212,8 +256,25 @@ fn legs_along(path: Frozen<Path>, file: [Size], to: [Point]) -> List<Leg> fails 
     leg = Leg.new(path, Span { start, end }, to[who])
     if not (leg.stays_behind(ahead) and leg.never_backs_up()) { fail :out_of_order(who) }
     prove follows(leg, ahead)
+    proof ends_on_path(leg.span, ahead.span, path.length())
+    prove leg.joins(from[who], to[who])
     legs.push(leg)
   }
 
   legs
+}
+
+// The path's first marks are where the file starts, from back to front.
+fn shared_path(route: Route, file: [Size], from: [Point], to: [Point]) -> Path {
+  claim result.marks.size > file.size
+  claim every place, who in file {
+    who < from.size and result.passes(from[who], result.marks[file.size - 1 - place])
+  }
+
+  points = file.reversed().map(who => from[who]) + route.via + [to[route.leader]]
+  prove every place, who in file {
+    who < from.size and identical(points[file.size - 1 - place], from[who])
+  }
+
+  Path.through(points, route.shape)
 }

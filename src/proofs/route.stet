@@ -1,0 +1,141 @@
+// Shows that a leg is marched from one spot to the other, without a jump.
+
+part of route
+
+// The leg joins two spots that are in range, on a path that isn't huge.
+pub spec fn Leg.is_sound(self, from: Point, to: Point) -> Bool {
+  @joins(from, to) and @is_ordinary() and from.is_in_range() and to.is_in_range()
+}
+
+// A leg begins on one spot, and ends on the other.
+pub proof fn leg_leads_there(leg: Leg, from: Point, to: Point) {
+  require leg.is_sound(from, to)
+
+  claim (leg.at(0.0) - from).is_within(0.005) and (leg.at(1.0) - to).is_within(0.005)
+
+  (path, span) = (leg.path, leg.span)
+  leg_is_bounded(leg, from, to)
+  is_at_mark(path, from, span.start)
+  span_ends(span)
+  stays_in_range(path, span.start)
+  stays_in_range(path, span.end)
+  stays_in_range(path, span.along(0.0))
+  stays_in_range(path, span.along(1.0))
+  path_has_no_gap(path, span.start, span.along(0.0))
+  path_has_no_gap(path, span.end, span.along(1.0))
+  leaves(
+    from,
+    path.point_at(span.start),
+    path.point_at(span.along(0.0)),
+    leg.drift,
+    (span.along(0.0) - span.start).abs(),
+  )
+  lands(
+    to,
+    path.point_at(span.end),
+    path.point_at(span.along(1.0)),
+    (span.along(1.0) - span.end).abs(),
+  )
+}
+
+// In any part of a move, a performer covers no more than that part of their yards.
+pub proof fn leg_has_no_jump(leg: Leg, from: Point, to: Point, f: F64, g: F64) {
+  require leg.is_sound(from, to), 0.0 <= f <= 1.0, 0.0 <= g <= 1.0
+
+  claim (leg.at(g) - leg.at(f)).is_within(leg.yards() * (g - f).abs() + 0.005)
+  claim leg.at(f).is_within(1e6) and leg.at(g).is_within(1e6) and 0.0 <= leg.yards() <= 2e6
+
+  (path, span) = (leg.path, leg.span)
+  leg_is_bounded(leg, from, to)
+  along_is_bounded(span, f)
+  along_is_bounded(span, g)
+  stays_in_range(path, span.along(f))
+  stays_in_range(path, span.along(g))
+  path_has_no_gap(path, span.along(f), span.along(g))
+  (a, b) = (path.point_at(span.along(f)), path.point_at(span.along(g)))
+  most = max(leg.drift.x.abs(), leg.drift.y.abs())
+  axis_has_no_jump(span, a.x, b.x, leg.drift.x, most, f, g)
+  axis_has_no_jump(span, a.y, b.y, leg.drift.y, most, f, g)
+}
+
+spec fn Span.is_bounded(self) -> Bool { 0.0 <= @start <= 1e6 and 0.0 <= @end <= 1e6 }
+
+proof fn leg_is_bounded(leg: Leg, from: Point, to: Point) {
+  require leg.is_sound(from, to)
+
+  claim leg.span.is_bounded() and leg.drift.is_within(3e5)
+
+  is_at_mark(leg.path, from, leg.span.start)
+  stays_in_range(leg.path, leg.span.end)
+}
+
+proof fn along_is_bounded(span: Span, fraction: F64) {
+  require span.is_bounded(), 0.0 <= fraction <= 1.0
+
+  claim 0.0 <= span.along(fraction) <= 2e6
+
+  prove span.end - span.start >= -span.start
+  prove (span.end - span.start) * fraction >= -span.start
+}
+
+proof fn span_ends(span: Span) {
+  require span.is_bounded()
+
+  claim 0.0 <= span.along(0.0) <= 2e6 and (span.along(0.0) - span.start).abs() <= 1e-6
+  claim 0.0 <= span.along(1.0) <= 2e6 and (span.along(1.0) - span.end).abs() <= 1e-6
+
+  along_is_bounded(span, 0.0)
+  along_is_bounded(span, 1.0)
+}
+
+proof fn leaves(spot: Point, mark: Point, here: Point, drift: Point, error: F64) {
+  require spot.is_in_range(), mark.is_within(2e5), here.is_within(2e5), drift.is_within(3e5)
+  require (mark - spot).is_within(0.002),
+    (here - mark).is_within(error + 0.002),
+    0.0 <= error <= 1e-6
+
+  claim (here + drift * 0.0 - spot).is_within(0.005)
+}
+
+proof fn lands(spot: Point, end: Point, here: Point, error: F64) {
+  require spot.is_in_range(), end.is_within(2e5), here.is_within(2e5)
+  require (here - end).is_within(error + 0.002), 0.0 <= error <= 1e-6
+
+  claim (here + (spot - end) * 1.0 - spot).is_within(0.005)
+}
+
+proof fn axis_has_no_jump(span: Span, a: F64, b: F64, drift: F64, most: F64, f: F64, g: F64) {
+  require span.is_bounded(), a.abs() <= 2e5, b.abs() <= 2e5, drift.abs() <= most <= 3e5
+  require 0.0 <= f <= 1.0, 0.0 <= g <= 1.0
+  require (b - a).abs() <= (span.along(g) - span.along(f)).abs() + 0.002
+
+  spec yards = (span.end - span.start).abs() + most
+  claim (b + drift * g - (a + drift * f)).abs() <= yards * (g - f).abs() + 0.005
+  claim (a + drift * f).abs() <= 1e6 and (b + drift * g).abs() <= 1e6 and 0.0 <= yards <= 2e6
+
+  prove (span.along(g) - span.along(f)).abs()
+    <= (span.end - span.start).abs() * (g - f).abs() + 1e-6
+  drift_is_even(drift, most, f, g)
+}
+
+proof fn drift_is_even(drift: F64, most: F64, f: F64, g: F64) {
+  require drift.abs() <= most <= 3e5, 0.0 <= f <= 1.0, 0.0 <= g <= 1.0
+
+  claim (drift * g - drift * f).abs() <= most * (g - f).abs() + 1e-6
+
+  prove (drift * g - drift * f).abs() <= (drift * (g - f)).abs() + 1e-8
+
+  product_is_bounded(drift, most, g - f)
+}
+
+proof fn product_is_bounded(drift: F64, most: F64, part: F64) {
+  require drift.abs() <= most <= 3e5, part.abs() <= 2.0
+
+  claim (drift * part).abs() <= most * part.abs() + 1e-8 by { cases part >= 0.0 }
+}
+
+proof fn ends_on_path(follower: Span, ahead: Span, length: F64) {
+  require follower.is_behind(ahead), ahead.end <= length
+
+  claim follower.end <= length
+}

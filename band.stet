@@ -14,6 +14,7 @@ import ./src/units { Count, Seconds }
 
 // A show that has been checked. It never changes, so make a new one after each edit.
 pub type Show { performers: List<Performer>, drill: Drill, tempo: TempoMap }
+  claim @performers.size == @drill.band_size()
 
 // A performer is known everywhere by their index in `performers`. The formations and the tempos
 // each have to begin on count 0, and be in order of their counts.
@@ -43,6 +44,10 @@ export fn Show.positions(self, count: Count) -> List<Point> {
   claim every formation in @drill.formations {
     if count == F64(formation.count) { identical(result, formation.spots) }
   }
+
+  // `march_has_no_jump` is about these positions.
+  claim result.size == @performers.size
+  claim every who, place in result { identical(place, @drill.position(who, count)) }
 
   @drill.positions(count)
 }

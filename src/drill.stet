@@ -1,8 +1,10 @@
 // The formations of a show, and where everyone is on any count. Nothing here knows the tempo.
 
+part proofs/drill
+
 import ./point { Point }
 import ./problem { Problem }
-import ./route { Leg, Route, plan_legs }
+import ./route { Leg, Route, is_plan, leg_has_no_jump, leg_leads_there, plan_legs }
 import ./step { Step }
 import ./units { WholeCount }
 
@@ -21,11 +23,23 @@ pub type Drill {
   moves: List<List<Leg>>,
 }
   claim is_well_formed(@formations)
+  // Each move has the legs that were planned for it.
+  claim @moves.size == @formations.size - 1
+  claim every i, legs in @moves { is_move(legs, @formations[i], @formations[i + 1]) }
 
-// The formations begin on count 0, are in order, and are all for the same band.
+spec fn is_move(legs: [Leg], from: Formation, to: Formation) -> Bool {
+  opaque
+
+  is_plan(legs, from.spots, to.spots, to.routes)
+    and plan_legs(from.spots, to.spots, to.routes) returns planned
+    and identical(planned[..], legs)
+}
+
+// The formations begin on count 0, are in order, and have a spot in range for all of the same band.
 pub spec fn is_well_formed(formations: [Formation]) -> Bool {
   formations.size > 0 and formations[0].count == 0 and every i in 0..formations.size {
     formations[i].spots.size == formations[0].spots.size
+      and (every spot in formations[i].spots { spot.is_in_range() })
       and every earlier in 0..i { formations[earlier].count < formations[i].count }
   }
 }
@@ -37,8 +51,12 @@ pub fn Drill.new(formations: [Formation]) -> Drill fails Problem {
 
   var moves = List<List<Leg>>()
   for index in 1..formations.size {
+    invariant moves.size == index - 1
+    invariant every i, done in moves { is_move(done, formations[i], formations[i + 1]) }
+
     (from, to) = (formations[index - 1], formations[index])
     legs = plan_legs(from.spots, to.spots, to.routes) catch fault { fail :bad_route(index, fault) }
+    prove is_move(legs, from, to)
     moves.push(legs)
   }
 
@@ -46,7 +64,7 @@ pub fn Drill.new(formations: [Formation]) -> Drill fails Problem {
 }
 
 fn check_formations(formations: [Formation]) fails Problem {
-  claim if succeeds { is_well_formed(formations) }
+  claim succeeds == (is_well_formed(formations) and formations[0].routes.is_empty())
 
   if formations.is_empty() or formations[0].count != 0 { fail :no_opening_formation }
   if not formations[0].routes.is_empty() { fail :route_into_opening }
@@ -71,12 +89,30 @@ pub fn Drill.position(self, who: Size, count: F64) -> Point {
     if count == F64(formation.count) { identical(result, formation.spots[who]) }
   }
 
+  // Between two formations they're on their leg of that move, and after the last they stand still.
+  claim every move in 0..@moves.size {
+    if F64(@formations[move].count) < count < F64(@formations[move + 1].count) {
+      who < @moves[move].size and identical(result, @moves[move][who].at(@share(move, count)))
+    }
+  }
+
+  claim if count >= F64(@last_count()) { identical(result, @formations[@moves.size].spots[who]) }
+
   next = @formations.partition_point(formation => F64(formation.count) <= count)
   from = @formations[next - 1]
   if next == @formations.size or F64(from.count) == count { return from.spots[who] }
 
   fraction = (count - F64(from.count)) / F64(@formations[next].count - from.count)
   @moves[next - 1][who].at(fraction)
+}
+
+// The fraction of a move's counts that have gone by.
+spec fn Drill.share(self, move: Int, count: F64) -> F64 {
+  share_of(@formations[move].count, @formations[move + 1].count, count)
+}
+
+spec fn share_of(start: WholeCount, end: WholeCount, count: F64) -> F64 {
+  (count - F64(start)) / F64(end - start)
 }
 
 pub fn Drill.positions(self, count: F64) -> List<Point> {

@@ -118,13 +118,7 @@ pub fn Leg.step(self, from: F64, to: F64) -> Step {
 pub fn plan_legs(from: [Point], to: [Point], routes: [Route]) -> List<Leg> fails RouteFault {
   require from.size == to.size
 
-  claim if succeeds {
-    result.size == from.size and every route in routes { is_in_file(route.file(), result) }
-  }
-
-  claim if succeeds {
-    every who, leg in result { leg.joins(from[who], to[who]) }
-  }
+  claim if succeeds { is_plan(result, from, to, routes) }
 
   var legs = List.filled_by(from.size, who => straight_leg(from[who], to[who]))
   var has_route = List.filled(from.size, false)
@@ -183,6 +177,14 @@ fn plan_route(route: Route, from: [Point], to: [Point], edit legs: [Leg]) fails 
 
     legs[who] = planned[place]
   }
+}
+
+// Everyone's leg joins their two spots, and every route's followers are in file.
+pub spec fn is_plan(legs: [Leg], from: [Point], to: [Point], routes: [Route]) -> Bool {
+  legs.size == from.size
+    and legs.size == to.size
+    and (every who, leg in legs { leg.joins(from[who], to[who]) })
+    and every route in routes { is_in_file(route.file(), legs) }
 }
 
 spec fn has_no_repeats(file: [Size]) -> Bool {

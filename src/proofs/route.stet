@@ -8,34 +8,29 @@ pub spec fn Leg.is_sound(self, from: Point, to: Point) -> Bool {
 }
 
 // A leg begins on one spot, and ends on the other.
-pub proof fn leg_leads_there(leg: Leg, from: Point, to: Point) {
-  require leg.is_sound(from, to)
+pub proof fn leg_leads_there(leg: Leg, from: Point, to: Point, fraction: F64) {
+  require leg.is_sound(from, to), 0.0 <= fraction <= 1.0
 
-  claim (leg.at(0.0) - from).is_within(0.005) and (leg.at(1.0) - to).is_within(0.005)
+  claim leg.span.along(fraction) >= 0.0  // So `at` doesn't panic.
+  claim if fraction <= 1e-13 { (leg.at(fraction) - from).is_within(0.005) }
+  claim if fraction >= 1.0 - 1e-13 { (leg.at(fraction) - to).is_within(0.005) }
 
-  (path, span) = (leg.path, leg.span)
+  (path, span, along) = (leg.path, leg.span, leg.span.along(fraction))
   leg_is_bounded(leg, from, to)
-  is_at_mark(path, from, span.start)
-  span_ends(span)
-  stays_in_range(path, span.start)
-  stays_in_range(path, span.end)
-  stays_in_range(path, span.along(0.0))
-  stays_in_range(path, span.along(1.0))
-  path_has_no_gap(path, span.start, span.along(0.0))
-  path_has_no_gap(path, span.end, span.along(1.0))
-  leaves(
-    from,
-    path.point_at(span.start),
-    path.point_at(span.along(0.0)),
-    leg.drift,
-    (span.along(0.0) - span.start).abs(),
-  )
-  lands(
-    to,
-    path.point_at(span.end),
-    path.point_at(span.along(1.0)),
-    (span.along(1.0) - span.end).abs(),
-  )
+  along_is_bounded(span, fraction)
+  span_ends(span, fraction)
+  stays_in_range(path, along)
+  here = path.point_at(along)
+  if fraction <= 1e-13 {
+    is_at_mark(path, from, span.start)
+    stays_in_range(path, span.start)
+    path_has_no_gap(path, span.start, along)
+    leaves(from, path.point_at(span.start), here, leg.drift, (along - span.start).abs(), fraction)
+  } else if fraction >= 1.0 - 1e-13 {
+    stays_in_range(path, span.end)
+    path_has_no_gap(path, span.end, along)
+    lands(to, path.point_at(span.end), here, (along - span.end).abs(), fraction)
+  }
 }
 
 // In any part of a move, a performer covers no more than that part of their yards.
@@ -78,30 +73,29 @@ proof fn along_is_bounded(span: Span, fraction: F64) {
   prove (span.end - span.start) * fraction >= -span.start
 }
 
-proof fn span_ends(span: Span) {
-  require span.is_bounded()
+proof fn span_ends(span: Span, fraction: F64) {
+  require span.is_bounded(), 0.0 <= fraction <= 1.0
 
-  claim 0.0 <= span.along(0.0) <= 2e6 and (span.along(0.0) - span.start).abs() <= 1e-6
-  claim 0.0 <= span.along(1.0) <= 2e6 and (span.along(1.0) - span.end).abs() <= 1e-6
-
-  along_is_bounded(span, 0.0)
-  along_is_bounded(span, 1.0)
+  claim if fraction <= 1e-13 { (span.along(fraction) - span.start).abs() <= 1e-6 }
+  claim if fraction >= 1.0 - 1e-13 { (span.along(fraction) - span.end).abs() <= 1e-6 }
 }
 
-proof fn leaves(spot: Point, mark: Point, here: Point, drift: Point, error: F64) {
+proof fn leaves(spot: Point, mark: Point, here: Point, drift: Point, error: F64, fraction: F64) {
+  require 0.0 <= fraction <= 1e-13
   require spot.is_in_range(), mark.is_within(2e5), here.is_within(2e5), drift.is_within(3e5)
   require (mark - spot).is_within(0.002),
     (here - mark).is_within(error + 0.002),
     0.0 <= error <= 1e-6
 
-  claim (here + drift * 0.0 - spot).is_within(0.005)
+  claim (here + drift * fraction - spot).is_within(0.005)
 }
 
-proof fn lands(spot: Point, end: Point, here: Point, error: F64) {
+proof fn lands(spot: Point, end: Point, here: Point, error: F64, fraction: F64) {
+  require 1.0 - 1e-13 <= fraction <= 1.0
   require spot.is_in_range(), end.is_within(2e5), here.is_within(2e5)
   require (here - end).is_within(error + 0.002), 0.0 <= error <= 1e-6
 
-  claim (here + (spot - end) * 1.0 - spot).is_within(0.005)
+  claim (here + (spot - end) * fraction - spot).is_within(0.005)
 }
 
 proof fn axis_has_no_jump(span: Span, a: F64, b: F64, drift: F64, most: F64, f: F64, g: F64) {

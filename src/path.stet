@@ -84,6 +84,8 @@ pub fn Path.point_at(self, along: F64) -> Point {
 
 // Returns each way that the path heads from the distance `low` to `high`.
 pub fn Path.headings(self, low: F64, high: F64) -> List<Point> {
+  claim every heading in result { heading.is_within(1.001) }
+
   var headings: List<Point> = [@heading_at(low), @heading_at(high)]
   for index in @corner_after(low)..@corners.size {
     from = @corners[index - 1]

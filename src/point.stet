@@ -18,8 +18,11 @@ pub fn Point.distance_to(self, other: Point) -> F64 { (other - self).length() }
 
 // Returns one yard toward `other`, or no distance if that's too near to have a direction.
 pub fn Point.heading_to(self, other: Point) -> Point {
+  claim result.is_within(1.001)
+
   distance = @distance_to(other)
-  if distance > 1e-9 { (other - self) / distance } else { Point { x: 0.0, y: 0.0 } }
+  heading = (other - self) / distance
+  if distance > 1e-9 and heading.is_within(1.001) { heading } else { Point { x: 0.0, y: 0.0 } }
 }
 
 // Returns the point that's `fraction` of the way to `other`.

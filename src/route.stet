@@ -31,18 +31,13 @@ pub data Span { start: F64, end: F64 }
 // Returns the distance along the path when `fraction` of the move's counts have gone by.
 pub fn Span.along(self, fraction: F64) -> F64 { @start + (@end - @start) * fraction }
 
+fn Span.plus(self, yards: F64) -> Span { Span { start: @start, end: @end + yards } }
+
+fn Span.is_forward(self) -> Bool { @end >= @start - rounding }
+
 // Two performers whose distances only differ by rounding are level, so neither is behind.
 fn Span.is_behind(self, ahead: Span) -> Bool {
   @start + rounding <= ahead.start and @end + rounding <= ahead.end
-}
-
-// A follower who is behind at both ends of a move is behind at every moment of it.
-pub proof fn follower_never_passes(follower: Span, ahead: Span, fraction: F64) {
-  require follower.is_behind(ahead), 0.0 <= fraction <= 1.0
-  require 0.0 <= follower.start <= 1e6, 0.0 <= follower.end <= 1e6
-  require 0.0 <= ahead.start <= 1e6, 0.0 <= ahead.end <= 1e6
-
-  claim follower.along(fraction) < ahead.along(fraction)
 }
 
 // One performer's march between two formations, at an even pace.
@@ -85,20 +80,56 @@ pub fn Leg.at(self, fraction: F64) -> Point {
 
 // Returns the span with the drift added, as it counts where the path has this heading. A drift
 // that's sideways at the spot may be forward or backward before a turn.
-fn Leg.progress(self, heading: Point) -> Span {
-  Span { start: @span.start, end: @span.end + @drift.dot(heading) }
-}
+fn Leg.progress(self, heading: Point) -> Span { @span.plus(@drift.dot(heading)) }
 
 fn Leg.stays_behind(self, ahead: Leg) -> Bool {
+  claim result
+    == (@span.is_behind(ahead.span)
+      and every heading in @path.headings(@span.start, ahead.span.end) {
+        @progress(heading).is_behind(ahead.progress(heading))
+      })
+
+  if not @span.is_behind(ahead.span) { return false }
+
+  // Most followers have room for any drift, which saves going over the path for each of them.
+  has_room = @span.plus(most_sway).is_behind(ahead.span.plus(-most_sway))
+  if has_room and @has_slight_drift() and ahead.has_slight_drift() {
+    prove every heading in @path.headings(@span.start, ahead.span.end) {
+      @progress(heading).is_behind(ahead.progress(heading))
+    } by {
+      room_is_enough(self, ahead, heading)
+    }
+
+    return true
+  }
+
   headings = @path.headings(@span.start, ahead.span.end)
-  @span.is_behind(ahead.span)
-    and headings.all(heading => @progress(heading).is_behind(ahead.progress(heading)))
+  headings.all(heading => @progress(heading).is_behind(ahead.progress(heading)))
 }
 
 fn Leg.never_backs_up(self) -> Bool {
-  headings = @path.headings(@span.start, @span.end)
-  headings.all(heading => @progress(heading).end >= @span.start - rounding)
+  require @span.start >= 0.0, @span.end >= 0.0
+
+  claim result
+    == every heading in @path.headings(@span.start, @span.end) { @progress(heading).is_forward() }
+
+  if @span.plus(-most_sway).is_forward() and @has_slight_drift() {
+    prove every heading in @path.headings(@span.start, @span.end) {
+      @progress(heading).is_forward()
+    } by {
+      sway_is_bounded(self, heading)
+    }
+
+    return true
+  }
+
+  @path.headings(@span.start, @span.end).all(heading => @progress(heading).is_forward())
 }
+
+// The most that a slight drift can add to a span or take from it, in yards.
+const most_sway = 0.32
+
+fn Leg.has_slight_drift(self) -> Bool { @drift.is_within(path_tolerance) }
 
 // Returns the movement between two fractions of the move, with every corner that's turned.
 pub fn Leg.step(self, from: F64, to: F64) -> Step {

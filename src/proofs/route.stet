@@ -1,4 +1,4 @@
-// Shows that a leg is marched from one spot to the other, without a jump.
+// Shows that a leg is marched from one spot to the other, without a jump or a pass.
 
 part of route
 
@@ -51,6 +51,70 @@ pub proof fn leg_has_no_jump(leg: Leg, from: Point, to: Point, f: F64, g: F64) {
   most = max(leg.drift.x.abs(), leg.drift.y.abs())
   axis_has_no_jump(span, a.x, b.x, leg.drift.x, most, f, g)
   axis_has_no_jump(span, a.y, b.y, leg.drift.y, most, f, g)
+}
+
+// A follower is behind at every moment of the move, both along the path and with the drifts added.
+pub proof fn follower_never_passes(follower: Leg, ahead: Leg, spots: [Point; 4], fraction: F64) {
+  require follows(follower, ahead), 0.0 <= fraction <= 1.0
+  require follower.is_sound(spots[0], spots[1]), ahead.is_sound(spots[2], spots[3])
+
+  claim follower.span.along(fraction) < ahead.span.along(fraction)
+  claim every heading in follower.path.headings(follower.span.start, ahead.span.end) {
+    follower.span.along(fraction) + follower.drift.dot(heading) * fraction
+      < ahead.span.along(fraction) + ahead.drift.dot(heading) * fraction
+  }
+
+  leg_is_bounded(follower, spots[0], spots[1])
+  leg_is_bounded(ahead, spots[2], spots[3])
+  stays_in_order(follower.span, 0.0, ahead.span, 0.0, fraction)
+  prove every heading in follower.path.headings(follower.span.start, ahead.span.end) {
+    follower.span.along(fraction) + follower.drift.dot(heading) * fraction
+      < ahead.span.along(fraction) + ahead.drift.dot(heading) * fraction
+  } by {
+    gain_is_bounded(follower.drift, heading)
+    gain_is_bounded(ahead.drift, heading)
+    stays_in_order(
+      follower.span,
+      follower.drift.dot(heading),
+      ahead.span,
+      ahead.drift.dot(heading),
+      fraction,
+    )
+  }
+}
+
+proof fn stays_in_order(follower: Span, gain: F64, ahead: Span, lead: F64, fraction: F64) {
+  require follower.is_bounded(), ahead.is_bounded(), gain.abs() <= 1e6, lead.abs() <= 1e6
+  require 0.0 <= fraction <= 1.0
+
+  claim if follower.is_behind(ahead) { follower.along(fraction) < ahead.along(fraction) }
+  claim if follower.plus(gain).is_behind(ahead.plus(lead)) {
+    follower.along(fraction) + gain * fraction < ahead.along(fraction) + lead * fraction
+  }
+}
+
+proof fn gain_is_bounded(drift: Point, heading: Point) {
+  require drift.is_within(3e5), heading.is_within(1.001)
+
+  claim drift.dot(heading).abs() <= 1e6
+}
+
+proof fn sway_is_bounded(leg: Leg, heading: Point) {
+  require leg.has_slight_drift(), heading.is_within(1.001), not leg.span.end.is_nan()
+
+  claim leg.span.plus(-most_sway).end <= leg.progress(heading).end <= leg.span.plus(most_sway).end
+
+  prove -most_sway <= leg.drift.dot(heading) <= most_sway
+}
+
+proof fn room_is_enough(follower: Leg, ahead: Leg, heading: Point) {
+  require follower.has_slight_drift(), ahead.has_slight_drift(), heading.is_within(1.001)
+  require follower.span.plus(most_sway).is_behind(ahead.span.plus(-most_sway))
+
+  claim follower.progress(heading).is_behind(ahead.progress(heading))
+
+  sway_is_bounded(follower, heading)
+  sway_is_bounded(ahead, heading)
 }
 
 spec fn Span.is_bounded(self) -> Bool { 0.0 <= @start <= 1e6 and 0.0 <= @end <= 1e6 }

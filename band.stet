@@ -7,7 +7,7 @@ import ./src/point { Point }
 import ./src/problem { Problem }
 import ./src/roster { Performer }
 import ./src/sound { Arrival, Chord, Listener, Note, chords_of }
-import ./src/strides { LongStride, find_long_strides }
+import ./src/strides { LongStride, find_long_strides, is_real_stride, oversteps }
 import ./src/tempo { TempoChange, TempoMap }
 import ./src/trouble { Tolerances, TroublesomeCount, gather_troubles }
 import ./src/units { Count, Seconds }
@@ -58,7 +58,21 @@ export fn Show.positions_at_seconds(self, seconds: Seconds) -> List<Point> {
 }
 
 // Returns each step that's too long for its performer, in order of count.
-export fn Show.long_strides(self) -> List<LongStride> { find_long_strides(@drill, @performers) }
+export fn Show.long_strides(self) -> List<LongStride> {
+  // Every step that's too long is reported.
+  claim every count in 1..@drill.last_count() + 1 {
+    every who in 0..@drill.band_size() {
+      if oversteps(@drill.step(who, count), @performers[who]) {
+        result.any(stride => stride.count == count and stride.performer == who)
+      }
+    }
+  }
+
+  // Nobody is told to shorten a step that they can take.
+  claim every stride in result { is_real_stride(stride, @drill, @performers) }
+
+  find_long_strides(@drill, @performers)
+}
 
 // Returns each time that two performers come within `clearance` yards of each other, on a count or
 // between two, in the order that they begin.

@@ -15,12 +15,25 @@ pub fn Step.standing(point: Point) -> Step {
 
 // Returns the distance that's marched, which around a corner is more than from foot to foot.
 pub fn Step.length(self) -> F64 {
+  claim identical(result, yards_through(@waypoints))
+
   var length = 0.0
   for index in 1..@waypoints.size {
+    invariant identical(length, yards_through(@waypoints[..min(index, @waypoints.size)]))
+
     length += @waypoints[index - 1].point.distance_to(@waypoints[index].point)
   }
 
   length
+}
+
+// This is kept apart from `length` and `distance_to`, so that a slip in either breaks the proof.
+pub spec fn yards_through(waypoints: [Waypoint]) -> F64 {
+  last = waypoints.size - 1
+  if last < 1 { return 0.0 }
+  (from, to) = (waypoints[last - 1].point, waypoints[last].point)
+  (across, down) = (to.x - from.x, to.y - from.y)
+  yards_through(waypoints[..last]) + (across * across + down * down).sqrt()
 }
 
 // When two performers are nearest during a count, and how far apart they then are.

@@ -2,6 +2,7 @@
 
 import ./drill { Drill }
 import ./roster { Performer }
+import ./step { Step, yards_through }
 import ./units { rounding }
 
 // The step that lands on `count` is too long. The lengths are in yards.
@@ -9,24 +10,22 @@ pub data LongStride { count: Int, performer: Size, length: F64, limit: F64 }
 
 // Returns them in order of count, and then of performer.
 pub fn find_long_strides(drill: Drill, performers: [Performer]) -> List<LongStride> {
-  // Every step that's too long is reported.
   claim every count in 1..drill.last_count() + 1 {
     every who in 0..performers.size {
-      if drill.step(who, count).length() > performers[who].stride_limit() + 1e-6 {
+      if oversteps(drill.step(who, count), performers[who]) {
         result.any(stride => stride.count == count and stride.performer == who)
       }
     }
   }
 
-  // Nobody is told to shorten a step that they can take.
-  claim every stride in result { is_real(stride, drill, performers) }
+  claim every stride in result { is_real_stride(stride, drill, performers) }
 
   var found = List<LongStride>()
   for count in 1..drill.last_count() + 1 {
-    invariant every stride in found { is_real(stride, drill, performers) }
+    invariant every stride in found { is_real_stride(stride, drill, performers) }
 
     for who, performer in performers {
-      invariant every stride in found { is_real(stride, drill, performers) }
+      invariant every stride in found { is_real_stride(stride, drill, performers) }
 
       (length, limit) = (drill.step(who, count).length(), performer.stride_limit())
       if is_too_long(length, limit) {
@@ -41,10 +40,24 @@ pub fn find_long_strides(drill: Drill, performers: [Performer]) -> List<LongStri
 // A stride that's written to be exactly the limit is allowed, however it's rounded.
 fn is_too_long(length: F64, limit: F64) -> Bool { length > limit + rounding }
 
-spec fn is_real(stride: LongStride, drill: Drill, performers: [Performer]) -> Bool {
+pub spec fn oversteps(step: Step, performer: Performer) -> Bool {
+  yards_through(step.waypoints) > limit_of(performer) + 1e-6
+}
+
+pub spec fn is_real_stride(stride: LongStride, drill: Drill, performers: [Performer]) -> Bool {
+  opaque
+
   stride.performer < performers.size
     and 1 <= stride.count <= drill.last_count()
-    and identical(stride.length, drill.step(stride.performer, stride.count).length())
-    and identical(stride.limit, performers[stride.performer].stride_limit())
+    and identical(
+      stride.length,
+      yards_through(drill.step(stride.performer, stride.count).waypoints),
+    )
+    and identical(stride.limit, limit_of(performers[stride.performer]))
     and stride.length > stride.limit
+}
+
+// This is kept apart from `stride_limit`, so that a slip there breaks the proof.
+spec fn limit_of(performer: Performer) -> F64 {
+  if performer.longest_stride is some(own) { own } else { performer.instrument.longest_stride }
 }

@@ -29,6 +29,24 @@ test "a stride of exactly the limit is allowed, and a hair more isn't" {
   expect flagged(drill, [player(instrument)]).size == if over > 0.0 { 7 } else { 0 }
 }
 
+// The limits again, in inches, so that a slip in the roster's table is noticed.
+table longest_inches(instrument: Instrument) -> F64 {
+  :color_guard                       => 45.0
+  :flute or :clarinet or :saxophone or :trumpet or :mellophone => 36.0
+  :trombone or :baritone or :cymbals => 32.72
+  :sousaphone or :snare              => 30.0
+  :tenors or :bass_drum              => 27.69
+  :front_ensemble                    => 0.0
+}
+
+test "each instrument can step as many inches as it should, and not a hundredth more" {
+  instrument = each(Instrument.all)
+  over = each(0.0, 0.01)
+  yards = (longest_inches(instrument) + over) / 36.0
+  drill = Drill.new([formation(0, [(0.0, 0.0)]), formation(1, [(0.0, yards)])])
+  expect flagged(drill, [player(instrument)]).size == if over > 0.0 { 1 } else { 0 }
+}
+
 test "a performer's own limit replaces the instrument's" {
   drill =
     Drill.new([formation(0, [(0.0, 0.0), (0.0, 5.0)]), formation(1, [(0.9, 0.0), (0.9, 5.0)])])

@@ -4,7 +4,7 @@ part proofs/drill
 
 import ./point { Point }
 import ./problem { Problem }
-import ./route { Leg, Route, is_plan, leg_has_no_jump, leg_leads_there, plan_legs }
+import ./route { Leg, Route, is_plan, leg_has_no_jump, leg_leads_there, plan_legs, step_is_bounded }
 import ./step { Step }
 import ./units { WholeCount }
 
@@ -125,12 +125,43 @@ pub fn Drill.last_count(self) -> WholeCount { @formations[@formations.size - 1].
 
 // Returns the step that lands on `count`. On count 0, everyone is standing.
 pub fn Drill.step(self, who: Size, count: Int) -> Step {
-  require 0 <= count <= @last_count()
+  require 0 <= count <= @last_count(), who < @band_size()
 
-  if count == 0 { return Step.standing(@formations[0].spots[who]) }
+  // A step runs from where the performer is on the count before to where they are on this one.
+  claim if @is_ordinary() {
+    result.is_bounded() and @is_between_positions(result, who, count)
+  }
+
+  if count == 0 {
+    proof is_near_itself(@formations[0].spots[who])
+    return Step.standing(@formations[0].spots[who])
+  }
 
   next = @formations.partition_point(formation => formation.count < count)
-  start = @formations[next - 1].count
-  (done, counts) = (F64(count - start), F64(@formations[next].count - start))
-  @moves[next - 1][who].step((done - 1.0) / counts, done / counts)
+  start = F64(@formations[next - 1].count)
+  counts = F64(@formations[next].count - @formations[next - 1].count)
+  step =
+    @moves[next - 1][who].step((F64(count - 1) - start) / counts, (F64(count) - start) / counts)
+  prove if @is_ordinary() {
+    step.is_bounded() and @is_between_positions(step, who, count)
+  } by {
+    step_is_marched(self, next - 1, who, count, step)
+  }
+
+  step
+}
+
+spec fn Drill.is_between_positions(self, step: Step, who: Size, count: Int) -> Bool {
+  step.waypoints.size >= 2
+    and (step.waypoints[0].point - @position(who, F64(max(count - 1, 0)))).is_within(0.005)
+    and (step.waypoints[step.waypoints.size - 1].point - @position(who, F64(count))).is_within(
+      0.005
+    )
+}
+
+// No path is over a million yards long, or has over a million corners.
+pub spec fn Drill.is_ordinary(self) -> Bool {
+  every legs in @moves {
+    every leg in legs { leg.is_ordinary() }
+  }
 }

@@ -3,7 +3,7 @@
 part proofs/route
 
 import ./curve { Shape }
-import ./path { Path, is_at_mark, path_has_no_gap, stays_in_range }
+import ./path { Corner, Path, is_at_mark, path_has_no_gap, stays_in_range }
 import ./point { Point }
 import ./problem { RouteFault }
 import ./step { Step, Waypoint }
@@ -133,9 +133,16 @@ fn Leg.has_slight_drift(self) -> Bool { @drift.is_within(path_tolerance) }
 
 // Returns the movement between two fractions of the move, with every corner that's turned.
 pub fn Leg.step(self, from: F64, to: F64) -> Step {
+  claim @is_step(result.waypoints, from, to)
+
   (low, high) = (@span.along(from), @span.along(to))
   var waypoints: List<Waypoint> = [Waypoint { time: 0.0, point: @at(from) }]
-  for corner in @path.corners[@path.corner_after(low)..] {
+  for turned, corner in @path.corners[@path.corner_after(low)..] {
+    invariant waypoints.size == turned + 1 and identical(waypoints[0].point, @at(from))
+    invariant every i in 1..waypoints.size {
+      @is_turn(waypoints[i], @path.corners[@path.corner_after(low) + i - 1], from, to)
+    }
+
     if corner.along >= high { break }
     time = (corner.along - low) / (high - low)
     waypoints.push(Waypoint { time, point: corner.point + @drift * (from + (to - from) * time) })
@@ -143,6 +150,26 @@ pub fn Leg.step(self, from: F64, to: F64) -> Step {
 
   waypoints.push(Waypoint { time: 1.0, point: @at(to) })
   Step { waypoints }
+}
+
+// The waypoints are the leg's places at both ends, and each corner of the path between them.
+pub spec fn Leg.is_step(self, waypoints: [Waypoint], from: F64, to: F64) -> Bool {
+  (first, turns) = (@path.corner_after(@span.along(from)), waypoints.size - 2)
+  0 <= turns <= @path.corners.size - first
+    and identical(waypoints[0].point, @at(from))
+    and identical(waypoints[turns + 1].point, @at(to))
+    and (every i in 1..turns + 1 {
+      @is_turn(waypoints[i], @path.corners[first + i - 1], from, to)
+    })
+    and (first + turns == @path.corners.size
+      or @path.corners[first + turns].along >= @span.along(to))
+}
+
+spec fn Leg.is_turn(self, waypoint: Waypoint, corner: Corner, from: F64, to: F64) -> Bool {
+  (low, high) = (@span.along(from), @span.along(to))
+  not (corner.along <= low or corner.along >= high)
+    and identical(waypoint.time, (corner.along - low) / (high - low))
+    and identical(waypoint.point, corner.point + @drift * (from + (to - from) * waypoint.time))
 }
 
 // Returns each performer's leg. Those who have no route go straight.

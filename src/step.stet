@@ -9,6 +9,10 @@ pub data Waypoint { time: F64, point: Point }
 // straight line at an even pace.
 pub data Step { waypoints: List<Waypoint> }
 
+pub spec fn Step.is_bounded(self) -> Bool {
+  every waypoint in @waypoints { waypoint.point.is_within(1e6) }
+}
+
 pub fn Step.standing(point: Point) -> Step {
   Step { waypoints: [Waypoint { time: 0.0, point }, Waypoint { time: 1.0, point }] }
 }

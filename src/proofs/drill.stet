@@ -35,6 +35,27 @@ pub proof fn march_has_no_jump(drill: Drill, move: Size, who: Size, a: F64, b: F
   )
 }
 
+proof fn step_is_marched(drill: Drill, move: Size, who: Size, count: WholeCount, step: Step) {
+  require move < drill.moves.size, who < drill.band_size(), who < drill.moves[move].size
+  require drill.is_ordinary(),
+    drill.formations[move].count < count <= drill.formations[move + 1].count
+  require drill.moves[move][who].is_step(
+    step.waypoints,
+    drill.share(move, F64(count - 1)),
+    drill.share(move, F64(count)),
+  )
+
+  claim step.is_bounded() and drill.is_between_positions(step, who, count)
+
+  is_on_leg(drill, move, who, F64(count - 1))
+  is_on_leg(drill, move, who, F64(count))
+  (from, to) = (drill.formations[move].spots[who], drill.formations[move + 1].spots[who])
+  (f, g) = (drill.share(move, F64(count - 1)), drill.share(move, F64(count)))
+  leg_leads_there(drill.moves[move][who], from, to, f)
+  leg_leads_there(drill.moves[move][who], from, to, g)
+  step_is_bounded(drill.moves[move][who], from, to, step, f, g)
+}
+
 proof fn is_on_leg(drill: Drill, move: Size, who: Size, count: F64) {
   require move < drill.moves.size, who < drill.band_size()
   require every leg in drill.moves[move] { leg.is_ordinary() }

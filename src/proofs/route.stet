@@ -53,6 +53,42 @@ pub proof fn leg_has_no_jump(leg: Leg, from: Point, to: Point, f: F64, g: F64) {
   axis_has_no_jump(span, a.y, b.y, leg.drift.y, most, f, g)
 }
 
+// No point of a step is huge, or NaN.
+pub proof fn step_is_bounded(leg: Leg, from: Point, to: Point, step: Step, f: F64, g: F64) {
+  require leg.is_sound(from, to),
+    0.0 <= f <= 1.0,
+    0.0 <= g <= 1.0,
+    leg.is_step(step.waypoints, f, g)
+
+  claim step.is_bounded()
+
+  leg_is_bounded(leg, from, to)
+  along_is_bounded(leg.span, f)
+  along_is_bounded(leg.span, g)
+  leg_has_no_jump(leg, from, to, f, g)
+  first = leg.path.corner_after(leg.span.along(f))
+  prove every i in 1..step.waypoints.size - 1 { step.waypoints[i].point.is_within(1e6) } by {
+    turn_is_bounded(leg, step.waypoints[i], leg.path.corners[first + i - 1], f, g)
+  }
+}
+
+proof fn turn_is_bounded(leg: Leg, waypoint: Waypoint, corner: Corner, f: F64, g: F64) {
+  require leg.is_turn(waypoint, corner, f, g), 0.0 <= f <= 1.0, 0.0 <= g <= 1.0
+  require leg.drift.is_within(3e5), corner.point.is_within(1e5), corner.along >= 0.0
+  require 0.0 <= leg.span.along(f) <= 2e6, 0.0 <= leg.span.along(g) <= 2e6
+
+  claim waypoint.point.is_within(1e6)
+
+  is_a_fraction(leg.span.along(f), corner.along, leg.span.along(g))
+  prove 0.0 <= waypoint.time <= 1.0
+}
+
+proof fn is_a_fraction(low: F64, along: F64, high: F64) {
+  require 0.0 <= low < along < high <= 2e6
+
+  claim 0.0 <= (along - low) / (high - low) <= 1.0
+}
+
 // A follower is behind at every moment of the move, both along the path and with the drifts added.
 pub proof fn follower_never_passes(follower: Leg, ahead: Leg, spots: [Point; 4], fraction: F64) {
   require follows(follower, ahead), 0.0 <= fraction <= 1.0

@@ -1,5 +1,7 @@
 // Finds the performers who come too close to each other, on counts or between them.
 
+part proofs/collisions
+
 import ./drill { Drill }
 import ./point { Point }
 import ./step { Step }
@@ -71,8 +73,16 @@ fn is_too_close(distance: F64, clearance: Clearance) -> Bool { distance < cleara
 type Bounds { who: Size, low: Point, high: Point }
 
 fn Bounds.new(who: Size, step: Step) -> Bounds {
+  claim result.who == who and if step.is_bounded() { result.holds(step) }
+
   var low = step.waypoints[0].point, high = low
-  for waypoint in step.waypoints[1..] {
+  for done, waypoint in step.waypoints[1..] {
+    invariant if step.is_bounded() {
+      low.is_within(1e6)
+        and high.is_within(1e6)
+        and every i in 0..done + 1 { is_inside(step.waypoints[i].point, low, high) }
+    }
+
     low = Point { x: min(low.x, waypoint.point.x), y: min(low.y, waypoint.point.y) }
     high = Point { x: max(high.x, waypoint.point.x), y: max(high.y, waypoint.point.y) }
   }
@@ -80,20 +90,98 @@ fn Bounds.new(who: Size, step: Step) -> Bounds {
   Bounds { who, low, high }
 }
 
+spec fn Bounds.holds(self, step: Step) -> Bool {
+  @low.is_within(1e6)
+    and @high.is_within(1e6)
+    and every waypoint in step.waypoints { is_inside(waypoint.point, @low, @high) }
+}
+
+spec fn is_inside(point: Point, low: Point, high: Point) -> Bool {
+  low.x <= point.x <= high.x and low.y <= point.y <= high.y
+}
+
+// A lane that's wider than `clearance` runs between the two steps, along one of the axes.
+pub spec fn has_lane(a: Step, b: Step, clearance: F64) -> Bool {
+  opaque
+
+  is_beyond(a, b, clearance) or is_beyond(b, a, clearance)
+}
+
+spec fn is_beyond(near: Step, far: Step, clearance: F64) -> Bool {
+  (every a in near.waypoints {
+    every b in far.waypoints { b.point.x > a.point.x + clearance }
+  })
+    or every a in near.waypoints {
+      every b in far.waypoints { b.point.y > a.point.y + clearance }
+    }
+}
+
 // Returns the pairs whose rectangles come within `clearance`, with the lower index first. It sweeps
 // across the field, so that most pairs are never looked at.
 fn pairs_within_reach(steps: [Step], clearance: Clearance) -> List<(Size, Size)> {
-  sweep =
-    List.filled_by(steps.size, who => Bounds.new(who, steps[who])).sorted_by(each => each.low.x)
-  var pairs = List<(Size, Size)>()
-  for index, left in sweep {
-    for right in sweep[index + 1..] {
-      if right.low.x > left.high.x + clearance { break }
-      if right.low.y <= left.high.y + clearance and left.low.y <= right.high.y + clearance {
-        pairs.push((min(left.who, right.who), max(left.who, right.who)))
+  claim every pair in result { pair.0 < pair.1 < steps.size }
+  claim if every step in steps { step.is_bounded() } {
+    every second in 0..steps.size {
+      every first in 0..second {
+        result.has((first, second)) or has_lane(steps[first], steps[second], clearance)
       }
     }
   }
 
+  sweep = left_to_right(steps)
+  var pairs = List<(Size, Size)>()
+  for index in 0..sweep.size {
+    invariant every pair in pairs { pair.0 < pair.1 < steps.size }
+    invariant if is_sweep(sweep, steps) {
+      every i in 0..index {
+        every j in i + 1..sweep.size { is_settled(sweep[i], sweep[j], clearance, pairs) }
+      }
+    }
+
+    add_pairs(edit pairs, sweep, index, clearance)
+  }
+
+  prove if every step in steps { step.is_bounded() } {
+    every second in 0..steps.size {
+      every first in 0..second {
+        pairs.has((first, second)) or has_lane(steps[first], steps[second], clearance)
+      }
+    }
+  } by {
+    sweep_drops_nobody(steps, sweep, clearance, pairs)
+  }
+
   pairs
+}
+
+fn left_to_right(steps: [Step]) -> List<Bounds> {
+  claim result.size == steps.size and has_everyone_once(result)
+  claim if every step in steps { step.is_bounded() } { is_sweep(result, steps) }
+
+  List.filled_by(steps.size, who => Bounds.new(who, steps[who])).sorted_by(each => each.low.x)
+}
+
+// Adds the pairs that the rectangle at `index` makes with those after it.
+fn add_pairs(edit pairs: List<(Size, Size)>, sweep: [Bounds], index: Size, clearance: Clearance) {
+  proved require index < sweep.size and has_everyone_once(sweep)
+
+  claim every pair in old pairs { pairs.has(pair) }
+  claim every pair in pairs { (old pairs).has(pair) or pair.0 < pair.1 < sweep.size }
+  claim if is_left_to_right(sweep) {
+    every j in index + 1..sweep.size { is_settled(sweep[index], sweep[j], clearance, pairs) }
+  }
+
+  left = sweep[index]
+  for done, right in sweep[index + 1..] {
+    invariant every pair in old pairs { pairs.has(pair) }
+    invariant every pair in pairs { (old pairs).has(pair) or pair.0 < pair.1 < sweep.size }
+    invariant if is_left_to_right(sweep) {
+      every j in index + 1..index + 1 + done { is_settled(left, sweep[j], clearance, pairs) }
+    }
+
+    if right.low.x > left.high.x + clearance { break }
+    if right.low.y <= left.high.y + clearance and left.low.y <= right.high.y + clearance {
+      pairs.push((min(left.who, right.who), max(left.who, right.who)))
+    }
+  }
 }

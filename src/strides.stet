@@ -29,7 +29,9 @@ pub fn find_long_strides(drill: Drill, performers: [Performer]) -> List<LongStri
 
       (length, limit) = (drill.step(who, count).length(), performer.stride_limit())
       if is_too_long(length, limit) {
-        found.push(LongStride { count, performer: who, length, limit })
+        stride = LongStride { count, performer: who, length, limit }
+        prove is_real_stride(stride, drill, performers)
+        found.push(stride)
       }
     }
   }

@@ -1,13 +1,15 @@
 // Marches a band between formations, and works out how it sounds from the stands.
 
-import ./src/collisions { Clearance, NearCollision, find_near_collisions }
+import ./src/collisions {
+  Clearance, NearCollision, find_near_collisions, is_real_collision, lists_all,
+}
 import ./src/curve { Shape, corners_through }
 import ./src/drill { Drill, Formation }
 import ./src/point { Point }
 import ./src/problem { Problem }
 import ./src/roster { Performer }
 import ./src/sound { Arrival, Chord, Listener, Note, chords_of }
-import ./src/strides { LongStride, find_long_strides, is_real_stride, oversteps }
+import ./src/strides { LongStride, find_long_strides, is_flagged, is_real_stride, oversteps }
 import ./src/tempo { TempoChange, TempoMap }
 import ./src/trouble { Tolerances, TroublesomeCount, gather_troubles }
 import ./src/units { Count, Seconds }
@@ -62,9 +64,7 @@ export fn Show.long_strides(self) -> List<LongStride> {
   // Every step that's too long is reported.
   claim every count in 1..@drill.last_count() + 1 {
     every who in 0..@drill.band_size() {
-      if oversteps(@drill.step(who, count), @performers[who]) {
-        result.any(stride => stride.count == count and stride.performer == who)
-      }
+      if oversteps(@drill, @performers, who, count) { is_flagged(result, who, count) }
     }
   }
 
@@ -77,6 +77,14 @@ export fn Show.long_strides(self) -> List<LongStride> {
 // Returns each time that two performers come within `clearance` yards of each other, on a count or
 // between two, in the order that they begin.
 export fn Show.near_collisions(self, clearance: Clearance) -> List<NearCollision> {
+  // No close pair is dropped, and nobody else is listed. Solving for the nearest moment is only
+  // tested.
+  claim if @drill.is_ordinary() {
+    every count in 0..@drill.last_count() + 1 { lists_all(result, @drill, count, clearance) }
+  }
+
+  claim every near in result { is_real_collision(near, @drill, clearance) }
+
   find_near_collisions(@drill, clearance)
 }
 

@@ -24,19 +24,97 @@ pub data NearCollision {
 
 // Returns them in order of their first counts, and then of their performers.
 pub fn find_near_collisions(drill: Drill, clearance: Clearance) -> List<NearCollision> {
+  claim if drill.is_ordinary() {
+    every count in 0..drill.last_count() + 1 { lists_all(result, drill, count, clearance) }
+  }
+
+  claim every near in result { is_real_collision(near, drill, clearance) }
+
   var found = List<NearCollision>(), latest_of = Map<(Size, Size), Size>()
   for count in 0..drill.last_count() + 1 {
-    for near in near_collisions_on(drill, count, clearance) {
-      if latest_of.get(near.performers) is some(index) and found[index].last_count == count - 1 {
-        found[index].continue_with(near)
-      } else {
-        latest_of[near.performers] = found.size
-        found.push(near)
-      }
+    invariant is_index(latest_of, found)
+    invariant every near in found { is_real_collision(near, drill, clearance) }
+    invariant if drill.is_ordinary() {
+      every done in 0..count { lists_all(found, drill, done, clearance) }
     }
+
+    spec before = found
+    on_count = near_collisions_on(drill, count, clearance)
+    for done, near in on_count {
+      invariant is_index(latest_of, found) and extends(found, before)
+      invariant every each in found { is_real_collision(each, drill, clearance) }
+      invariant every i in 0..done { is_listed(found, on_count[i].performers, count) }
+
+      spec was = found
+      record(near, edit found, edit latest_of)
+      proof stays_real(was, found, near, drill, clearance)
+    }
+
+    prove if drill.is_ordinary() { lists_all(found, drill, count, clearance) }
   }
 
   found
+}
+
+// Adds one count's near collision, as part of that pair's latest if it goes on from there.
+fn record(
+  near: NearCollision,
+  edit found: List<NearCollision>,
+  edit latest_of: Map<(Size, Size), Size>,
+) {
+  proved require is_index(latest_of, found) and near.first_count == near.last_count
+  proved require every each in found { each.first_count <= each.last_count }
+
+  claim is_index(latest_of, found) and extends(found, old found)
+  claim is_listed(found, near.performers, near.last_count) and only_adds(old found, found, near)
+
+  if latest_of.get(near.performers) is some(index)
+      and found[index].last_count == near.first_count - 1 {
+    found[index].continue_with(near)
+  } else {
+    latest_of[near.performers] = found.size
+    found.push(near)
+  }
+}
+
+// During the step that lands on `count`, the pair's nearest moment is inside the clearance.
+spec fn comes_too_close(drill: Drill, pair: (Size, Size), count: Int, clearance: F64) -> Bool {
+  opaque
+
+  pair.0 < pair.1 < drill.band_size()
+    and 0 <= count <= drill.last_count()
+    and drill.step(pair.0, count).closest_approach(drill.step(pair.1, count)).distance
+      < clearance - 1e-6
+}
+
+spec fn keeps_a_lane(drill: Drill, pair: (Size, Size), count: Int, clearance: F64) -> Bool {
+  opaque
+
+  pair.0 < pair.1 < drill.band_size()
+    and 0 <= count <= drill.last_count()
+    and has_lane(drill.step(pair.0, count), drill.step(pair.1, count), clearance)
+}
+
+// Every pair who come too close on this count are listed, unless a lane runs between them.
+pub spec fn lists_all(found: [NearCollision], drill: Drill, count: Int, clearance: F64) -> Bool {
+  every pair: (Size, Size) {
+    if comes_too_close(drill, pair, count, clearance) {
+      is_listed(found, pair, count) or keeps_a_lane(drill, pair, count, clearance)
+    }
+  }
+}
+
+spec fn is_listed(found: [NearCollision], pair: (Size, Size), count: Int) -> Bool {
+  any near in found {
+    near.performers == pair and near.first_count <= count <= near.last_count
+  }
+}
+
+// The pair come too close on each one of its counts.
+pub spec fn is_real_collision(near: NearCollision, drill: Drill, clearance: F64) -> Bool {
+  near.first_count <= near.last_count and every count in near.first_count..near.last_count + 1 {
+    comes_too_close(drill, near.performers, count, clearance)
+  }
 }
 
 fn NearCollision.continue_with(edit self, later: NearCollision) {
@@ -48,10 +126,27 @@ fn NearCollision.continue_with(edit self, later: NearCollision) {
 
 // Returns the near collisions during the step that lands on `count`, in order of their performers.
 fn near_collisions_on(drill: Drill, count: Int, clearance: Clearance) -> List<NearCollision> {
+  require 0 <= count <= drill.last_count()
+
+  claim if drill.is_ordinary() { lists_all(result, drill, count, clearance) }
+  claim every near in result { is_on(count, near, drill, clearance) }
+
   steps = List.filled_by(drill.band_size(), who => drill.step(who, count))
+  prove if drill.is_ordinary() {
+    every step in steps { step.is_bounded() }
+  }
+
+  pairs = pairs_within_reach(steps, clearance)
   var found = List<NearCollision>()
-  for (first, second) in pairs_within_reach(steps, clearance) {
+  for done, (first, second) in pairs {
+    invariant every near in found { is_on(count, near, drill, clearance) }
+    invariant every i in 0..done {
+      if comes_too_close(drill, pairs[i], count, clearance) { is_listed(found, pairs[i], count) }
+    }
+
     approach = steps[first].closest_approach(steps[second])
+    prove comes_too_close(drill, (first, second), count, clearance)
+      == is_too_close(approach.distance, clearance)
     if is_too_close(approach.distance, clearance) {
       found.push(NearCollision {
         performers: (first, second),
@@ -61,6 +156,17 @@ fn near_collisions_on(drill: Drill, count: Int, clearance: Clearance) -> List<Ne
         distance: approach.distance,
       })
     }
+  }
+
+  prove every pair: (Size, Size) {
+    if drill.is_ordinary() and comes_too_close(drill, pair, count, clearance) {
+      is_listed(found, pair, count) or keeps_a_lane(drill, pair, count, clearance)
+    }
+  } by {
+    prove pair.0 < pair.1 < steps.size
+    prove pairs.has(pair) or has_lane(steps[pair.0], steps[pair.1], clearance)
+    prove keeps_a_lane(drill, pair, count, clearance)
+      == has_lane(steps[pair.0], steps[pair.1], clearance)
   }
 
   found.sorted_by(near => near.performers)
@@ -101,7 +207,7 @@ spec fn is_inside(point: Point, low: Point, high: Point) -> Bool {
 }
 
 // A lane that's wider than `clearance` runs between the two steps, along one of the axes.
-pub spec fn has_lane(a: Step, b: Step, clearance: F64) -> Bool {
+spec fn has_lane(a: Step, b: Step, clearance: F64) -> Bool {
   opaque
 
   is_beyond(a, b, clearance) or is_beyond(b, a, clearance)

@@ -12,9 +12,7 @@ pub data LongStride { count: Int, performer: Size, length: F64, limit: F64 }
 pub fn find_long_strides(drill: Drill, performers: [Performer]) -> List<LongStride> {
   claim every count in 1..drill.last_count() + 1 {
     every who in 0..performers.size {
-      if oversteps(drill.step(who, count), performers[who]) {
-        result.any(stride => stride.count == count and stride.performer == who)
-      }
+      if oversteps(drill, performers, who, count) { is_flagged(result, who, count) }
     }
   }
 
@@ -23,27 +21,58 @@ pub fn find_long_strides(drill: Drill, performers: [Performer]) -> List<LongStri
   var found = List<LongStride>()
   for count in 1..drill.last_count() + 1 {
     invariant every stride in found { is_real_stride(stride, drill, performers) }
-
-    for who, performer in performers {
-      invariant every stride in found { is_real_stride(stride, drill, performers) }
-
-      (length, limit) = (drill.step(who, count).length(), performer.stride_limit())
-      if is_too_long(length, limit) {
-        stride = LongStride { count, performer: who, length, limit }
-        prove is_real_stride(stride, drill, performers)
-        found.push(stride)
+    invariant every done in 1..count {
+      every who in 0..performers.size {
+        if oversteps(drill, performers, who, done) { is_flagged(found, who, done) }
       }
+    }
+
+    for who in 0..performers.size {
+      invariant every stride in found { is_real_stride(stride, drill, performers) }
+      invariant every done in 0..who {
+        if oversteps(drill, performers, done, count) { is_flagged(found, done, count) }
+      }
+
+      if long_stride(drill, performers, who, count) is some(stride) { found.push(stride) }
     }
   }
 
   found
 }
 
-// A stride that's written to be exactly the limit is allowed, however it's rounded.
-fn is_too_long(length: F64, limit: F64) -> Bool { length > limit + rounding }
+fn long_stride(drill: Drill, performers: [Performer], who: Size, count: Int) -> LongStride? {
+  require 1 <= count <= drill.last_count(), who < performers.size
 
-pub spec fn oversteps(step: Step, performer: Performer) -> Bool {
-  yards_through(step.waypoints) > limit_of(performer) + 1e-6
+  claim (result is not none) == oversteps(drill, performers, who, count)
+  claim if result is some(stride) {
+    stride.count == count and stride.performer == who and is_real_stride(stride, drill, performers)
+  }
+
+  (length, limit) = (drill.step(who, count).length(), performers[who].stride_limit())
+  if is_too_long(length, limit) {
+    LongStride { count, performer: who, length, limit }
+  } else {
+    none
+  }
+}
+
+// A stride that's written to be exactly the limit is allowed, however it's rounded.
+fn is_too_long(length: F64, limit: F64) -> Bool {
+  claim if result { length > limit }
+
+  length > limit + rounding
+}
+
+pub spec fn oversteps(drill: Drill, performers: [Performer], who: Size, count: Int) -> Bool {
+  opaque
+
+  who < performers.size
+    and 1 <= count <= drill.last_count()
+    and yards_through(drill.step(who, count).waypoints) > limit_of(performers[who]) + 1e-6
+}
+
+pub spec fn is_flagged(strides: [LongStride], who: Size, count: Int) -> Bool {
+  any stride in strides { stride.count == count and stride.performer == who }
 }
 
 pub spec fn is_real_stride(stride: LongStride, drill: Drill, performers: [Performer]) -> Bool {

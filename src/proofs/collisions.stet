@@ -1,4 +1,5 @@
-// Shows that the sweep leaves out only pairs who have a lane between them.
+// Shows that the sweep leaves out only pairs who have a lane between them, and that joining the
+// counts of a near collision loses none of them.
 
 part of collisions
 
@@ -75,4 +76,52 @@ proof fn lane_between(left: Bounds, right: Bounds, a: Step, b: Step, clearance: 
   }
 
   prove every each in b.waypoints { each.point.y + clearance <= right.high.y + clearance }
+}
+
+spec fn is_on(count: Int, near: NearCollision, drill: Drill, clearance: F64) -> Bool {
+  near.first_count == count
+    and near.last_count == count
+    and comes_too_close(drill, near.performers, count, clearance)
+}
+
+spec fn is_index(latest_of: Map<(Size, Size), Size>, found: [NearCollision]) -> Bool {
+  every pair, index in latest_of { index < found.size and found[index].performers == pair }
+}
+
+spec fn extends(now: [NearCollision], before: [NearCollision]) -> Bool {
+  before.size <= now.size and every i, was in before {
+    now[i].performers == was.performers
+      and now[i].first_count == was.first_count
+      and now[i].last_count >= was.last_count
+  }
+}
+
+// Each entry is as it was, or has gone on to `near`'s count, or is `near` itself.
+spec fn only_adds(before: [NearCollision], now: [NearCollision], near: NearCollision) -> Bool {
+  every i, entry in now {
+    if i >= before.size {
+      identical(entry, near)
+    } else if entry.last_count != before[i].last_count {
+      entry.performers == near.performers
+        and entry.last_count == near.last_count
+        and near.last_count == before[i].last_count + 1
+    } else {
+      true
+    }
+  }
+}
+
+proof fn stays_real(
+  before: [NearCollision],
+  now: [NearCollision],
+  near: NearCollision,
+  drill: Drill,
+  clearance: F64,
+) {
+  require extends(now, before),
+    only_adds(before, now, near),
+    is_on(near.last_count, near, drill, clearance)
+  require every each in before { is_real_collision(each, drill, clearance) }
+
+  claim every each in now { is_real_collision(each, drill, clearance) }
 }

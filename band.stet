@@ -8,7 +8,9 @@ import ./src/drill { Drill, Formation }
 import ./src/point { Point }
 import ./src/problem { Problem }
 import ./src/roster { Performer }
-import ./src/sound { Arrival, Chord, Listener, Note, chords_of }
+import ./src/sound {
+  Arrival, Chord, Listener, Note, are_chords_of, are_finite, chords_of, travel_time,
+}
 import ./src/strides { LongStride, find_long_strides, is_flagged, is_real_stride, oversteps }
 import ./src/tempo { TempoChange, TempoMap }
 import ./src/trouble { Tolerances, TroublesomeCount, gather_troubles }
@@ -91,6 +93,20 @@ export fn Show.near_collisions(self, clearance: Clearance) -> List<NearCollision
 // Returns when each note is played and heard, in the order of `notes`. A note leaves from where its
 // performer is on its count.
 export fn Show.arrivals(self, notes: [Note], listener: Listener) -> List<Arrival> fails Problem {
+  claim succeeds == @can_hear(notes, listener)
+
+  // Each note is heard as long after its count as sound takes from where its player then stands.
+  claim if succeeds {
+    result.size == notes.size and every i, note in notes {
+      identical(result[i].note, note)
+        and identical(result[i].played, @seconds_at(note.count))
+        and identical(
+          result[i].heard,
+          result[i].played + travel_time(@drill.position(note.performer, note.count), listener),
+        )
+    }
+  }
+
   if not listener.point.is_in_range() { fail :listener_out_of_range }
   if notes.find_where(note => note.performer >= @performers.size) is some(index) {
     fail :note_without_performer(index)
@@ -103,8 +119,19 @@ export fn Show.arrivals(self, notes: [Note], listener: Listener) -> List<Arrival
   })
 }
 
+spec fn Show.can_hear(self, notes: [Note], listener: Listener) -> Bool {
+  listener.point.is_within(10_000.0) and every note in notes { note.performer < @performers.size }
+}
+
 // Returns a chord for each count on which notes begin, in order, with how late each section sounds.
 export fn Show.chords(self, notes: [Note], listener: Listener) -> List<Chord> fails Problem {
+  claim succeeds == @can_hear(notes, listener)
+
+  // No note is left out. That every arrival time is a finite number is only tested.
+  claim if succeeds and @arrivals(notes, listener) returns arrivals and are_finite(arrivals) {
+    are_chords_of(result, arrivals, @performers)
+  }
+
   chords_of(@arrivals(notes, listener), @performers)
 }
 

@@ -258,3 +258,33 @@ test "the pairs that are flagged are those that are seen to be too close" (
     }
   }
 }
+
+test "a note is heard a finite time after it's played, wherever the listener and whatever the tempo" (
+  corners: [(Cell, Cell); 3],
+  tempos: [CountsPerMinute; 2],
+  is_gradual: Bool,
+  counts: units.WholeCount,
+  count: Count,
+  height: sound.Height,
+  celsius: sound.Celsius,
+) {
+  places = corners.map(((x, y)) => (F64(x) * 2500.0, F64(y) * 2500.0))
+  last = max(counts, 1)
+  show = Show.new(
+    [player(:flute)],
+    [formation(0, [places[0]]), formation(last, [places[1]])],
+    [
+      TempoChange { count: 0, per_minute: tempos[0] },
+      TempoChange { count: last, per_minute: tempos[1], is_gradual },
+    ],
+  )
+
+  seat = Listener { point: point(places[2].0, places[2].1), height, celsius }
+  arrival = show.arrivals([Note { performer: 0, count }], seat)[0]
+
+  // In dry air, sound travels 20.046 meters a second for each root of a kelvin.
+  meters = apart(show.positions(count)[0], seat.point).hypot(height) * 0.9144
+  delay = meters / (20.046 * (celsius + 273.15).sqrt())
+  expect 0.0 <= arrival.played <= arrival.heard < 1e8
+  expect (arrival.heard - arrival.played).is_near(delay, 1e-4 * delay + 1e-7)
+}

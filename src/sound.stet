@@ -45,18 +45,51 @@ fn speed_of_sound(celsius: Celsius) -> F64 {
 
 // Returns the seconds that a sound takes to get here.
 pub fn Listener.delay_from(self, source: Point) -> F64 {
+  claim identical(result, travel_time(source, self))
+
   source.distance_to(@point).hypot(@height) / speed_of_sound(@celsius)
+}
+
+// This is kept apart from `delay_from` and its helpers, so that a slip there breaks the proof.
+pub spec fn travel_time(source: Point, listener: Listener) -> F64 {
+  opaque
+
+  (across, down) = (listener.point.x - source.x, listener.point.y - source.y)
+  yards = (across * across + down * down).sqrt().hypot(listener.height)
+  yards / (331.3 * (1.0 + listener.celsius / 273.15).sqrt() / 0.9144)
 }
 
 // Groups the arrivals into chords, in order of count.
 pub fn chords_of(arrivals: [Arrival], performers: [Performer]) -> List<Chord> {
+  claim if are_finite(arrivals) { are_chords_of(result, arrivals, performers) }
+
   by_count = arrivals.sorted_by(arrival => arrival.note.count)
   var chords = List<Chord>(), start = 0
   while start < by_count.size {
+    invariant 0 <= start <= by_count.size
+    invariant if are_finite(by_count) {
+      every i in 0..start {
+        any chord in chords { chord.includes(by_count[i], performers) }
+      }
+    }
+
+    invariant if are_finite(by_count) {
+      every chord in chords { chord.is_tight(by_count) }
+    }
+
     // An editor's triplets may be rounded differently in each part, and are still one chord.
     count = by_count[start].note.count
     end = by_count.partition_point(arrival => arrival.note.count <= count + rounding)
-    chords.push(Chord.new(count, by_count[start..end], performers))
+    prove count <= count + rounding
+    prove start < end and every i in start..end { begins_on(by_count[i], count) }
+    chord = Chord.new(count, by_count[start..end], performers)
+    prove if are_finite(by_count) { are_finite(by_count[start..end]) }
+    prove if are_finite(by_count) { chord.is_tight(by_count) }
+    prove if are_finite(by_count) {
+      every i in start..end { chord.includes(by_count[i], performers) }
+    }
+
+    chords.push(chord)
     start = end
   }
 
@@ -66,10 +99,53 @@ pub fn chords_of(arrivals: [Arrival], performers: [Performer]) -> List<Chord> {
 fn Chord.new(count: F64, arrivals: [Arrival], performers: [Performer]) -> Chord {
   require not arrivals.is_empty()
 
+  claim if are_finite(arrivals) and every arrival in arrivals { begins_on(arrival, count) } {
+    result.is_tight(arrivals) and every arrival in arrivals { result.includes(arrival, performers) }
+  }
+
   as_heard = arrivals.sorted_by(arrival => arrival.heard)
   first_heard = as_heard[0].heard
+  prove if are_finite(arrivals) { are_finite(as_heard) and is_in_order(as_heard) }
+  prove if are_finite(arrivals) { get_later(as_heard, first_heard) } by {
+    lateness_rises(as_heard, first_heard)
+  }
+
+  Chord {
+    count,
+    first_heard,
+    spread: as_heard[as_heard.size - 1].heard - first_heard,
+    sections: section_delays(as_heard, first_heard, performers),
+  }
+}
+
+fn section_delays(
+  as_heard: [Arrival],
+  first_heard: F64,
+  performers: [Performer],
+) -> List<SectionDelay> {
+  claim if get_later(as_heard, first_heard) {
+    every arrival in as_heard {
+      any delay in result { delay.includes(arrival, first_heard, performers) }
+    }
+  }
+
   var sections = Map<Text, SectionDelay>()
-  for arrival in as_heard {
+  for done, arrival in as_heard {
+    invariant every name, delay in sections { delay.section == name }
+    invariant if get_later(as_heard, first_heard) {
+      every _, delay in sections {
+        done > 0 and delay.earliest <= delay.latest <= as_heard[done - 1].heard - first_heard
+      }
+    }
+
+    invariant if get_later(as_heard, first_heard) {
+      every i in 0..done {
+        as_heard[i].note.performer < performers.size
+          and sections.get(performers[as_heard[i].note.performer].section) is some(delay)
+          and delay.includes(as_heard[i], first_heard, performers)
+      }
+    }
+
     section = performers[arrival.note.performer].section
     late = arrival.heard - first_heard
     edit delay = sections.get_or_insert_by(section, () => SectionDelay {
@@ -81,10 +157,71 @@ fn Chord.new(count: F64, arrivals: [Arrival], performers: [Performer]) -> Chord 
     delay.latest = late
   }
 
-  Chord {
-    count,
-    first_heard,
-    spread: as_heard[as_heard.size - 1].heard - first_heard,
-    sections: sections.values(),
+  sections.values()
+}
+
+pub spec fn are_finite(arrivals: [Arrival]) -> Bool {
+  every arrival in arrivals { arrival.heard.is_finite() }
+}
+
+// Every note is in a chord, and no chord is wider than its own notes.
+pub spec fn are_chords_of(chords: [Chord], arrivals: [Arrival], performers: [Performer]) -> Bool {
+  (every arrival in arrivals {
+    any chord in chords { chord.includes(arrival, performers) }
+  }) and every chord in chords { chord.is_tight(arrivals) }
+}
+
+spec fn begins_on(arrival: Arrival, count: F64) -> Bool {
+  count <= arrival.note.count <= count + 1e-6
+}
+
+// The note begins with the chord, and is heard within its spread and its own section's delay.
+spec fn Chord.includes(self, arrival: Arrival, performers: [Performer]) -> Bool {
+  opaque
+
+  begins_on(arrival, @count)
+    and @first_heard <= arrival.heard
+    and arrival.heard - @first_heard <= @spread
+    and any delay in @sections { delay.includes(arrival, @first_heard, performers) }
+}
+
+spec fn SectionDelay.includes(
+  self,
+  arrival: Arrival,
+  first_heard: F64,
+  performers: [Performer],
+) -> Bool {
+  arrival.note.performer < performers.size
+    and @section == performers[arrival.note.performer].section
+    and @earliest <= arrival.heard - first_heard <= @latest
+}
+
+// Notes of this chord are heard at both ends of its spread.
+spec fn Chord.is_tight(self, arrivals: [Arrival]) -> Bool {
+  (any first in arrivals {
+    begins_on(first, @count) and identical(first.heard, @first_heard)
+  })
+    and any last in arrivals {
+      begins_on(last, @count) and identical(last.heard - @first_heard, @spread)
+    }
+}
+
+spec fn is_in_order(arrivals: [Arrival]) -> Bool {
+  every j in 0..arrivals.size {
+    every i in 0..j + 1 { arrivals[i].heard <= arrivals[j].heard }
   }
+}
+
+spec fn get_later(arrivals: [Arrival], first_heard: F64) -> Bool {
+  every j in 0..arrivals.size {
+    every i in 0..j + 1 {
+      arrivals[i].heard - first_heard <= arrivals[j].heard - first_heard
+    }
+  }
+}
+
+proof fn lateness_rises(arrivals: [Arrival], first_heard: F64) {
+  require are_finite(arrivals), is_in_order(arrivals), first_heard.is_finite()
+
+  claim get_later(arrivals, first_heard)
 }

@@ -1,5 +1,7 @@
 // Works out when notes reach a listener, and how well each chord lands together.
 
+part proofs/sound
+
 import ./point { Point }
 import ./roster { Performer }
 import ./units { Count, rounding }
@@ -67,38 +69,59 @@ pub fn chords_of(arrivals: [Arrival], performers: [Performer]) -> List<Chord> {
   var chords = List<Chord>(), start = 0
   while start < by_count.size {
     invariant 0 <= start <= by_count.size
+      and ends_at(chords, by_count, start)
+      and are_spaced(chords)
     invariant if are_finite(by_count) {
-      every i in 0..start {
-        any chord in chords { chord.includes(by_count[i], performers) }
-      }
+      every i in 0..start { chords.any(chord => chord.includes(by_count[i], performers)) }
     }
 
-    invariant if are_finite(by_count) {
-      every chord in chords { chord.is_tight(by_count) }
-    }
+    invariant if are_finite(by_count) { chords.all(chord => chord.is_exact(by_count, performers)) }
 
-    // An editor's triplets may be rounded differently in each part, and are still one chord.
-    count = by_count[start].note.count
-    end = by_count.partition_point(arrival => arrival.note.count <= count + rounding)
-    prove count <= count + rounding
-    prove start < end and every i in start..end { begins_on(by_count[i], count) }
-    chord = Chord.new(count, by_count[start..end], performers)
-    prove if are_finite(by_count) { are_finite(by_count[start..end]) }
-    prove if are_finite(by_count) { chord.is_tight(by_count) }
-    prove if are_finite(by_count) {
-      every i in start..end { chord.includes(by_count[i], performers) }
-    }
-
+    (chord, end) = chord_from(by_count, start, performers)
     chords.push(chord)
     start = end
+  }
+
+  prove every chord in chords {
+    if chord.is_exact(by_count, performers) { chord.is_exact(arrivals, performers) }
+  } by {
+    order_is_ignored(chord, by_count, arrivals, performers)
   }
 
   chords
 }
 
+// Returns the chord that begins with the note at `start`, and the index after its last note.
+fn chord_from(by_count: [Arrival], start: Size, performers: [Performer]) -> (Chord, Int) {
+  proved require start < by_count.size and is_by_count(by_count)
+  proved require every i in 0..start { by_count[i].note.count < by_count[start].note.count }
+
+  claim start < result.1 <= by_count.size and identical(result.0.count, by_count[start].note.count)
+  claim every i, each in by_count { (i < result.1) == (each.note.count <= result.0.count + 1e-6) }
+  claim if are_finite(by_count) {
+    result.0.is_exact(by_count, performers)
+      and every i in start..result.1 { result.0.includes(by_count[i], performers) }
+  }
+
+  // An editor's triplets may be rounded differently in each part, and are still one chord.
+  count = by_count[start].note.count
+  end = by_count.partition_point(arrival => arrival.note.count <= count + rounding)
+  prove count <= count + rounding
+  prove start < end and every i, each in by_count { begins_on(each, count) == (start <= i < end) }
+  chord = Chord.new(count, by_count[start..end], performers)
+  prove if are_finite(by_count) { are_finite(by_count[start..end]) }
+  prove if are_finite(by_count) { chord.is_tight(by_count) }
+  prove if are_finite(by_count) {
+    every i in start..end { chord.includes(by_count[i], performers) }
+  }
+
+  (chord, end)
+}
+
 fn Chord.new(count: F64, arrivals: [Arrival], performers: [Performer]) -> Chord {
   require not arrivals.is_empty()
 
+  claim identical(result.count, count)
   claim if are_finite(arrivals) and every arrival in arrivals { begins_on(arrival, count) } {
     result.is_tight(arrivals) and every arrival in arrivals { result.includes(arrival, performers) }
   }
@@ -164,11 +187,24 @@ pub spec fn are_finite(arrivals: [Arrival]) -> Bool {
   every arrival in arrivals { arrival.heard.is_finite() }
 }
 
-// Every note is in a chord, and no chord is wider than its own notes.
+// Every note is in a chord. A chord has all the notes that begin with it, and is no wider than they
+// are. The chords are in order, with none repeated.
 pub spec fn are_chords_of(chords: [Chord], arrivals: [Arrival], performers: [Performer]) -> Bool {
-  (every arrival in arrivals {
-    any chord in chords { chord.includes(arrival, performers) }
-  }) and every chord in chords { chord.is_tight(arrivals) }
+  arrivals.all(arrival => chords.any(chord => chord.includes(arrival, performers)))
+    and chords.all(chord => chord.is_exact(arrivals, performers))
+    and are_spaced(chords)
+}
+
+spec fn are_spaced(chords: [Chord]) -> Bool {
+  every i in 1..chords.size { chords[i - 1].count + 1e-6 < chords[i].count }
+}
+
+spec fn Chord.is_exact(self, arrivals: [Arrival], performers: [Performer]) -> Bool {
+  opaque
+
+  @is_tight(arrivals) and every arrival in arrivals {
+    if begins_on(arrival, @count) { @includes(arrival, performers) }
+  }
 }
 
 spec fn begins_on(arrival: Arrival, count: F64) -> Bool {
@@ -204,24 +240,4 @@ spec fn Chord.is_tight(self, arrivals: [Arrival]) -> Bool {
     and any last in arrivals {
       begins_on(last, @count) and identical(last.heard - @first_heard, @spread)
     }
-}
-
-spec fn is_in_order(arrivals: [Arrival]) -> Bool {
-  every j in 0..arrivals.size {
-    every i in 0..j + 1 { arrivals[i].heard <= arrivals[j].heard }
-  }
-}
-
-spec fn get_later(arrivals: [Arrival], first_heard: F64) -> Bool {
-  every j in 0..arrivals.size {
-    every i in 0..j + 1 {
-      arrivals[i].heard - first_heard <= arrivals[j].heard - first_heard
-    }
-  }
-}
-
-proof fn lateness_rises(arrivals: [Arrival], first_heard: F64) {
-  require are_finite(arrivals), is_in_order(arrivals), first_heard.is_finite()
-
-  claim get_later(arrivals, first_heard)
 }

@@ -13,7 +13,9 @@ import ./src/sound {
 }
 import ./src/strides { LongStride, find_long_strides, is_flagged, is_real_stride, oversteps }
 import ./src/tempo { TempoChange, TempoMap }
-import ./src/trouble { Tolerances, TroublesomeCount, gather_troubles }
+import ./src/trouble {
+  Tolerances, Trouble, TroublesomeCount, belongs_under, gather_troubles, is_tidy, is_under,
+}
 import ./src/units { Count, Seconds }
 
 // A show that has been checked. It never changes, so make a new one after each edit.
@@ -142,6 +144,25 @@ export fn Show.troublesome_counts(
   listener: Listener,
   tolerances: Tolerances,
 ) -> List<TroublesomeCount> fails Problem {
+  claim succeeds == @can_hear(notes, listener)
+  claim if succeeds { is_tidy(result) }
+
+  // A count has just the troubles that the other three calls find on it.
+  claim if succeeds and @chords(notes, listener) returns heard {
+    every count: Int {
+      every found: Trouble {
+        is_under(result, count, found) == belongs_under(
+          count,
+          found,
+          @long_strides(),
+          @near_collisions(tolerances.clearance),
+          heard,
+          tolerances.spread,
+        )
+      }
+    }
+  }
+
   chords = @chords(notes, listener)
   gather_troubles(
     @long_strides(),

@@ -2,7 +2,7 @@
 
 import ./collisions { Clearance, NearCollision }
 import ./sound { Chord }
-import ./strides { LongStride }
+import ./strides { LongStride, is_flagged }
 import ./units { Seconds, rounding }
 
 // What the arranger will put up with.
@@ -29,25 +29,156 @@ pub fn gather_troubles(
   chords: [Chord],
   widest_spread: Seconds,
 ) -> List<TroublesomeCount> {
-  var by_count = Map<Int, List<Trouble>>()
-  for stride in strides {
-    by_count.get_or_insert(stride.count, []).push(:long_stride(stride.performer))
-  }
-
-  for near in collisions {
-    (first, second) = near.performers
-    for count in near.first_count..=near.last_count {
-      by_count.get_or_insert(count, []).push(:near_collision(first, second))
+  claim every count: Int {
+    every trouble: Trouble {
+      is_under(result, count, trouble)
+        == belongs_under(count, trouble, strides, collisions, chords, widest_spread)
     }
   }
 
-  for chord in chords {
+  claim is_tidy(result)
+
+  var by_count = Map<Int, List<Trouble>>()
+  for done, stride in strides {
+    invariant has_no_blanks(by_count) and every count: Int {
+      every trouble: Trouble {
+        has(by_count, count, trouble) == is_stride(count, trouble, strides[..done])
+      }
+    }
+
+    add(edit by_count, stride.count, :long_stride(stride.performer))
+  }
+
+  for done, near in collisions {
+    invariant has_no_blanks(by_count) and every count: Int {
+      every trouble: Trouble {
+        has(by_count, count, trouble)
+          == (is_stride(count, trouble, strides)
+            or is_collision(count, trouble, collisions[..done]))
+      }
+    }
+
+    add_collision(edit by_count, near)
+  }
+
+  for done, chord in chords {
+    invariant has_no_blanks(by_count) and every count: Int {
+      every trouble: Trouble {
+        has(by_count, count, trouble)
+          == belongs_under(count, trouble, strides, collisions, chords[..done], widest_spread)
+      }
+    }
+
     if chord.spread <= widest_spread { continue }
     count = (chord.count + rounding).floor().to_int() else panic("a note's count is in range")
-    by_count.get_or_insert(count, []).push(:ragged_chord(chord.count, chord.spread))
+    add(edit by_count, count, :ragged_chord(chord.count, chord.spread))
+  }
+
+  in_order(by_count)
+}
+
+type ByCount = Map<Int, List<Trouble>>
+
+fn add(edit by_count: ByCount, on: Int, added: Trouble) {
+  claim if has_no_blanks(old by_count) { has_no_blanks(by_count) }
+  claim every count: Int {
+    every trouble: Trouble {
+      has(by_count, count, trouble)
+        == (has(old by_count, count, trouble) or (count == on and identical(trouble, added)))
+    }
+  }
+
+  by_count.get_or_insert(on, []).push(added)
+}
+
+fn add_collision(edit by_count: ByCount, near: NearCollision) {
+  claim if has_no_blanks(old by_count) { has_no_blanks(by_count) }
+  claim every count: Int {
+    every trouble: Trouble {
+      has(by_count, count, trouble)
+        == (has(old by_count, count, trouble) or is_part_of(near, count, trouble))
+    }
+  }
+
+  (first, second) = near.performers
+  for on in near.first_count..near.last_count + 1 {
+    invariant if has_no_blanks(old by_count) { has_no_blanks(by_count) }
+    invariant every count: Int {
+      every trouble: Trouble {
+        has(by_count, count, trouble)
+          == (has(old by_count, count, trouble)
+            or (count < on and is_part_of(near, count, trouble)))
+      }
+    }
+
+    add(edit by_count, on, :near_collision(first, second))
+  }
+}
+
+fn in_order(by_count: ByCount) -> List<TroublesomeCount> {
+  claim if has_no_blanks(by_count) { is_tidy(result) }
+  claim every count: Int {
+    every trouble: Trouble {
+      is_under(result, count, trouble) == has(by_count, count, trouble)
+    }
   }
 
   by_count
     .map((count, troubles) => TroublesomeCount { count, troubles })
     .sorted_by(each => each.count)
+}
+
+pub spec fn is_under(listed: [TroublesomeCount], count: Int, trouble: Trouble) -> Bool {
+  any entry in listed { entry.count == count and is_among(trouble, entry.troubles) }
+}
+
+// The counts are in order, with none repeated and none that's free of trouble.
+pub spec fn is_tidy(listed: [TroublesomeCount]) -> Bool {
+  (every entry in listed { entry.troubles.size > 0 })
+    and every i in 1..listed.size { listed[i - 1].count < listed[i].count }
+}
+
+pub spec fn belongs_under(
+  count: Int,
+  trouble: Trouble,
+  strides: [LongStride],
+  collisions: [NearCollision],
+  chords: [Chord],
+  widest_spread: F64,
+) -> Bool {
+  is_stride(count, trouble, strides)
+    or is_collision(count, trouble, collisions)
+    or any chord in chords { is_ragged(chord, count, trouble, widest_spread) }
+}
+
+spec fn is_stride(count: Int, trouble: Trouble, strides: [LongStride]) -> Bool {
+  trouble is :long_stride(who) and is_flagged(strides, who, count)
+}
+
+spec fn is_collision(count: Int, trouble: Trouble, collisions: [NearCollision]) -> Bool {
+  any near in collisions { is_part_of(near, count, trouble) }
+}
+
+spec fn is_part_of(near: NearCollision, count: Int, trouble: Trouble) -> Bool {
+  trouble is :near_collision(first, second)
+    and near.performers == (first, second)
+    and near.first_count <= count <= near.last_count
+}
+
+spec fn is_ragged(chord: Chord, count: Int, trouble: Trouble, widest_spread: F64) -> Bool {
+  identical(trouble, :ragged_chord(chord.count, chord.spread))
+    and not (chord.spread <= widest_spread)
+    and (chord.count + 1e-6).floor().to_int() == count
+}
+
+spec fn has(by_count: ByCount, count: Int, trouble: Trouble) -> Bool {
+  by_count.get(count) is some(troubles) and is_among(trouble, troubles)
+}
+
+spec fn is_among(trouble: Trouble, troubles: [Trouble]) -> Bool {
+  any each in troubles { identical(each, trouble) }
+}
+
+spec fn has_no_blanks(by_count: ByCount) -> Bool {
+  every _, troubles in by_count { troubles.size > 0 }
 }

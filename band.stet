@@ -4,7 +4,7 @@ import ./src/collisions {
   Clearance, NearCollision, find_near_collisions, is_real_collision, lists_all,
 }
 import ./src/curve { Shape, corners_through }
-import ./src/drill { Drill, Formation }
+import ./src/drill { Drill, Formation, is_well_formed }
 import ./src/point { Point }
 import ./src/problem { Problem }
 import ./src/roster { Performer }
@@ -12,7 +12,7 @@ import ./src/sound {
   Arrival, Chord, Listener, Note, are_chords_of, are_finite, chords_of, travel_time,
 }
 import ./src/strides { LongStride, find_long_strides, is_flagged, is_real_stride, oversteps }
-import ./src/tempo { TempoChange, TempoMap }
+import ./src/tempo { TempoChange, TempoMap, are_playable, count_is_reached_on_time }
 import ./src/trouble {
   Tolerances, Trouble, TroublesomeCount, belongs_under, gather_troubles, is_tidy, is_under,
 }
@@ -28,6 +28,13 @@ export fn Show.new(performers: [Performer], formations: [Formation], tempos: [Te
     fails Problem {
   claim if succeeds { identical(result.drill.formations[..], formations) }
   claim if succeeds { identical(result.performers[..], performers) }
+  claim if succeeds { identical(result.tempo.changes[..], tempos) }
+  claim if succeeds { is_complete(performers, formations, tempos) }
+
+  // Nothing else is refused, unless it's for a route.
+  claim if is_complete(performers, formations, tempos) {
+    succeeds or formations.any(formation => not formation.routes.is_empty())
+  }
 
   drill = Drill.new(formations)
   if drill.band_size() != performers.size {
@@ -35,6 +42,10 @@ export fn Show.new(performers: [Performer], formations: [Formation], tempos: [Te
   }
 
   Show { performers, drill, tempo: TempoMap.new(tempos) }
+}
+
+spec fn is_complete(band: [Performer], formations: [Formation], tempos: [TempoChange]) -> Bool {
+  is_well_formed(formations) and formations[0].spots.size == band.size and are_playable(tempos)
 }
 
 // Returns the seconds from count 0 to `count`.
@@ -61,6 +72,19 @@ export fn Show.positions(self, count: Count) -> List<Point> {
 // Returns where each performer is `seconds` after count 0, for drawing a frame of playback.
 export fn Show.positions_at_seconds(self, seconds: Seconds) -> List<Point> {
   @drill.positions(@tempo.count_at(seconds))
+}
+
+// However the tempo jumps about, playback has everyone on their spot when its count is due.
+pub proof fn playback_reaches_each_spot(show: Show, index: Size) {
+  require index < show.drill.formations.size
+  require show.tempo.changes.all(change => not change.is_gradual)
+
+  spec written = show.drill.formations[index]
+  spec due = show.seconds_at(F64(written.count))
+  claim 0.0 <= due <= 1e8
+    and if show.positions_at_seconds(due) returns places { identical(places, written.spots) }
+
+  count_is_reached_on_time(show.tempo, written.count)
 }
 
 // Returns each step that's too long for its performer, in order of count.

@@ -46,6 +46,9 @@ pub spec fn is_well_formed(formations: [Formation]) -> Bool {
 
 pub fn Drill.new(formations: [Formation]) -> Drill fails Problem {
   claim if succeeds { identical(result.formations[..], formations) }
+  claim if is_well_formed(formations) and formations.all(each => each.routes.is_empty()) {
+    succeeds
+  }
 
   check_formations(formations)
 

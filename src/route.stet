@@ -177,6 +177,7 @@ pub fn plan_legs(from: [Point], to: [Point], routes: [Route]) -> List<Leg> fails
   require from.size == to.size
 
   claim if succeeds { is_plan(result, from, to, routes) }
+  claim if routes.is_empty() { succeeds }
 
   var legs = List.filled_by(from.size, who => straight_leg(from[who], to[who]))
   var has_route = List.filled(from.size, false)

@@ -1,5 +1,7 @@
 // Converts between counts and seconds.
 
+part proofs/tempo
+
 import ./problem { Problem }
 import ./units { WholeCount }
 
@@ -32,13 +34,54 @@ fn Stretch.counts_in(self, seconds: F64) -> F64 {
 }
 
 // The first stretch begins on count 0, and the last one is steady and never ends.
-pub type TempoMap { stretches: List<Stretch> }
+pub type TempoMap { stretches: List<Stretch>, pub readonly changes: ProofOnly<List<TempoChange>> }
+  claim are_playable(@changes) and @stretches.size == @changes.size
+  claim every i in 0..@stretches.size { is_stretch(@stretches, @changes, i) }
+
+// The changes begin on count 0, and are in order.
+pub spec fn are_playable(changes: [TempoChange]) -> Bool {
+  changes.size > 0 and changes[0].count == 0 and every i in 0..changes.size {
+    every earlier in 0..i { changes[earlier].count < changes[i].count }
+  }
+}
+
+// A stretch begins on its change's count and tempo, at the very time that the one before it ends.
+spec fn is_stretch(stretches: [Stretch], changes: [TempoChange], i: Int) -> Bool {
+  stretch = stretches[i]
+  identical(stretch.count, F64(changes[i].count))
+    and identical(stretch.per_minute, changes[i].per_minute)
+    and identical(stretch.slope, slope_after(changes, i))
+    and identical(
+      stretch.seconds,
+      if i == 0 { 0.0 } else { stretches[i - 1].time_of(stretch.count) },
+    )
+}
+
+// The tempo slides only toward a change that's gradual.
+spec fn slope_after(changes: [TempoChange], i: Int) -> F64 {
+  if i + 1 == changes.size or not changes[i + 1].is_gradual { return 0.0 }
+  (from, to) = (changes[i], changes[i + 1])
+  (to.per_minute - from.per_minute) / (F64(to.count) - F64(from.count))
+}
+
+spec fn Stretch.time_of(self, count: F64) -> F64 { @seconds + @seconds_for(count - @count) }
 
 pub fn TempoMap.new(changes: [TempoChange]) -> TempoMap fails Problem {
+  claim succeeds == are_playable(changes)
+  claim if succeeds { identical(result.changes[..], changes) }
+
   if changes.is_empty() or changes[0].count != 0 { fail :no_opening_tempo }
 
   var stretches = List<Stretch>(), seconds = 0.0
   for index, change in changes {
+    invariant stretches.size == index and are_playable(changes[..min(index + 1, changes.size)])
+    invariant every i in 0..index { is_stretch(stretches, changes, i) }
+    invariant index == changes.size
+      or identical(
+        seconds,
+        if index == 0 { 0.0 } else { stretches[index - 1].time_of(F64(changes[index].count)) },
+      )
+
     var stretch = Stretch {
       count: F64(change.count),
       seconds,
@@ -48,7 +91,7 @@ pub fn TempoMap.new(changes: [TempoChange]) -> TempoMap fails Problem {
 
     if changes.get(index + 1) is some(next) {
       if next.count <= change.count { fail :tempo_out_of_order(index + 1) }
-      counts = F64(next.count - change.count)
+      counts = F64(next.count) - stretch.count
       if next.is_gradual {
         stretch.slope = (next.per_minute - change.per_minute) / counts
       }
@@ -59,11 +102,19 @@ pub fn TempoMap.new(changes: [TempoChange]) -> TempoMap fails Problem {
     stretches.push(stretch)
   }
 
-  TempoMap { stretches }
+  TempoMap { stretches, changes: proof_only(changes) }
 }
 
 pub fn TempoMap.seconds_at(self, count: F64) -> F64 {
   require count >= 0.0
+
+  // A count is timed by the last change that's on or before it.
+  claim every i, change in @changes {
+    if F64(change.count) <= count
+        and (i + 1 == @changes.size or count < F64(@changes[i + 1].count)) {
+      identical(result, @stretches[i].time_of(count))
+    }
+  }
 
   stretch = @stretches[@stretches.partition_point(each => each.count <= count) - 1]
   stretch.seconds + stretch.seconds_for(count - stretch.count)

@@ -50,3 +50,30 @@ test "a count's time leads back to it, exactly if it's whole" (
     expect tempo.seconds_at(whole) < tempo.seconds_at(whole + 0.3) < tempo.seconds_at(whole + 1.0)
   }
 }
+
+type Counts = Int where 1 <= it <= 8
+type Playable = F64 where 30.0 <= it <= 300.0
+
+test "any run of sudden and gradual changes takes as long as its many small parts" (
+  opening: Playable,
+  later: [(Counts, Playable, Bool); 4],
+) {
+  var changes: List<TempoChange> = [sudden(0, opening)]
+  for index, (counts, per_minute, is_gradual) in later {
+    changes.push(TempoChange { count: changes[index].count + counts, per_minute, is_gradual })
+  }
+
+  tempo = TempoMap.new(changes)
+  var seconds = 0.0
+  for index, (counts, next, is_gradual) in later {
+    (from, parts) = (changes[index], counts * 1000)
+    gain = if is_gradual { next - from.per_minute } else { 0.0 }
+    for part in 1..=parts {
+      seconds += 0.001 * 60.0 / (from.per_minute + gain * (F64(part) - 0.5) / F64(parts))
+      if part % 250 != 0 { continue }
+      count = F64(from.count) + F64(part) / 1000.0
+      expect tempo.seconds_at(count).is_near(seconds, 1e-5)
+      expect tempo.count_at(seconds).is_near(count, 1e-4)
+    }
+  }
+}

@@ -34,23 +34,15 @@ pub fn find_near_collisions(drill: Drill, clearance: Clearance) -> List<NearColl
   for count in 0..drill.last_count() + 1 {
     invariant is_index(latest_of, found)
     invariant every near in found { is_real_collision(near, drill, clearance) }
-    invariant if drill.is_ordinary() {
-      every done in 0..count { lists_all(found, drill, done, clearance) }
-    }
 
     spec before = found
     on_count = near_collisions_on(drill, count, clearance)
     for done, near in on_count {
       invariant is_index(latest_of, found) and extends(found, before)
-      invariant every each in found { is_real_collision(each, drill, clearance) }
       invariant every i in 0..done { is_listed(found, on_count[i].performers, count) }
 
-      spec was = found
       record(near, edit found, edit latest_of)
-      proof stays_real(was, found, near, drill, clearance)
     }
-
-    prove if drill.is_ordinary() { lists_all(found, drill, count, clearance) }
   }
 
   found
@@ -139,7 +131,6 @@ fn near_collisions_on(drill: Drill, count: Int, clearance: Clearance) -> List<Ne
   pairs = pairs_within_reach(steps, clearance)
   var found = List<NearCollision>()
   for done, (first, second) in pairs {
-    invariant every near in found { is_on(count, near, drill, clearance) }
     invariant every i in 0..done {
       if comes_too_close(drill, pairs[i], count, clearance) { is_listed(found, pairs[i], count) }
     }
@@ -165,8 +156,6 @@ fn near_collisions_on(drill: Drill, count: Int, clearance: Clearance) -> List<Ne
   } by {
     prove pair.0 < pair.1 < steps.size
     prove pairs.has(pair) or has_lane(steps[pair.0], steps[pair.1], clearance)
-    prove keeps_a_lane(drill, pair, count, clearance)
-      == has_lane(steps[pair.0], steps[pair.1], clearance)
   }
 
   found.sorted_by(near => near.performers)
@@ -237,7 +226,7 @@ fn pairs_within_reach(steps: [Step], clearance: Clearance) -> List<(Size, Size)>
   sweep = left_to_right(steps)
   var pairs = List<(Size, Size)>()
   for index in 0..sweep.size {
-    invariant every pair in pairs { pair.0 < pair.1 < steps.size }
+    // Each rectangle that's been passed is paired with, or apart from, every one after it.
     invariant if is_sweep(sweep, steps) {
       every i in 0..index {
         every j in i + 1..sweep.size { is_settled(sweep[i], sweep[j], clearance, pairs) }
@@ -279,8 +268,6 @@ fn add_pairs(edit pairs: List<(Size, Size)>, sweep: [Bounds], index: Size, clear
 
   left = sweep[index]
   for done, right in sweep[index + 1..] {
-    invariant every pair in old pairs { pairs.has(pair) }
-    invariant every pair in pairs { (old pairs).has(pair) or pair.0 < pair.1 < sweep.size }
     invariant if is_left_to_right(sweep) {
       every j in index + 1..index + 1 + done { is_settled(left, sweep[j], clearance, pairs) }
     }

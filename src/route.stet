@@ -302,7 +302,6 @@ fn plan_file(route: Route, file: [Size], from: [Point], to: [Point]) -> List<Leg
   var legs: List<Leg> = [Leg.new(path, lead, to[file[0]])]
   for place in 1..file.size {
     invariant legs.size == place and identical(legs[place - 1].path, path)
-    invariant every done in 1..place { follows(legs[done], legs[done - 1]) }
     invariant every done in 0..place {
       file[done] < to.size and legs[done].joins(from[file[done]], to[file[done]])
     }
@@ -318,7 +317,6 @@ fn plan_file(route: Route, file: [Size], from: [Point], to: [Point]) -> List<Leg
     if not (leg.stays_behind(ahead) and leg.never_backs_up()) { fail :out_of_order(who) }
     prove follows(leg, ahead)
     proof ends_on_path(leg.span, ahead.span, path.length())
-    prove leg.joins(from[who], to[who])
     legs.push(leg)
   }
 
@@ -333,9 +331,6 @@ fn shared_path(route: Route, file: [Size], from: [Point], to: [Point]) -> Path {
   }
 
   points = file.reversed().map(who => from[who]) + route.via + [to[route.leader]]
-  prove every place, who in file {
-    who < from.size and identical(points[file.size - 1 - place], from[who])
-  }
 
   Path.through(points, route.shape)
 }

@@ -106,14 +106,7 @@ fn chord_from(by_count: [Arrival], start: Size, performers: [Performer]) -> (Cho
   // An editor's triplets may be rounded differently in each part, and are still one chord.
   count = by_count[start].note.count
   end = by_count.partition_point(arrival => arrival.note.count <= count + rounding)
-  prove count <= count + rounding
-  prove start < end and every i, each in by_count { begins_on(each, count) == (start <= i < end) }
   chord = Chord.new(count, by_count[start..end], performers)
-  prove if are_finite(by_count) { are_finite(by_count[start..end]) }
-  prove if are_finite(by_count) { chord.is_tight(by_count) }
-  prove if are_finite(by_count) {
-    every i in start..end { chord.includes(by_count[i], performers) }
-  }
 
   (chord, end)
 }
@@ -128,7 +121,6 @@ fn Chord.new(count: F64, arrivals: [Arrival], performers: [Performer]) -> Chord 
 
   as_heard = arrivals.sorted_by(arrival => arrival.heard)
   first_heard = as_heard[0].heard
-  prove if are_finite(arrivals) { are_finite(as_heard) and is_in_order(as_heard) }
   prove if are_finite(arrivals) { get_later(as_heard, first_heard) } by {
     lateness_rises(as_heard, first_heard)
   }

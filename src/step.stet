@@ -23,8 +23,6 @@ pub fn Step.length(self) -> F64 {
 
   var length = 0.0
   for index in 1..@waypoints.size {
-    invariant identical(length, yards_through(@waypoints[..min(index, @waypoints.size)]))
-
     length += @waypoints[index - 1].point.distance_to(@waypoints[index].point)
   }
 

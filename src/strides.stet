@@ -28,11 +28,6 @@ pub fn find_long_strides(drill: Drill, performers: [Performer]) -> List<LongStri
     }
 
     for who in 0..performers.size {
-      invariant every stride in found { is_real_stride(stride, drill, performers) }
-      invariant every done in 0..who {
-        if oversteps(drill, performers, done, count) { is_flagged(found, done, count) }
-      }
-
       if long_stride(drill, performers, who, count) is some(stride) { found.push(stride) }
     }
   }

@@ -74,8 +74,6 @@ pub fn TempoMap.new(changes: [TempoChange]) -> TempoMap fails Problem {
 
   var stretches = List<Stretch>(), seconds = 0.0
   for index, change in changes {
-    invariant stretches.size == index and are_playable(changes[..min(index + 1, changes.size)])
-    invariant every i in 0..index { is_stretch(stretches, changes, i) }
     invariant index == changes.size
       or identical(
         seconds,

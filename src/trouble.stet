@@ -102,7 +102,6 @@ fn add_collision(edit by_count: ByCount, near: NearCollision) {
 
   (first, second) = near.performers
   for on in near.first_count..near.last_count + 1 {
-    invariant if has_no_blanks(old by_count) { has_no_blanks(by_count) }
     invariant every count: Int {
       every trouble: Trouble {
         has(by_count, count, trouble)

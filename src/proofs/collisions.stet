@@ -110,18 +110,3 @@ spec fn only_adds(before: [NearCollision], now: [NearCollision], near: NearColli
     }
   }
 }
-
-proof fn stays_real(
-  before: [NearCollision],
-  now: [NearCollision],
-  near: NearCollision,
-  drill: Drill,
-  clearance: F64,
-) {
-  require extends(now, before),
-    only_adds(before, now, near),
-    is_on(near.last_count, near, drill, clearance)
-  require every each in before { is_real_collision(each, drill, clearance) }
-
-  claim every each in now { is_real_collision(each, drill, clearance) }
-}

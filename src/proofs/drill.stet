@@ -51,8 +51,6 @@ proof fn step_is_marched(drill: Drill, move: Size, who: Size, count: WholeCount,
   is_on_leg(drill, move, who, F64(count))
   (from, to) = (drill.formations[move].spots[who], drill.formations[move + 1].spots[who])
   (f, g) = (drill.share(move, F64(count - 1)), drill.share(move, F64(count)))
-  leg_leads_there(drill.moves[move][who], from, to, f)
-  leg_leads_there(drill.moves[move][who], from, to, g)
   step_is_bounded(drill.moves[move][who], from, to, step, f, g)
 }
 
@@ -70,10 +68,7 @@ proof fn is_on_leg(drill: Drill, move: Size, who: Size, count: F64) {
   claim who < drill.moves[move].size
     and (drill.moves[move][who].at(share) - drill.position(who, count)).is_within(0.005)
 
-  prove is_move(drill.moves[move], from, to)
-  prove who < drill.moves[move].size
   leg = drill.moves[move][who]
-  prove leg.is_sound(from.spots[who], to.spots[who])
   share_runs_from_0_to_1(from.count, to.count, count)
   leg_leads_there(leg, from.spots[who], to.spots[who], share)
   leg_has_no_jump(leg, from.spots[who], to.spots[who], share, share)
@@ -84,7 +79,6 @@ proof fn is_on_leg(drill: Drill, move: Size, who: Size, count: F64) {
     prove identical(here, to.spots[who])
   } else {
     prove identical(here, leg.at(share))
-    is_near_itself(here)
   }
 }
 

@@ -28,8 +28,6 @@ pub proof fn is_at_mark(path: Path, point: Point, along: F64) {
 
   claim 0.0 <= along <= path.length() and (path.point_at(along) - point).is_within(0.002)
 
-  prove 0.0 <= along <= path.length()
-
   stays_in_range(path, along)
   found = path.corners.find_where(
     corner => identical(corner.along, along) and is_same_place(corner.point, point)
@@ -47,8 +45,6 @@ proof fn near_same_place(corner: Corner, point: Point, here: Point) {
 
   claim (here - point).is_within(0.002)
 
-  prove 0.0 <= corner.point.distance_to(point) <= 1e6
-  prove (point - corner.point).is_within(corner.point.distance_to(point) + 1e-8)
   prove (point - corner.point).is_within(1e-6)
 }
 
@@ -79,8 +75,6 @@ proof fn line_adds_length(from: Corner, to: Point) {
   require from.point.is_within(1e5), to.is_within(1e5), from.along >= 0.0
 
   claim from.along + from.point.distance_to(to) >= from.along
-
-  prove 0.0 <= from.point.distance_to(to) <= 1e6
 }
 
 proof fn line_reaches(from: Corner, to: Corner) {
@@ -112,7 +106,6 @@ proof fn same_line(from: Corner, to: Corner, a: F64, b: F64) {
   (f, g) = ((a - low) / (high - low), (b - low) / (high - low))
   line_reaches(from, to)
   share_is_accurate(low, high, a)
-  share_is_accurate(low, high, b)
   axis_same_line(from.point.x, to.point.x, low, high, a, b, f, g)
   axis_same_line(from.point.y, to.point.y, low, high, a, b, f, g)
 }

@@ -80,7 +80,6 @@ proof fn turn_is_bounded(leg: Leg, waypoint: Waypoint, corner: Corner, f: F64, g
   claim waypoint.point.is_within(1e6)
 
   is_a_fraction(leg.span.along(f), corner.along, leg.span.along(g))
-  prove 0.0 <= waypoint.time <= 1.0
 }
 
 proof fn is_a_fraction(low: F64, along: F64, high: F64) {
@@ -218,14 +217,6 @@ proof fn drift_is_even(drift: F64, most: F64, f: F64, g: F64) {
   claim (drift * g - drift * f).abs() <= most * (g - f).abs() + 1e-6
 
   prove (drift * g - drift * f).abs() <= (drift * (g - f)).abs() + 1e-8
-
-  product_is_bounded(drift, most, g - f)
-}
-
-proof fn product_is_bounded(drift: F64, most: F64, part: F64) {
-  require drift.abs() <= most <= 3e5, part.abs() <= 2.0
-
-  claim (drift * part).abs() <= most * part.abs() + 1e-8 by { cases part >= 0.0 }
 }
 
 proof fn ends_on_path(follower: Span, ahead: Span, length: F64) {

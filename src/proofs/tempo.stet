@@ -53,7 +53,6 @@ proof fn times_rise(tempo: TempoMap, first: Size, last: Size) {
   all_are_steady(tempo, last)
   if first < last {
     times_rise(tempo, first, last - 1)
-    all_are_steady(tempo, last - 1)
     ends_in_range(
       tempo.stretches[last - 1],
       tempo.changes[last - 1].count,

@@ -72,6 +72,14 @@ test "troublesome counts gather every kind of trouble, and leave out the clean c
   ]
 }
 
+expect Tolerances {} == Tolerances { clearance: 1.0, spread: 0.05 }
+
+test "a path is drawn in the order of its points, which all have to be in range" {
+  bend = [point(0.0, 0.0), point(3.0, 0.0), point(3.0, 4.0)]
+  expect path_through(bend, :straight) == bend
+  expect path_through([bend[0], point(each(F64.nan(), 10_001.0), 0.0)], :curved) fails :bad_path
+}
+
 // The tests below generate whole shows, and check them against nothing but closely spaced
 // positions.
 
@@ -207,6 +215,7 @@ test "the strides that are flagged are those that are seen to be too long" (
   formations = write_formations(opening[..size], moves)
   show = Show.new(band_of(size), formations, steady)
   flagged = show.long_strides()
+  expect flagged.map(stride => (stride.count, stride.performer)).is_sorted()
   for count in 0..=formations[2].count + 1 {
     frames = film(show, count)
     for who in 0..size {
@@ -234,6 +243,7 @@ test "the pairs that are flagged are those that are seen to be too close" (
   formations = write_formations(opening[..size], moves)
   show = Show.new(band_of(size), formations, steady)
   flagged = show.near_collisions(clearance)
+  expect flagged.map(near => (near.first_count, near.performers)).is_sorted()
   for near in flagged {
     places = show.positions(near.closest_count)
     expect apart(places[near.performers.0], places[near.performers.1]).is_near(near.distance, 1e-9)

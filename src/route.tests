@@ -95,6 +95,14 @@ test "a drift that's sideways at the spot can't take a follower past before the 
   expect plan_legs(close, points([(9.0, 1.05), (8.85, 1.0)]), routes) succeeds
 }
 
+test "a drift can't take a follower past in the middle of a jog, though both ends are safe" {
+  close = points([(0.05, 0.0), (0.0, 0.0)])
+  jog = points([(1.0, 0.0), (1.0, 9.0)])
+  routes = [Route { leader: 0, followers: [1], via: jog, shape: :straight }]
+  expect plan_legs(close, points([(2.05, 9.0), (2.0, 9.15)]), routes) fails :out_of_order(1)
+  expect plan_legs(close, points([(2.05, 9.0), (2.0, 8.85)]), routes) succeeds
+}
+
 test "followers on a straight path can end close together on either side of it" {
   ends = [(8.0, 0.0), (6.0, 0.15), (5.99, -0.15)]
   expect are_at(follow([], ends), 1.0, ends)

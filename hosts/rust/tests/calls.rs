@@ -43,6 +43,21 @@ fn a_refused_show_says_why() {
 }
 
 #[test]
+fn a_follower_who_would_back_into_the_next_is_refused() {
+    let mut last = formation(16, &[(4.0, 0.0), (1.86, 0.0), (1.95, 0.0)]);
+    let file = Route { leader: 0, followers: vec![1, 2], via: vec![], shape: Shape::Straight };
+    last.routes.push(file);
+    let opening = formation(0, &[(4.0, 0.0), (2.0, 0.0), (0.0, 0.0)]);
+    let Err(Error::Failed(problem)) = show_of(&[opening, last]) else {
+        panic!("the show should have been refused");
+    };
+    assert_eq!(
+        problem.to_string(),
+        "on the way to formation 1, follower 1 would have to go backward or catch the one in front"
+    );
+}
+
+#[test]
 fn a_count_outside_its_range_is_rejected_and_the_show_still_works() {
     let show = show_of(&[formation(0, &[(1.0, 2.0)])]).unwrap();
     for count in [-1.0, f64::NAN, f64::INFINITY] {

@@ -9,6 +9,8 @@
   estimates that a drill writer should look over, and the editor can replace each one.
 - **What if a follower's written spot isn't on the shared path, or is ahead of the performer in
   front?** They can't both reach it and follow in order, so the show is refused.
+- **May a follower who holds be written a hair backward?** A chart's rounding could do that. A spot
+  may be a quarter step to the side of the path, but any move backward along it refuses the show.
 
 ## Rules that must always hold
 1. Everyone is on their written spot on exactly its count, whatever the tempo does, and marches there
@@ -33,8 +35,10 @@
   path, or start or end level with the one in front.
 - If the path passes a follower's spot more than once, they stop on the last pass that's behind the
   one in front. If the spot is slightly off the path, they drift to it evenly over the move.
-- That drift counts toward the order. The show is refused if it would take a follower backward, or
-  level with the one in front, in any direction that the path heads along the part that they march.
+- That drift counts toward the order. The show is refused if the whole drift would take a follower
+  backward, or level with the one in front, in any direction that the path heads where they march. So
+  on a path that turns, two who end within half a step of each other may be refused though they'd
+  just have missed. On a corner, the path heads halfway through the turn.
 - Tempo changes and formations fall on whole counts. A gradual change adds the same tempo on each count.
 - Notes that begin within a millionth of a count are one chord. A section's lateness is measured from
   the first note of the chord to be heard.

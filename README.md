@@ -70,21 +70,67 @@ spread over 50 ms. The air is at 20 °C.
 piled on one spot makes a huge answer. `near_collisions` lists each meeting once.
 
 ## What's proved
-- A show keeps the formations that it was given, and on a formation's count, `positions` returns
-  exactly the written spots. It doesn't depend on the tempo.
-- When a move is planned, each follower gets the same path as the performer in front, and starts and
-  ends behind them on it, or else the move is refused. Anyone who starts and ends behind is behind at
-  every moment between, on a path of up to a million yards. Turning a distance along the path into a
-  place on the field is only tested.
-- Every step that's measured at more than a millionth of a yard over its performer's limit is flagged,
-  and none that's within the limit. Measuring the step and looking up the limit are only tested.
+The claims are in band.stet and beside the code in src/, and the longer arguments are in src/proofs.
+They cover the calls that return. Those marked † are for paths of up to a million yards and a million
+corners. A longer path is accepted, but they don't cover it.
 
-## What's only tested
-- That good shows are accepted, that nobody jumps onto a spot, and that playback in seconds reaches
-  each spot on time under any tempo.
-- Near collisions. The nearest moment is solved for, and not sampled. On generated shows, both they
-  and the strides are compared with positions taken 200 times a count.
-- Curves, arrival times, chords and the list of troublesome counts.
+**Accepting a show.** A show keeps the performers, formations and tempos that it was given. It's
+refused if its formations or tempos don't open on count 0 or are out of order, or a spot is missing or
+out of range. A show with no routes is refused for nothing else.
+- That good routes are accepted, and which reason a refusal gives, are only tested.
 
-The ranges of numbers are checked on each call. A bug in the library would come back as an error for
-that call, since it isn't proved never to panic. NOTES.md has the open questions and the smaller rules.
+**Reaching spots.** On a formation's count, `positions` returns exactly the written spots. Between
+formations, everyone is on the leg that was planned for that move, and after the last they stand still.
+The march leads from one spot to the next without a jump†: in any part of a move, nobody covers more
+than that share of their leg, to within 0.02 yards on each axis.
+- That a leg goes through its `via` points, or straight if it has no route, is only tested. So is the
+  shape of a curve.
+
+**Tempo.** Each count is timed from the last change on or before it, and each change takes over at the
+time that the one before it ends. If all the changes are sudden, playback in seconds has everyone
+exactly on their spot when its count is due.
+- That's only tested with gradual changes, as is the number of seconds that a tempo gives a count.
+
+**Followers.** Each follower has the same path as the performer in front, and is behind them on it at
+every moment†. That's still so when their drifts to the written spots are added, in each direction
+that the path is found to head there, and no drift takes a follower backward by more than a millionth
+of a yard.
+- Finding those directions is only tested, as is keeping a follower within a quarter step of the path.
+
+**Strides.** `long_strides` lists every step that's more than a millionth of a yard over its
+performer's limit, and none that's within it. The claims work out the length and choose the limit for
+themselves. A step takes in each corner of the path, and its ends are within 0.005 yards, on each axis,
+of the performer's positions on its two counts†.
+- Each instrument's figure is only tested, against a second table in inches.
+
+**Near collisions.** A pair is listed on each count where their nearest moment is found to be more
+than a millionth of a yard inside the clearance†, and on no other. The only pairs that are skipped have
+a lane wider than the clearance between their whole steps.
+- Solving for the nearest moment is only tested. So are the time and distance that are reported, and
+  that one meeting is listed once.
+
+**Sound.** Each note is heard as long after its count as sound takes from where its player then stands.
+Every note is in a chord, and a chord has all the notes that begin with it. Its spread runs exactly
+from the first of them that's heard to the last, and each is within its own section's delay. These
+calls fail only for a note with no performer or a listener who's out of range.
+- The proof about chords takes the arrival times to be finite, which is only tested. So are the speed
+  of sound, the order of sections, and that a section's delay is no wider than its notes.
+
+**Troublesome counts.** Each long stride, near collision and ragged chord that those calls find is
+listed under its count, and nothing else is. The counts are in order, with none repeated or empty.
+
+## How the rest is tested
+- Generated shows have up to 16 performers, in several files or one long one. Their strides and near
+  collisions are compared with positions taken 200 times a count.
+- Generated files of up to nine are packed tighter than their drifts, on a line and around a corner.
+  Those that are accepted have to keep their order, and those that are refused have to deserve it.
+- Generated tempos are compared with a sum of a thousand parts a count, and arrivals with a second
+  formula, out to the ends of every range.
+- test/hosts.sh calls the built crate from Rust, with up to 400 performers.
+
+## What's checked as it runs
+The ranges of numbers are checked on each call, and `Show::new` checks that each curve stays within
+100,000 yards of the origin on each axis. A bug in the library would come back as an error for that
+call, since it isn't proved never to panic.
+
+NOTES.md has the open questions and the smaller rules.

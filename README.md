@@ -75,8 +75,8 @@ They cover the calls that return. Those marked † are for paths of up to a mill
 corners. A longer path is accepted, but they don't cover it.
 
 **Accepting a show.** A show keeps the performers, formations and tempos that it was given. It's
-refused if its formations or tempos don't open on count 0 or are out of order, or a spot is missing or
-out of range. A show with no routes is refused for nothing else.
+refused if its formations or tempos don't open on count 0 or are out of order, or if a formation doesn't
+have just one spot, in range, for each performer. A show with no routes is refused for nothing else.
 - That good routes are accepted, and which reason a refusal gives, are only tested.
 
 **Reaching spots.** On a formation's count, `positions` returns exactly the written spots. Between

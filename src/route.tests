@@ -47,6 +47,12 @@ test "a spot where the path crosses itself is taken on the pass that's behind th
   expect early.map(leg => leg.span.end) == [16.0, 9.0, 6.0]
 }
 
+test "a follower whose spot is just short of a sharp turn doesn't go around it" {
+  // The way back is 0.15 yards from (9.7, 0), which the way out runs right through.
+  ends = [(10.0 - 2.0 * 3.0.sqrt(), 2.0), (9.7, 0.0), (7.7, 0.0)]
+  expect are_at(follow([(10.0, 0.0)], ends)[1..], 0.5, [(5.85, 0.0), (3.85, 0.0)])
+}
+
 test "a spot that's just off the path is reached by drifting to it" {
   legs = follow([], [(8.0, 0.0), (6.0, 0.15), (4.0, 0.0)])
   expect are_at(legs, 0.5, [(6.0, 0.0), (4.0, 0.075), (2.0, 0.0)])

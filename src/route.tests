@@ -233,3 +233,30 @@ test "a tight file that's let around a corner keeps its order on both sides of i
     }
   }
 }
+
+type Turn = Int where -165 <= it <= 165
+type Twentieths = Int where -20 <= it <= 20
+
+// Returns a file's legs when everyone's spot is written the same distance further along the path.
+fn march_together(from: [Point], via: [Point], goal: Point, shape: Shape) -> List<Leg> {
+  path = Path.through(from.reversed() + via + [goal], shape)
+  starts = path.marks[..from.size].reversed()
+  to = starts.map(start => path.point_at(start + path.length() - starts[0]))
+  followers = List.filled_by(from.size - 1, i => Size(i + 1))
+  plan_legs(from, to, [Route { leader: 0, followers, via, shape }])
+}
+
+test "a file that's written to keep its intervals keeps them, wherever it stops in a turn" (
+  degrees: Turn,
+  past: Twentieths,
+  shape: Shape,
+) {
+  // The first follower ends about `past` beyond the corner.
+  corner = point(10.0, 0.0)
+  goal = corner + turned(point(2.0 + F64(past) / 20.0, 0.0), degrees)
+  legs = march_together(line, [corner], goal, shape)
+  for leg in legs {
+    expect (leg.span.end - leg.span.start).is_near(legs[0].span.end - legs[0].span.start, 1e-6)
+    expect leg.drift.is_within(1e-6)
+  }
+}

@@ -34,7 +34,8 @@
 - Followers each keep an even pace, so their gaps may open or close. None may go backward along the
   path, or start or end level with the one in front.
 - If the path passes a follower's spot more than once, they stop on the last pass that's behind the
-  one in front. If the spot is slightly off the path, they drift to it evenly over the move.
+  one in front. A pass lasts until the path is a full step from the spot, so beside a sharp turn they
+  stop on the nearer side. If the spot is slightly off the path, they drift to it evenly over the move.
 - That drift counts toward the order. The show is refused if the whole drift would take a follower
   backward, or level with the one in front, in any direction that the path heads where they march. So
   on a path that turns, two who end within half a step of each other may be refused though they'd

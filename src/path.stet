@@ -4,6 +4,7 @@ part proofs/path
 
 import ./curve { Shape, corners_through, is_same_place }
 import ./point { Point }
+import ./units { rounding }
 
 // `along` is the distance from the start of the path.
 pub data Corner { point: Point, along: F64 }
@@ -101,22 +102,27 @@ fn Path.heading_at(self, along: F64) -> Point {
   @point_at(max(along - 1e-4, 0.0)).heading_to(@point_at(along + 1e-4))
 }
 
+// A path has left a spot once it's a full 8-to-5 step away, so both sides of a sharp turn beside
+// the spot are one pass.
+const pass_reach = 0.625
+
 // Finds the last time that the path comes within `tolerance` of `spot`, between the distances `low`
-// and `high`, and returns the distance along it at which it's then nearest.
+// and `high`, and returns the distance along it at which it's then nearest. A tie goes to the
+// later.
 pub fn Path.last_pass(self, spot: Point, tolerance: F64, low: F64, high: F64) -> F64? {
-  var found: F64? = none, least_miss = tolerance
+  var found: F64? = none, least_miss = F64.infinity()
   var to = Corner { point: @point_at(high), along: high }
   for index in reverse 0..@corner_after(high) {
     along = max(@corners[index].along, low)
     from = Corner { point: @point_at(along), along }
     fraction = spot.nearest_fraction(from.point, to.point)
     miss = spot.distance_to(from.point.toward(to.point, fraction))
-    if miss <= least_miss {
+    if miss <= tolerance and miss < least_miss - rounding {
       least_miss = miss
       found = from.along + (to.along - from.along) * fraction
     }
 
-    has_left = found is not none and spot.distance_to(from.point) > tolerance
+    has_left = found is not none and spot.distance_to(from.point) > pass_reach
     if has_left or along == low { break }
     to = from
   }

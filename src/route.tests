@@ -53,6 +53,12 @@ test "a follower whose spot is just short of a sharp turn doesn't go around it" 
   expect are_at(follow([(10.0, 0.0)], ends)[1..], 0.5, [(5.85, 0.0), (3.85, 0.0)])
 }
 
+test "a follower on a path that doubles straight back stops on the way back" {
+  short = each(0.1, 0.5, 1.0)
+  legs = follow([(10.0, 0.0)], [(7.0, 0.0), (10.0 - short, 0.0), (8.0, 0.0)])
+  expect legs[1].span.end.is_near(10.0 + short, 1e-9)
+}
+
 test "a spot that's just off the path is reached by drifting to it" {
   legs = follow([], [(8.0, 0.0), (6.0, 0.15), (4.0, 0.0)])
   expect are_at(legs, 0.5, [(6.0, 0.0), (4.0, 0.075), (2.0, 0.0)])

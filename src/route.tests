@@ -47,6 +47,12 @@ test "a spot where the path crosses itself is taken on the pass that's behind th
   expect early.map(leg => leg.span.end) == [16.0, 9.0, 6.0]
 }
 
+test "a spot that's on or just past the one in front is taken on an earlier pass" {
+  loop_around = [(8.0, 0.0), (8.0, 2.0), (6.0, 2.0)]
+  legs = follow(loop_around, [(6.0, -2.0), (6.0, each(0.0, 0.1)), (6.0, 0.0)])
+  expect legs[2].span.end == 6.0
+}
+
 test "a follower whose spot is just short of a sharp turn doesn't go around it" {
   // The way back is 0.15 yards from (9.7, 0), which the way out runs right through.
   ends = [(10.0 - 2.0 * 3.0.sqrt(), 2.0), (9.7, 0.0), (7.7, 0.0)]

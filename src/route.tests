@@ -1,4 +1,4 @@
-import ./sketch { is_near, point, points }
+import ./sketch { Cell, is_near, point, points }
 
 // Three performers in a line that faces along the x axis, with the leader in front.
 const line = points([(4.0, 0.0), (2.0, 0.0), (0.0, 0.0)])
@@ -271,4 +271,16 @@ test "a file that's written to keep its intervals keeps them, wherever it stops 
     expect (leg.span.end - leg.span.start).is_near(legs[0].span.end - legs[0].span.start, 1e-6)
     expect leg.drift.is_within(1e-6)
   }
+}
+
+test "a file whose spots are in order on its path is accepted, however the path crosses itself" (
+  via: List<(Cell, Cell)>,
+  goal: (Cell, Cell),
+  is_flat: Bool,
+  shape: Shape,
+) {
+  // On a flat grid, the path keeps doubling back along itself.
+  depth = if is_flat { 0.0 } else { 1.0 }
+  places = (via + [goal]).map(((x, y)) => point(F64(x), F64(y) * depth))
+  expect march_together(line, places[..via.size], places[via.size], shape) succeeds
 }

@@ -108,18 +108,27 @@ const pass_reach = 0.625
 
 // Finds the last time that the path comes within `tolerance` of `spot`, between the distances `low`
 // and `high`, and returns the distance along it at which it's then nearest. A tie goes to the
-// later.
-pub fn Path.last_pass(self, spot: Point, tolerance: F64, low: F64, high: F64) -> F64? {
+// later. Only the distances that `is_allowed` accepts are counted.
+pub fn Path.last_pass(
+  self,
+  spot: Point,
+  tolerance: F64,
+  low: F64,
+  high: F64,
+  is_allowed: pure fn(F64) -> Bool,
+) -> F64? {
+  claim if result is some(along) { is_allowed(along) }
+
   var found: F64? = none, least_miss = F64.infinity()
   var to = Corner { point: @point_at(high), along: high }
   for index in reverse 0..@corner_after(high) {
     along = max(@corners[index].along, low)
     from = Corner { point: @point_at(along), along }
     fraction = spot.nearest_fraction(from.point, to.point)
+    nearest = from.along + (to.along - from.along) * fraction
     miss = spot.distance_to(from.point.toward(to.point, fraction))
-    if miss <= tolerance and miss < least_miss - rounding {
-      least_miss = miss
-      found = from.along + (to.along - from.along) * fraction
+    if miss <= tolerance and miss < least_miss - rounding and is_allowed(nearest) {
+      (found, least_miss) = (nearest, miss)
     }
 
     has_left = found is not none and spot.distance_to(from.point) > pass_reach
@@ -128,4 +137,8 @@ pub fn Path.last_pass(self, spot: Point, tolerance: F64, low: F64, high: F64) ->
   }
 
   found
+}
+
+pub fn Path.comes_within(self, tolerance: F64, spot: Point) -> Bool {
+  @last_pass(spot, tolerance, 0.0, @length(), _ => true) is not none
 }

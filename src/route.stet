@@ -307,20 +307,33 @@ fn plan_file(route: Route, file: [Size], from: [Point], to: [Point]) -> List<Leg
     }
 
     (who, ahead) = (file[place], legs[place - 1])
-    start = path.marks[file.size - 1 - place]
-    end = path.last_pass(to[who], path_tolerance, start, ahead.span.end) else {
-      is_on_path = path.last_pass(to[who], path_tolerance, 0.0, path.length()) is not none
-      fail if is_on_path { :out_of_order(who) } else { :off_path(who) }
+    leg = leg_behind(ahead, path.marks[file.size - 1 - place], to[who]) else {
+      fail if path.comes_within(path_tolerance, to[who]) {
+        :out_of_order(who)
+      } else {
+        :off_path(who)
+      }
     }
 
-    leg = Leg.new(path, Span { start, end }, to[who])
-    if not (leg.stays_behind(ahead) and leg.never_backs_up()) { fail :out_of_order(who) }
-    prove follows(leg, ahead)
     proof ends_on_path(leg.span, ahead.span, path.length())
     legs.push(leg)
   }
 
   legs
+}
+
+// Returns a follower's leg to the last pass of their spot that keeps them behind the one in front.
+fn leg_behind(ahead: Leg, start: F64, spot: Point) -> Leg? {
+  claim if result is some(leg) {
+    follows(leg, ahead) and identical(leg.span.start, start) and leg.ends_on(spot)
+  }
+
+  end = try ahead.path.last_pass(spot, path_tolerance, start, ahead.span.end, stop => {
+    leg = Leg.new(ahead.path, Span { start, end: stop }, spot)
+    leg.stays_behind(ahead) and leg.never_backs_up()
+  })
+
+  Leg.new(ahead.path, Span { start, end }, spot)
 }
 
 // The path's first marks are where the file starts, from back to front.

@@ -29,3 +29,10 @@ test "points that are almost the same make a finite curve" {
   path = Path.through(points([(0.0, 0.0), (tiny, 0.0), (0.0, 10_000.0), (tiny, 10_000.0)]), :curved)
   expect path.length().is_near(10_000.0, 0.01)
 }
+
+test "a point that's repeated with a rounding error doesn't put a corner in a curve" {
+  arch = points([(0.0, 0.0), (10.0, 8.0), (10.000000000000002, 8.0), (20.0, 0.0)])
+
+  // The curve is the parabola y = 8 - 0.08 (x - 10)², which is 26.674 yards long.
+  expect Path.through(arch, :curved).length().is_near(26.674, 0.01)
+}

@@ -284,3 +284,8 @@ test "a file whose spots are in order on its path is accepted, however the path 
   places = (via + [goal]).map(((x, y)) => point(F64(x), F64(y) * depth))
   expect march_together(line, places[..via.size], places[via.size], shape) succeeds
 }
+
+test "a leader's spot that's a rounding error from the last point doesn't bend the path away" {
+  via = points([(-4.0, 3.0), (0.0, -4.0), (2.0, 3.0)])
+  expect march_together(line, via, via[2], :curved) succeeds
+}

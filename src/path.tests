@@ -36,3 +36,28 @@ test "a point that's repeated with a rounding error doesn't put a corner in a cu
   // The curve is the parabola y = 8 - 0.08 (x - 10)², which is 26.674 yards long.
   expect Path.through(arch, :curved).length().is_near(26.674, 0.01)
 }
+
+type Nudge = F64 where -1e-7 <= it <= 1e-7
+
+test "rounding errors in a path's points don't move it, even where they repeat" (
+  first: (Cell, Cell),
+  rest: List<(Cell, Cell, Bool)>,
+  nudges: [(Nudge, Nudge); 3],
+  shape: Shape,
+) {
+  var cells: List<(Cell, Cell)> = [first]
+  for (x, y, is_repeated) in rest {
+    cells.grow_by(if is_repeated { 2 } else { 1 }, (x, y))
+  }
+
+  given = on_grid(cells)
+  nudged = List.filled_by(given.size, i => given[i] + point(nudges[i % 3].0, nudges[i % 3].1))
+  (exact, rounded) = (Path.through(given, shape), Path.through(nudged, shape))
+
+  // Each is marched within 0.005 yards of the true curve.
+  for index in 1..given.size {
+    halfway =
+      [exact, rounded].map(path => path.point_at((path.marks[index - 1] + path.marks[index]) / 2.0))
+    expect is_near(halfway[0], halfway[1], 0.01)
+  }
+}

@@ -31,6 +31,7 @@
 - After the last formation the band stands still and may play on. Collisions are listed only up to
   that formation's count.
 - A curve is a centripetal Catmull-Rom spline, marched as short lines within 0.005 yards of it.
+- A route's point that's within a millionth of a yard of the one before it is a repeat, and is ignored.
 - Followers each keep an even pace, so their gaps may open or close. None may go backward along the
   path, or start or end level with the one in front.
 - If the path passes a follower's spot more than once, they stop on the last pass that's behind the

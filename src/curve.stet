@@ -1,6 +1,7 @@
 // Turns the points that an editor gives into the corners of a line that can be marched.
 
 import ./point { Point }
+import ./units { rounding }
 
 // How a path gets from each of its points to the next.
 pub type Shape =
@@ -19,12 +20,13 @@ pub fn corners_through(points: [Point], shape: Shape) -> (List<Point>, List<Size
 
   claim lists_points(result.0, result.1, points)
 
-  // A repeated point adds nothing, and a curve would have no direction there.
+  // A repeated point adds nothing, and a curve would have no direction there. One that's repeated
+  // with a rounding error would bring the curve to a stop, and so put a corner in it.
   var knots: List<Point> = [points[0]], knot_of = List<Size>()
   for index, point in points {
     invariant lists_points(knots, knot_of, points[..index])
 
-    if knots[knots.size - 1].distance_to(point) > 0.0 { knots.push(point) }
+    if knots[knots.size - 1].distance_to(point) > rounding { knots.push(point) }
     knot_of.push(knots.size - 1)
   }
 
@@ -43,7 +45,7 @@ pub fn corners_through(points: [Point], shape: Shape) -> (List<Point>, List<Size
   (corners, knot_of.map(knot => corner_of[knot]))
 }
 
-// The corner at `corner_of[i]` is no distance from `points[i]`.
+// The corner at `corner_of[i]` is within a millionth of a yard of `points[i]`.
 spec fn lists_points(corners: [Point], corner_of: [Size], points: [Point]) -> Bool {
   corners.size > 0 and corner_of.size == points.size and every i, corner in corner_of {
     corner < corners.size and is_same_place(corners[corner], points[i])
@@ -51,7 +53,7 @@ spec fn lists_points(corners: [Point], corner_of: [Size], points: [Point]) -> Bo
 }
 
 pub spec fn is_same_place(a: Point, b: Point) -> Bool {
-  identical(a, b) or not (a.distance_to(b) > 0.0)
+  identical(a, b) or not (a.distance_to(b) > 1e-6)
 }
 
 // A cubic Bézier curve.

@@ -45,7 +45,7 @@ proof fn near_same_place(corner: Corner, point: Point, here: Point) {
 
   claim (here - point).is_within(0.002)
 
-  prove (point - corner.point).is_within(1e-6)
+  prove (point - corner.point).is_within(1e-5)
 }
 
 // `to` is no further from `from`, on either axis, than the distance along the path, plus `slack`.

@@ -4,7 +4,6 @@ part proofs/path
 
 import ./curve { Shape, corners_through, is_same_place }
 import ./point { Point }
-import ./units { rounding }
 
 // `along` is the distance from the start of the path.
 pub data Corner { point: Point, along: F64 }
@@ -106,6 +105,9 @@ fn Path.heading_at(self, along: F64) -> Point {
 // the spot are one pass.
 const pass_reach = 0.625
 
+// Two misses are tied if they differ by less than this, which is more than a point's own rounding.
+const tie = 1e-10
+
 // Finds the last time that the path comes within `tolerance` of `spot`, between the distances `low`
 // and `high`, and returns the distance along it at which it's then nearest. A tie goes to the
 // later. Only the distances that `is_allowed` accepts are counted.
@@ -127,7 +129,7 @@ pub fn Path.last_pass(
     fraction = spot.nearest_fraction(from.point, to.point)
     nearest = from.along + (to.along - from.along) * fraction
     miss = spot.distance_to(from.point.toward(to.point, fraction))
-    if miss <= tolerance and miss < least_miss - rounding and is_allowed(nearest) {
+    if miss <= tolerance and miss < least_miss - tie and is_allowed(nearest) {
       (found, least_miss) = (nearest, miss)
     }
 

@@ -65,6 +65,11 @@ test "a follower on a path that doubles straight back stops on the way back" {
   expect legs[1].span.end.is_near(10.0 + short, 1e-9)
 }
 
+test "a spot that's a hair before a corner isn't moved onto it" {
+  legs = follow([(6.0, 0.0)], [(6.0, 4.0), (6.0 - 1e-7, 0.0), (2.0, 0.0)])
+  expect legs[1].drift.is_within(1e-12)
+}
+
 test "a spot that's just off the path is reached by drifting to it" {
   legs = follow([], [(8.0, 0.0), (6.0, 0.15), (4.0, 0.0)])
   expect are_at(legs, 0.5, [(6.0, 0.0), (4.0, 0.075), (2.0, 0.0)])

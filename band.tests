@@ -72,6 +72,14 @@ test "troublesome counts gather every kind of trouble, and leave out the clean c
   ]
 }
 
+test "a chord that's exactly as wide as is allowed isn't ragged when it's played again" {
+  show =
+    Show.new([player(:trumpet), player(:snare)], [formation(0, [(0.0, 40.0), (0.0, 0.0)])], steady)
+  notes = List.filled_by(128, i => Note { performer: i % 2, count: F64(i / 2) })
+  tolerances = Tolerances { spread: show.chords(notes, front_row)[0].spread }
+  expect show.troublesome_counts(notes, front_row, tolerances).map(each => each.count) == []
+}
+
 expect Tolerances {} == Tolerances { clearance: 1.0, spread: 0.05 }
 
 test "a path is drawn in the order of its points, which all have to be in range" {

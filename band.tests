@@ -306,3 +306,19 @@ test "a note is heard a finite time after it's played, wherever the listener and
   expect 0.0 <= arrival.played <= arrival.heard < 1e8
   expect (arrival.heard - arrival.played).is_near(delay, 1e-4 * delay + 1e-7)
 }
+
+test "whether a chord is ragged doesn't depend on when it's played" (
+  spots: [Spot; 2],
+  per_minute: CountsPerMinute,
+  count: Count,
+) {
+  opening = Formation { count: 0, spots: on_grid(spots) }
+  show = Show.new(band_of(2), [opening], [TempoChange { count: 0, per_minute }])
+  own = show.chords([0, 1].map(performer => Note { performer, count: 0.0 }), front_row)[0].spread
+  spread = max(own - each(0.0, 1e-5), 0.0)
+
+  notes = [0, 1].map(performer => Note { performer, count })
+  found = show.troublesome_counts(notes, front_row, Tolerances { spread })
+  is_ragged = found.any(each => each.troubles.any(one => one is :ragged_chord(_, _)))
+  expect is_ragged == (own - spread > 1e-6)
+}

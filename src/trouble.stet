@@ -69,7 +69,8 @@ pub fn gather_troubles(
       }
     }
 
-    if chord.spread <= widest_spread { continue }
+    // A spread is the gap between two times in the show, so its rounding differs on each count.
+    if chord.spread <= widest_spread + rounding { continue }
     count = (chord.count + rounding).floor().to_int() else panic("a note's count is in range")
     add(edit by_count, count, :ragged_chord(chord.count, chord.spread))
   }
@@ -166,7 +167,7 @@ spec fn is_part_of(near: NearCollision, count: Int, trouble: Trouble) -> Bool {
 
 spec fn is_ragged(chord: Chord, count: Int, trouble: Trouble, widest_spread: F64) -> Bool {
   identical(trouble, :ragged_chord(chord.count, chord.spread))
-    and not (chord.spread <= widest_spread)
+    and not (chord.spread <= widest_spread + 1e-6)
     and (chord.count + 1e-6).floor().to_int() == count
 }
 

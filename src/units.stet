@@ -12,5 +12,5 @@ pub type Count = F64 where 0.0 <= it <= F64(max_count)
 // A time in seconds. The range covers every count at the slowest tempo.
 pub type Seconds = F64 where 0.0 <= it <= 1e8
 
-// Distances in yards, or times in counts, that differ by less than this are taken to be the same.
+// Yards, counts or seconds that differ by less than this are taken to be the same.
 pub const rounding = 1e-6

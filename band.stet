@@ -71,6 +71,10 @@ export fn Show.positions(self, count: Count) -> List<Point> {
 
 // Returns where each performer is `seconds` after count 0, for drawing a frame of playback.
 export fn Show.positions_at_seconds(self, seconds: Seconds) -> List<Point> {
+  // Playback shows the same march as `positions`, between counts as well as on them.
+  claim result.size == @performers.size
+  claim every who, place in result { identical(place, @drill.position(who, @count_at(seconds))) }
+
   @drill.positions(@tempo.count_at(seconds))
 }
 

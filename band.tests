@@ -9,6 +9,15 @@ test "a show needs as many performers as spots" {
   expect Show.new([player(:flute)], [opening], steady) fails :wrong_band_size(1, 2)
 }
 
+test "playback moves smoothly between counts, at the tempo of the moment" {
+  formations = [formation(0, [(0.0, 0.0)]), formation(8, [(8.0, 0.0)])]
+  tempos = steady[..] + [TempoChange { count: 4, per_minute: 60.0 }]
+  show = Show.new([player(:flute)], formations, tempos)
+  (seconds, count) = each((0.125, 0.25), (2.75, 4.75))
+  expect show.count_at(seconds) == count
+  expect show.positions_at_seconds(seconds) == [point(count, 0.0)]
+}
+
 const front_row = Listener { point: point(0.0, -10.0), height: 0.0 }
 
 test "trumpets forty yards behind the drums are 107 milliseconds late, at any tempo" {

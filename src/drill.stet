@@ -131,6 +131,18 @@ pub fn Drill.step(self, who: Size, count: Int) -> Step {
     result.is_bounded() and @is_between_positions(result, who, count)
   }
 
+  // On the way, it turns each corner of their leg.
+  claim every move in 0..@moves.size {
+    if @formations[move].count < count <= @formations[move + 1].count {
+      who < @moves[move].size
+        and @moves[move][who].is_step(
+          result.waypoints,
+          @share(move, F64(count - 1)),
+          @share(move, F64(count)),
+        )
+    }
+  }
+
   if count == 0 {
     proof is_near_itself(@formations[0].spots[who])
     return Step.standing(@formations[0].spots[who])

@@ -11,6 +11,15 @@
   front?** They can't both reach it and follow in order, so the show is refused.
 - **May a follower who holds be written a hair backward?** A chart's rounding could do that. A spot
   may be a quarter step to the side of the path, but any move backward along it refuses the show.
+- **Which pass is meant, where a path comes by a follower's spot twice?** They take the last, even if
+  an earlier one is nearer, so that a lap is marched in full. In a turn of over 165° or a small loop,
+  that can send them further than was meant. The alternative is the pass that best keeps their interval.
+- **Should a file remember a corner from the move before?** If a formation catches a file partway
+  around one, the next path runs directly from each follower to the one in front, and so cuts it.
+- **Are two meetings in one step, or in two steps running, one near collision?** They're listed as
+  one, with every count and the nearer moment, even if the pair part in between.
+- **How near do two points of a curve have to be to count as one?** It's a millionth of a yard. Two
+  that are a little further apart, as a double click might leave, put a tight bend in the curve.
 
 ## Rules that must always hold
 1. Everyone is on their written spot on exactly its count, whatever the tempo does, and marches there
@@ -31,7 +40,7 @@
 - After the last formation the band stands still and may play on. Collisions are listed only up to
   that formation's count.
 - A curve is a centripetal Catmull-Rom spline, marched as short lines within 0.005 yards of it.
-- A route's point that's within a millionth of a yard of the one before it is a repeat, and is ignored.
+- A route's point that repeats the one before it is ignored.
 - Followers each keep an even pace, so their gaps may open or close. None may go backward along the
   path, or start or end level with the one in front.
 - If the path passes a follower's spot more than once, they stop on the last pass that's behind the

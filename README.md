@@ -48,7 +48,7 @@ count 0, and count 4.5 is halfway from 4 to 5.
 | `positions`, `positions_at_seconds` | Where everyone is |
 | `seconds_at`, `count_at` | A count's time and a time's count, through sudden and gradual tempo changes |
 | `long_strides` | Each step that's too long, with its length and the limit |
-| `near_collisions` | Each time that a pair is too close, with when they're nearest and how near |
+| `near_collisions` | Each run of counts on which a pair is too close, with when they're nearest and how near |
 | `arrivals` | When each note is played and heard |
 | `chords` | The spread of the notes that begin together, and how late each section is |
 | `troublesome_counts` | Long strides, near collisions and ragged chords, count by count |
@@ -58,8 +58,8 @@ count 0, and count 4.5 is halfway from 4 to 5.
 `Route` for them. A route passes through its `via` points, with sharp corners or in a smooth curve.
 Give it `followers` for follow-the-leader. The shared path then runs from the last follower, through
 those in front and through `via`, to the leader's next spot. Each follower's next spot has to be
-within a quarter step (5⅝ inches) of that path, so add those spots to `via`, or take them from
-`path_through`.
+within a quarter step (5⅝ inches) of that path. So take those spots from `path_through`, or add to
+`via` the ones that lie beyond the leader's start. Any other would make the leader turn back for it.
 
 **Defaults.** Each instrument has a longest stride (src/roster.stet), which a performer's
 `longest_stride` replaces. `Tolerances` allows performers to be one yard apart, and a chord to be
@@ -67,7 +67,8 @@ spread over 50 ms. The air is at 20 °C.
 
 **Size.** For 400 performers on curves, 1,600 counts and 1.3 million notes, `Show::new` took about
 30 ms and `troublesome_counts` 0.4 s. That lists every close pair on every count, so a band that's
-piled on one spot makes a huge answer. `near_collisions` lists each meeting once.
+piled on one spot makes a huge answer: 600 MB for 150 performers and 800 counts. `near_collisions`
+lists each pair's run of counts once.
 
 ## What's proved
 The claims are in band.stet and beside the code in src/, and the longer arguments are in src/proofs.
@@ -81,6 +82,7 @@ have just one spot, in range, for each performer. A show with no routes is refus
 
 **Reaching spots.** On a formation's count, `positions` returns exactly the written spots. Between
 formations, everyone is on the leg that was planned for that move, and after the last they stand still.
+`positions_at_seconds` gives the same places, for the count that `count_at` gives.
 The march leads from one spot to the next without a jump†: in any part of a move, nobody covers more
 than that share of their leg, to within 0.02 yards on each axis.
 - That a leg goes through its `via` points, or straight if it has no route, is only tested. So is the
@@ -95,7 +97,8 @@ exactly on their spot when its count is due.
 every moment†. That's still so when their drifts to the written spots are added, in each direction
 that the path is found to head there, and no drift takes a follower backward by more than a millionth
 of a yard.
-- Finding those directions is only tested, as is keeping a follower within a quarter step of the path.
+- Finding those directions is only tested. So are keeping a follower within a quarter step of the path,
+  and which pass of their spot they stop on.
 
 **Strides.** `long_strides` lists every step that's more than a millionth of a yard over its
 performer's limit, and none that's within it. The claims work out the length and choose the limit for
@@ -107,7 +110,7 @@ of the performer's positions on its two counts†.
 than a millionth of a yard inside the clearance†, and on no other. The only pairs that are skipped have
 a lane wider than the clearance between their whole steps.
 - Solving for the nearest moment is only tested. So are the time and distance that are reported, and
-  that one meeting is listed once.
+  that one run of counts is listed once.
 
 **Sound.** Each note is heard as long after its count as sound takes from where its player then stands.
 Every note is in a chord, and a chord has all the notes that begin with it. Its spread runs exactly
@@ -117,13 +120,16 @@ calls fail only for a note with no performer or a listener who's out of range.
   of sound, the order of sections, and that a section's delay is no wider than its notes.
 
 **Troublesome counts.** Each long stride, near collision and ragged chord that those calls find is
-listed under its count, and nothing else is. The counts are in order, with none repeated or empty.
+listed under its count, and nothing else is. A chord is ragged if its spread is more than a millionth
+of a second over the tolerance. The counts are in order, with none repeated or empty.
 
 ## How the rest is tested
 - Generated shows have up to 16 performers, in several files or one long one. Their strides and near
   collisions are compared with positions taken 200 times a count.
 - Generated files of up to nine are packed tighter than their drifts, on a line and around a corner.
   Those that are accepted have to keep their order, and those that are refused have to deserve it.
+- Files whose spots are taken from their own path have to be accepted, however it crosses itself, and
+  to keep their intervals in any turn of up to 165°.
 - Generated tempos are compared with a sum of a thousand parts a count, and arrivals with a second
   formula, out to the ends of every range.
 - test/hosts.sh calls the built crate from Rust, with up to 400 performers.

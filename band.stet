@@ -106,8 +106,8 @@ export fn Show.long_strides(self) -> List<LongStride> {
   find_long_strides(@drill, @performers)
 }
 
-// Returns each time that two performers come within `clearance` yards of each other, on a count or
-// between two, in the order that they begin.
+// Returns each run of counts on which two performers come within `clearance` yards of each other,
+// on a count or between two, in the order that they begin.
 export fn Show.near_collisions(self, clearance: Clearance) -> List<NearCollision> {
   // No close pair is dropped, and nobody else is listed. Solving for the nearest moment is only
   // tested.

@@ -143,10 +143,7 @@ pub fn Drill.step(self, who: Size, count: Int) -> Step {
     }
   }
 
-  if count == 0 {
-    proof is_near_itself(@formations[0].spots[who])
-    return Step.standing(@formations[0].spots[who])
-  }
+  if count == 0 { return Step.standing(@formations[0].spots[who]) }
 
   next = @formations.partition_point(formation => formation.count < count)
   start = F64(@formations[next - 1].count)

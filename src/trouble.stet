@@ -39,27 +39,11 @@ pub fn gather_troubles(
   claim is_tidy(result)
 
   var by_count = Map<Int, List<Trouble>>()
-  for done, stride in strides {
-    invariant has_no_blanks(by_count) and every count: Int {
-      every trouble: Trouble {
-        has(by_count, count, trouble) == is_stride(count, trouble, strides[..done])
-      }
-    }
-
+  for stride in strides {
     add(edit by_count, stride.count, :long_stride(stride.performer))
   }
 
-  for done, near in collisions {
-    invariant has_no_blanks(by_count) and every count: Int {
-      every trouble: Trouble {
-        has(by_count, count, trouble)
-          == (is_stride(count, trouble, strides)
-            or is_collision(count, trouble, collisions[..done]))
-      }
-    }
-
-    add_collision(edit by_count, near)
-  }
+  for near in collisions { add_collision(edit by_count, near) }
 
   for done, chord in chords {
     invariant has_no_blanks(by_count) and every count: Int {

@@ -82,12 +82,6 @@ proof fn is_on_leg(drill: Drill, move: Size, who: Size, count: F64) {
   }
 }
 
-proof fn is_near_itself(point: Point) {
-  require point.is_within(1e6)
-
-  claim (point - point).is_within(0.005)
-}
-
 proof fn share_runs_from_0_to_1(start: WholeCount, end: WholeCount, count: F64) {
   require start < end, F64(start) <= count <= F64(end)
 

@@ -42,6 +42,7 @@ pub type RouteFault =
   | point_out_of_range(Size)
   | off_path(Size)
   | out_of_order(Size)
+  | not_a_follower(Size)
 
 pub RouteFault is Shown {
   fn text(self) -> Text {
@@ -51,6 +52,8 @@ pub RouteFault is Shown {
       :point_out_of_range(who) => "performer {who}'s route has a point that's out of range"
       :off_path(who) => "follower {who}'s spot isn't on the path"
       :out_of_order(who) => "follower {who} would have to go backward or catch the one in front"
+      :not_a_follower(who) =>
+        "a route has a point for performer {who}, who isn't one of its followers"
     }
   }
 }

@@ -10,7 +10,8 @@ import ./step { Step, Waypoint }
 import ./units { rounding }
 
 // A way to the next formation, other than straight there. Its path runs from the last follower,
-// through the performers in front, and through `via`, to the leader's next spot.
+// through the performers in front and any points between them, and through `via`, to the leader's
+// next spot.
 pub data Route {
   leader: Size,
   // The points that the leader passes through on the way, in order.
@@ -19,7 +20,13 @@ pub data Route {
   // Those who follow the leader, from front to back. Their next spots have to be on the path, in
   // the same order.
   followers: List<Size> = [],
+  // The points that lie inside the file as it sets off, such as a corner that it's partway around.
+  // Those in front of the same follower are in the order that they're marched.
+  inside: List<InsidePoint> = [],
 }
+
+// A point on the path between the follower `in_front_of` and the performer whom they follow.
+pub data InsidePoint { in_front_of: Size, point: Point }
 
 // How far a follower's spot may be from the path, in yards. It's a quarter of an 8-to-5 step, which
 // is what drill charts are rounded to.
@@ -188,12 +195,20 @@ pub fn plan_legs(from: [Point], to: [Point], routes: [Route]) -> List<Leg> fails
       every who in done.file() { has_route[who] }
     }
 
-    if not route.via.all(point => point.is_in_range()) { fail :point_out_of_range(route.leader) }
+    check_points(route)
     enlist(route.file(), edit has_route)
     plan_route(route, from, to, edit legs)
   }
 
   legs
+}
+
+fn check_points(route: Route) fails RouteFault {
+  if not route.via.all(point => point.is_in_range()) { fail :point_out_of_range(route.leader) }
+  for given in route.inside {
+    if not route.followers.has(given.in_front_of) { fail :not_a_follower(given.in_front_of) }
+    if not given.point.is_in_range() { fail :point_out_of_range(route.leader) }
+  }
 }
 
 // Records that these performers have a route, which none of them may have already.
@@ -297,8 +312,9 @@ fn plan_file(route: Route, file: [Size], from: [Point], to: [Point]) -> List<Leg
     }
   }
 
-  path = Frozen.of(shared_path(route, file, from, to))
-  lead = Span { start: path.marks[file.size - 1], end: path.length() }
+  (points, start_of) = points_of_file(route, file, from)
+  path = Frozen.of(Path.through(points + route.via + [to[route.leader]], route.shape))
+  lead = Span { start: path.marks[start_of[0]], end: path.length() }
   var legs: List<Leg> = [Leg.new(path, lead, to[file[0]])]
   for place in 1..file.size {
     invariant legs.size == place and identical(legs[place - 1].path, path)
@@ -307,7 +323,7 @@ fn plan_file(route: Route, file: [Size], from: [Point], to: [Point]) -> List<Leg
     }
 
     (who, ahead) = (file[place], legs[place - 1])
-    leg = leg_behind(ahead, path.marks[file.size - 1 - place], to[who]) else {
+    leg = leg_behind(ahead, path.marks[start_of[place]], to[who]) else {
       fail if path.comes_within(path_tolerance, to[who]) {
         :out_of_order(who)
       } else {
@@ -336,14 +352,15 @@ fn leg_behind(ahead: Leg, start: F64, spot: Point) -> Leg? {
   Leg.new(ahead.path, Span { start, end }, spot)
 }
 
-// The path's first marks are where the file starts, from back to front.
-fn shared_path(route: Route, file: [Size], from: [Point], to: [Point]) -> Path {
-  claim result.marks.size > file.size
-  claim every place, who in file {
-    who < from.size and result.passes(from[who], result.marks[file.size - 1 - place])
+// Returns the points that the path runs through from the last follower to the leader. The second
+// list says which of them each performer starts on, from front to back.
+fn points_of_file(route: Route, file: [Size], from: [Point]) -> (List<Point>, List<Size>) {
+  var points = List<Point>(), start_of = List.filled(file.size, Size(0))
+  for place, who in reverse file {
+    start_of[place] = points.size
+    points.push(from[who])
+    points += route.inside.filter(given => given.in_front_of == who).map(given => given.point)
   }
 
-  points = file.reversed().map(who => from[who]) + route.via + [to[route.leader]]
-
-  Path.through(points, route.shape)
+  (points, start_of)
 }

@@ -3,7 +3,7 @@
 import ./drill { Formation }
 import ./point { Point }
 import ./roster { Instrument, Performer }
-import ./route { Route }
+import ./route { InsidePoint, Route }
 import ./units { WholeCount }
 
 pub fn point(x: F64, y: F64) -> Point { Point { x, y } }
@@ -12,6 +12,10 @@ pub fn points(pairs: [(F64, F64)]) -> List<Point> { pairs.map(((x, y)) => point(
 
 pub fn formation(count: WholeCount, spots: [(F64, F64)], routes: [Route] = []) -> Formation {
   Formation { count, spots: points(spots), routes }
+}
+
+pub fn in_front_of(who: Size, pairs: [(F64, F64)]) -> List<InsidePoint> {
+  points(pairs).map(place => InsidePoint { in_front_of: who, point: place })
 }
 
 pub fn player(instrument: Instrument) -> Performer {

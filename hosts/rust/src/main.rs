@@ -40,6 +40,7 @@ fn formations() -> Vec<Formation> {
         followers: vec![1, 2, 3, 4, 5],
         via: vec![at(8.0, 45.0)],
         shape: Shape::Straight,
+        inside: vec![],
     };
 
     // Everyone closes in. One tuba swings out on a curve that's too long for the counts.

@@ -45,7 +45,7 @@ fn a_refused_show_says_why() {
 #[test]
 fn a_follower_who_would_back_into_the_next_is_refused() {
     let mut last = formation(16, &[(4.0, 0.0), (1.86, 0.0), (1.95, 0.0)]);
-    let file = Route { leader: 0, followers: vec![1, 2], via: vec![], shape: Shape::Straight };
+    let file = Route { followers: vec![1, 2], ..Route::with_defaults(0, vec![], Shape::Straight) };
     last.routes.push(file);
     let opening = formation(0, &[(4.0, 0.0), (2.0, 0.0), (0.0, 0.0)]);
     let Err(Error::Failed(problem)) = show_of(&[opening, last]) else {

@@ -75,7 +75,8 @@ fn the_whole_band_can_follow_one_leader_around_a_circle() {
     };
     let spots = |moved: usize| (0..size).rev().map(|place| on_circle(place + moved)).collect();
     let via = (size..size + 499).map(on_circle).collect();
-    let file = Route { leader: 0, followers: (1..size).collect(), via, shape: Shape::Curved };
+    let file =
+        Route { followers: (1..size).collect(), ..Route::with_defaults(0, via, Shape::Curved) };
     let formations = [
         Formation::with_defaults(0, spots(0)),
         Formation { count: 1000, spots: spots(500), routes: vec![file] },

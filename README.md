@@ -57,9 +57,49 @@ count 0, and count 4.5 is halfway from 4 to 5.
 **Routes.** Everyone goes straight to their next spot at an even pace, unless that formation has a
 `Route` for them. A route passes through its `via` points, with sharp corners or in a smooth curve.
 Give it `followers` for follow-the-leader. The shared path then runs from the last follower, through
-those in front and through `via`, to the leader's next spot. Each follower's next spot has to be
-within a quarter step (5⅝ inches) of that path. So take those spots from `path_through`, or add to
-`via` the ones that lie beyond the leader's start. Any other would make the leader turn back for it.
+those in front and any `inside` points between them, and through `via`, to the leader's next spot. Each
+follower's next spot has to be within a quarter step (5⅝ inches) of that path. So take those spots from
+`path_through`, or add them to the route: to `via` if they lie beyond the leader's start, and otherwise
+to `inside`. The leader would turn back for one of those in `via`.
+
+**A corner across two moves.** Nothing is remembered from the move before. So if a formation catches a
+file partway around a corner, give the corner again in the next route's `inside`, in front of the first
+follower who hasn't reached it. Otherwise the path cuts directly from them to the one in front.
+
+```rust
+let file = Route { followers: vec![1, 2], ..Route::with_defaults(0, vec![], Shape::Straight) };
+let formations = [
+    Formation::with_defaults(0, vec![at(-2.0, 0.0), at(-6.0, 0.0), at(-10.0, 0.0)]),
+    Formation {
+        count: 8,
+        spots: vec![at(0.0, 2.0), at(-2.0, 0.0), at(-6.0, 0.0)],
+        // As this move begins, the corner is ahead of the leader.
+        routes: vec![Route { via: vec![at(0.0, 0.0)], ..file.clone() }],
+    },
+    Formation {
+        count: 24,
+        spots: vec![at(0.0, 10.0), at(0.0, 6.0), at(0.0, 2.0)],
+        // As this one begins, it's between performer 1 and the leader.
+        routes: vec![Route { inside: vec![InsidePoint { in_front_of: 1, point: at(0.0, 0.0) }], ..file }],
+    },
+];
+```
+
+A follower may have any number of points, listed in the order that they're marched. To draw a route, give
+`path_through` its shape and these points:
+1. For each follower, from the last to the first, their spot in the formation before, and then the
+   `inside` points in front of them.
+2. The leader's spot in the formation before, then `via`, and then the leader's next spot.
+
+For the second move above, that's (-6, 0), (-2, 0), (0, 0), (0, 2) and (0, 10).
+
+**Two things to watch for.**
+- Where a path comes by a follower's spot twice, they stop on the last pass, even if an earlier one is
+  nearer. In a turn of over 165° or a small loop, that can send them further than you meant, with longer
+  strides and a smaller gap to the one in front. Check their positions there.
+- Two points of a curve only count as one if they're within a millionth of a yard. A double click can
+  leave two that are a little further apart, which puts a tight bend in the curve and can move it by a
+  yard or more. Have the editor drop the second.
 
 **Defaults.** Each instrument has a longest stride (src/roster.stet), which a performer's
 `longest_stride` replaces. `Tolerances` allows performers to be one yard apart, and a chord to be
@@ -124,12 +164,14 @@ listed under its count, and nothing else is. A chord is ragged if its spread is 
 of a second over the tolerance. The counts are in order, with none repeated or empty.
 
 ## How the rest is tested
-- Generated shows have up to 16 performers, in several files or one long one. Their strides and near
-  collisions are compared with positions taken 200 times a count.
+- Generated shows have up to 16 performers, in several files or one long one, with and without points
+  inside them. Their strides and near collisions are compared with positions taken 200 times a count.
 - Generated files of up to nine are packed tighter than their drifts, on a line and around a corner.
   Those that are accepted have to keep their order, and those that are refused have to deserve it.
 - Files whose spots are taken from their own path have to be accepted, however it crosses itself, and
   to keep their intervals in any turn of up to 165°.
+- A file of sixteen is caught partway around a right angle in 464 ways, and has to keep to it. Generated
+  files with any number of points inside them have to march the line through those points.
 - Generated tempos are compared with a sum of a thousand parts a count, and arrivals with a second
   formula, out to the ends of every range.
 - test/hosts.sh calls the built crate from Rust, with up to 400 performers.

@@ -1,4 +1,4 @@
-import ./src/route { Route }
+import ./src/route { InsidePoint, Route }
 import ./src/sketch { Cell, formation, in_front_of, is_near, on_grid, player, point, points }
 import ./src/tempo { CountsPerMinute }
 
@@ -190,8 +190,8 @@ const largest_band = 16
 type BandSize = Int where 2 <= it <= largest_band
 
 // One performer's part in a move. Unless `place` is 0, they ask to follow the performer before
-// them.
-data Part { spot: Spot, via: [Spot; 2]?, shape: Shape, place: Cell }
+// them, by way of `inside`.
+data Part { spot: Spot, via: [Spot; 2]?, inside: [Spot; 2]?, shape: Shape, place: Cell }
 data Move { counts: Counts, parts: [Part; largest_band], longest_file: FileSize }
 type FileSize = Int where 1 <= it <= largest_band
 
@@ -211,8 +211,14 @@ fn write_formations(opening: [Spot], moves: [Move]) -> List<Formation> {
         spots[who] += point(0.03, -0.02) * F64(parts[who].place)
       }
 
+      var inside = List<InsidePoint>()
+      for who in followers {
+        cells = parts[who].inside else continue
+        inside += on_grid(cells).map(place => InsidePoint { in_front_of: who, point: place })
+      }
+
       if via.is_empty() { continue }
-      routes.push(Route { leader, followers, via, shape: parts[leader].shape })
+      routes.push(Route { leader, followers, via, shape: parts[leader].shape, inside })
     }
 
     formations.push(Formation { count: before.count + move.counts, spots, routes })
@@ -270,7 +276,7 @@ fn turns(formations: [Formation], who: Size, count: Int) -> Int {
   next = formations.first_where(each => each.count >= count) else return 0
   route =
     next.routes.first_where(each => each.leader == who or each.followers.has(who)) else return 0
-  route.followers.size + route.via.size
+  route.followers.size + route.inside.size + route.via.size
 }
 
 fn pairs_in(size: BandSize) -> List<(Size, Size)> {

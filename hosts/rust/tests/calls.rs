@@ -58,6 +58,34 @@ fn a_follower_who_would_back_into_the_next_is_refused() {
 }
 
 #[test]
+fn a_corner_is_charted_across_two_moves() {
+    let corner = Point { x: 0.0, y: 0.0 };
+    let file = Route { followers: vec![1, 2], ..Route::with_defaults(0, vec![], Shape::Straight) };
+    let mut formations = [
+        formation(0, &[(-2.0, 0.0), (-6.0, 0.0), (-10.0, 0.0)]),
+        formation(8, &[(0.0, 2.0), (-2.0, 0.0), (-6.0, 0.0)]),
+        formation(24, &[(0.0, 10.0), (0.0, 6.0), (0.0, 2.0)]),
+    ];
+    formations[1].routes.push(Route { via: vec![corner.clone()], ..file.clone() });
+    let inside = vec![InsidePoint { in_front_of: 1, point: corner.clone() }];
+    formations[2].routes.push(Route { inside, ..file });
+
+    let show = show_of(&formations).unwrap();
+    for (who, count) in [4.0, 12.0, 20.0].into_iter().enumerate() {
+        assert_eq!(show.positions(count).unwrap()[who], corner);
+    }
+
+    formations[2].routes[0].inside[0].in_front_of = 0;
+    let Err(Error::Failed(problem)) = show_of(&formations) else {
+        panic!("the show should have been refused");
+    };
+    assert_eq!(
+        problem.to_string(),
+        "on the way to formation 2, a route has a point for performer 0, who isn't one of its followers"
+    );
+}
+
+#[test]
 fn a_count_outside_its_range_is_rejected_and_the_show_still_works() {
     let show = show_of(&[formation(0, &[(1.0, 2.0)])]).unwrap();
     for count in [-1.0, f64::NAN, f64::INFINITY] {

@@ -18,6 +18,11 @@ pub type Trouble =
   | near_collision(first: Size, second: Size)
   // `count` is the chord's own, which may be between two whole counts.
   | ragged_chord(count: F64, spread: F64)
+  // This many more pairs are too close, beyond the `most_pairs` that are listed just before it.
+  | more_near_collisions(left_out: Int)
+
+// The most close pairs that one count lists. A band that's piled on one spot has tens of thousands.
+const most_pairs = 100
 
 // What goes wrong in the step that lands on `count`, and in the chords from then until the next.
 pub data TroublesomeCount { count: Int, troubles: List<Trouble> }
@@ -43,7 +48,7 @@ pub fn gather_troubles(
     add(edit by_count, stride.count, :long_stride(stride.performer))
   }
 
-  for near in collisions { add_collision(edit by_count, near) }
+  add_collisions(edit by_count, collisions)
 
   for done, chord in chords {
     invariant has_no_blanks(by_count) and every count: Int {
@@ -76,26 +81,25 @@ fn add(edit by_count: ByCount, on: Int, added: Trouble) {
   by_count.get_or_insert(on, []).push(added)
 }
 
-fn add_collision(edit by_count: ByCount, near: NearCollision) {
-  claim if has_no_blanks(old by_count) { has_no_blanks(by_count) }
-  claim every count: Int {
-    every trouble: Trouble {
-      has(by_count, count, trouble)
-        == (has(old by_count, count, trouble) or is_part_of(near, count, trouble))
+// Adds each count's first pairs, and then how many were left out.
+fn add_collisions(edit by_count: ByCount, collisions: [NearCollision]) {
+  var pairs_on = Map<Int, Int>()
+  for near in collisions { add_collision(edit by_count, edit pairs_on, near) }
+
+  for on, pairs in pairs_on {
+    if pairs > most_pairs {
+      add(edit by_count, on, :more_near_collisions(pairs - most_pairs))
     }
   }
+}
 
+// Tallies the pair on each of its counts, and lists it on those that still have room.
+fn add_collision(edit by_count: ByCount, edit pairs_on: Map<Int, Int>, near: NearCollision) {
   (first, second) = near.performers
   for on in near.first_count..near.last_count + 1 {
-    invariant every count: Int {
-      every trouble: Trouble {
-        has(by_count, count, trouble)
-          == (has(old by_count, count, trouble)
-            or (count < on and is_part_of(near, count, trouble)))
-      }
-    }
-
-    add(edit by_count, on, :near_collision(first, second))
+    edit pairs = pairs_on.get_or_insert(on, 0)
+    pairs += 1
+    if pairs <= most_pairs { add(edit by_count, on, :near_collision(first, second)) }
   }
 }
 

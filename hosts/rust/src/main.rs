@@ -89,6 +89,9 @@ fn main() -> Result<(), Box<dyn Error>> {
                 Trouble::NearCollision { first, second } => {
                     format!("{} is too close to {}", name(first), name(second))
                 }
+                Trouble::MoreNearCollisions { left_out } => {
+                    format!("close pairs that aren't listed: {left_out}")
+                }
                 Trouble::RaggedChord { .. } => "the chord doesn't land together".into(),
             };
             println!("{:4}  {what}", entry.count);

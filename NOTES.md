@@ -1,7 +1,9 @@
 # Notes
 
 ## Open questions
-There are none.
+- **Does the 200 MB also cover a pile that keeps scattering and forming again?** It's taken to be for a
+  band that stays piled up. Each time that 400 performers pile up afresh adds about 5 MB while
+  `troublesome_counts` works, though its answer stays small.
 
 ## Rules that must always hold
 1. Everyone is on their written spot on exactly its count, whatever the tempo does, and marches there
@@ -31,6 +33,7 @@ There are none.
 - A troublesome count lists the first 100 pairs that are close on it, in the order of `near_collisions`,
   which lists them all. If there are more, one trouble right after those pairs says how many were left
   out. Long strides and ragged chords are never left out, and don't count toward the 100.
+- `troublesome_counts` takes under 200 MB at the peak for 400 performers piled up for 1,600 counts.
 - A curve is a centripetal Catmull-Rom spline, marched as short lines within 0.005 yards of it.
 - A route's point is ignored if it repeats the one before it, to within a millionth of a yard. Two that
   are any further apart are both kept.

@@ -101,14 +101,19 @@ For the second move above, that's (-6, 0), (-2, 0), (0, 0), (0, 2) and (0, 10).
   leave two that are a little further apart, which puts a tight bend in the curve and can move it by a
   yard or more. Have the editor drop the second.
 
+**Crowded counts.** A troublesome count lists its long strides, then its close pairs, and then its ragged
+chords. It only lists the first 100 pairs that are close on it, in the order of `near_collisions`. If
+there are more, `Trouble::MoreNearCollisions { left_out }` comes right after them and says how many.
+Nothing else is ever left out, and `near_collisions` lists every pair.
+
 **Defaults.** Each instrument has a longest stride (src/roster.stet), which a performer's
 `longest_stride` replaces. `Tolerances` allows performers to be one yard apart, and a chord to be
 spread over 50 ms. The air is at 20 °C.
 
 **Size.** For 400 performers on curves, 1,600 counts and 1.3 million notes, `Show::new` took about
-30 ms and `troublesome_counts` 0.4 s. That lists every close pair on every count, so a band that's
-piled on one spot makes a huge answer: 600 MB for 150 performers and 800 counts. `near_collisions`
-lists each pair's run of counts once.
+30 ms and `troublesome_counts` 0.4 s. With all 400 piled on one spot it took about 5 s, and the whole
+program peaked at 21 MB, or 110 MB with those notes. While it works, it holds each run that
+`near_collisions` finds, so a pile that scattered and formed again 50 times took 256 MB.
 
 ## What's proved
 The claims are in band.stet and beside the code in src/, and the longer arguments are in src/proofs.

@@ -91,3 +91,22 @@ fn the_whole_band_can_follow_one_leader_around_a_circle() {
         assert!((here.x - expected.x).hypot(here.y - expected.y) < 0.01);
     }
 }
+
+#[test]
+fn a_band_that_is_piled_on_one_spot_gets_a_small_answer() {
+    let size = SIDE * SIDE;
+    let band = vec![Performer::with_defaults("brass".into(), Instrument::Trumpet); size];
+    let pile = |count| Formation::with_defaults(count, vec![Point { x: 0.0, y: 0.0 }; size]);
+    let formations: Vec<Formation> = (0..=MOVES).map(|i| pile(i * COUNTS_PER_MOVE)).collect();
+    let show = Show::new(&band, &formations, &[TempoChange::with_defaults(0, 120.0)]).unwrap();
+    let seat = Listener::with_defaults(Point { x: 0.0, y: -50.0 }, 10.0);
+
+    let listed = timed("troublesome_counts, in one pile", || {
+        show.troublesome_counts(&[], &seat, &Tolerances::with_defaults()).unwrap()
+    });
+    assert_eq!(listed.len() as i64, MOVES * COUNTS_PER_MOVE + 1);
+    let left_out = (size * (size - 1) / 2 - 100) as i64;
+    for entry in listed {
+        assert_eq!(entry.troubles[100..], [Trouble::MoreNearCollisions { left_out }]);
+    }
+}

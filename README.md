@@ -164,9 +164,12 @@ calls fail only for a note with no performer or a listener who's out of range.
 - The proof about chords takes the arrival times to be finite, which is only tested. So are the speed
   of sound, the order of sections, and that a section's delay is no wider than its notes.
 
-**Troublesome counts.** Each long stride, near collision and ragged chord that those calls find is
-listed under its count, and nothing else is. A chord is ragged if its spread is more than a millionth
-of a second over the tolerance. The counts are in order, with none repeated or empty.
+**Troublesome counts.** Of what those calls find, a count lists exactly this, in this order: all its
+long strides, its first 100 near collisions, how many more it has if there are any, and all its ragged
+chords. The pairs that are listed and the number left out add up to the near collisions on that count.
+A chord is ragged if its spread is more than a millionth of a second over the tolerance. The counts are
+in order, with none repeated or empty.
+- That `near_collisions` never has a pair twice on one count is only tested. Memory is only measured.
 
 ## How the rest is tested
 - Generated shows have up to 16 performers, in several files or one long one, with and without points

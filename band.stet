@@ -14,7 +14,8 @@ import ./src/sound {
 import ./src/strides { LongStride, find_long_strides, is_flagged, is_real_stride, oversteps }
 import ./src/tempo { TempoChange, TempoMap, are_playable, count_is_reached_on_time }
 import ./src/trouble {
-  Tolerances, Trouble, TroublesomeCount, belongs_under, gather_troubles, is_tidy, is_under,
+  Tolerances, TroublesomeCount, accounts_for, covers, gather_troubles, is_tidy, lists_just,
+  troubles_on,
 }
 import ./src/units { Count, Seconds }
 
@@ -175,19 +176,31 @@ export fn Show.troublesome_counts(
   claim succeeds == @can_hear(notes, listener)
   claim if succeeds { is_tidy(result) }
 
-  // A count has just the troubles that the other three calls find on it.
+  // A count has just the troubles that the other three calls find on it, with a number in place of
+  // the pairs after its first hundred.
   claim if succeeds and @chords(notes, listener) returns heard {
     every count: Int {
-      every found: Trouble {
-        is_under(result, count, found) == belongs_under(
+      lists_just(
+        result,
+        count,
+        troubles_on(
           count,
-          found,
           @long_strides(),
           @near_collisions(tolerances.clearance),
           heard,
           tolerances.spread,
-        )
-      }
+        ),
+      )
+    }
+  }
+
+  // However crowded a count is, its list of pairs is short, and no pair goes uncounted.
+  claim if succeeds {
+    every entry in result {
+      accounts_for(
+        entry.troubles,
+        @near_collisions(tolerances.clearance).count(near => covers(near, entry.count)),
+      )
     }
   }
 

@@ -1,6 +1,7 @@
 import ./src/route { InsidePoint, Route }
 import ./src/sketch { Cell, formation, in_front_of, is_near, on_grid, player, point, points }
 import ./src/tempo { CountsPerMinute }
+import ./src/trouble { Trouble }
 
 const steady = [TempoChange { count: 0, per_minute: 120.0 }]
 

@@ -355,6 +355,12 @@ fn leg_behind(ahead: Leg, start: F64, spot: Point) -> Leg? {
 // Returns the points that the path runs through from the last follower to the leader. The second
 // list says which of them each performer starts on, from front to back.
 fn points_of_file(route: Route, file: [Size], from: [Point]) -> (List<Point>, List<Size>) {
+  claim result.1.size == file.size and every place, who in file {
+    who < from.size
+      and result.1[place] < result.0.size
+      and identical(result.0[result.1[place]], from[who])
+  }
+
   var points = List<Point>(), start_of = List.filled(file.size, Size(0))
   for place, who in reverse file {
     start_of[place] = points.size

@@ -130,8 +130,14 @@ formations, everyone is on the leg that was planned for that move, and after the
 `positions_at_seconds` gives the same places, for the count that `count_at` gives.
 The march leads from one spot to the next without a jump†: in any part of a move, nobody covers more
 than that share of their leg, to within 0.02 yards on each axis.
-- That a leg goes through its `via` points, or straight if it has no route, is only tested. So is the
-  shape of a curve.
+- That a leg goes straight if it has no route is only tested. So is the shape of a curve.
+
+**A route's points.** The path of everyone on a route goes through all of its points, to within a
+millionth of a yard, in the order that's given above for `path_through`. Each performer starts on it
+after the points of those behind them, and before their own. A show is refused if a route has a point
+that's out of range, or one for someone who isn't among its followers.
+- That the path makes no detour between those points, and so is the line that `path_through` draws, is
+  only tested.
 
 **Tempo.** Each count is timed from the last change on or before it, and each change takes over at the
 time that the one before it ends. If all the changes are sudden, playback in seconds has everyone

@@ -18,13 +18,13 @@ const flatness = 0.005
 pub fn corners_through(points: [Point], shape: Shape) -> (List<Point>, List<Size>) {
   require not points.is_empty()
 
-  claim lists_points(result.0, result.1, points)
+  claim lists_points(result.0, result.1, points) and never_falls(result.1)
 
   // A repeated point adds nothing, and a curve would have no direction there. One that's repeated
   // with a rounding error would bring the curve to a stop, and so put a corner in it.
   var knots: List<Point> = [points[0]], knot_of = List<Size>()
   for index, point in points {
-    invariant lists_points(knots, knot_of, points[..index])
+    invariant lists_points(knots, knot_of, points[..index]) and never_falls(knot_of)
 
     if knots[knots.size - 1].distance_to(point) > rounding { knots.push(point) }
     knot_of.push(knots.size - 1)
@@ -34,6 +34,7 @@ pub fn corners_through(points: [Point], shape: Shape) -> (List<Point>, List<Size
 
   var corners: List<Point> = [knots[0]], corner_of: List<Size> = [0]
   for index in 1..knots.size {
+    invariant never_falls(corner_of)
     invariant corner_of.size == index and every knot, corner in corner_of {
       corner < corners.size and identical(corners[corner], knots[knot])
     }
@@ -49,6 +50,12 @@ pub fn corners_through(points: [Point], shape: Shape) -> (List<Point>, List<Size
 spec fn lists_points(corners: [Point], corner_of: [Size], points: [Point]) -> Bool {
   corners.size > 0 and corner_of.size == points.size and every i, corner in corner_of {
     corner < corners.size and is_same_place(corners[corner], points[i])
+  }
+}
+
+spec fn never_falls(indexes: [Size]) -> Bool {
+  every i in 0..indexes.size {
+    every earlier in 0..i { indexes[earlier] <= indexes[i] }
   }
 }
 

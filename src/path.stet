@@ -36,12 +36,18 @@ pub spec fn Path.passes(self, point: Point, along: F64) -> Bool {
   }
 }
 
+// The path passes each of the points at its mark, and does so in their order.
+pub spec fn Path.goes_through(self, points: [Point]) -> Bool {
+  @marks.size == points.size
+    and (every i, point in points { @passes(point, @marks[i]) })
+    and every i in 1..points.size { @marks[i - 1] <= @marks[i] }
+}
+
 // On a longer path, rounding errors could add up to more than the proofs allow for.
 pub spec fn Path.is_ordinary(self) -> Bool { @length() <= 1e6 and @corners.size <= 1_000_000 }
 
 pub fn Path.through(points: [Point], shape: Shape) -> Path {
-  claim result.marks.size == points.size
-  claim every i, point in points { result.passes(point, result.marks[i]) }
+  claim result.goes_through(points)
 
   (places, corner_of) = corners_through(points, shape)
   var corners = List<Corner>(), along = 0.0

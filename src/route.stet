@@ -192,6 +192,10 @@ pub fn plan_legs(from: [Point], to: [Point], routes: [Route]) -> List<Leg> fails
     invariant legs.size == from.size and every who, leg in legs { leg.joins(from[who], to[who]) }
     invariant every done in routes[..index] { is_in_file(done.file(), legs) }
     invariant every done in routes[..index] {
+      has_good_points(done) and is_taken(done, legs, from, to)
+    }
+
+    invariant every done in routes[..index] {
       every who in done.file() { has_route[who] }
     }
 
@@ -204,10 +208,18 @@ pub fn plan_legs(from: [Point], to: [Point], routes: [Route]) -> List<Leg> fails
 }
 
 fn check_points(route: Route) fails RouteFault {
+  claim succeeds == has_good_points(route)
+
   if not route.via.all(point => point.is_in_range()) { fail :point_out_of_range(route.leader) }
   for given in route.inside {
     if not route.followers.has(given.in_front_of) { fail :not_a_follower(given.in_front_of) }
     if not given.point.is_in_range() { fail :point_out_of_range(route.leader) }
+  }
+}
+
+spec fn has_good_points(route: Route) -> Bool {
+  (every point in route.via { point.is_within(10_000.0) }) and every given in route.inside {
+    given.point.is_within(10_000.0) and route.followers.has(given.in_front_of)
   }
 }
 
@@ -233,7 +245,10 @@ fn plan_route(route: Route, from: [Point], to: [Point], edit legs: [Leg]) fails 
   proved require has_no_repeats(route.file())
   proved require from.size == legs.size and to.size == legs.size
 
-  claim if succeeds { is_in_file(route.file(), legs) }
+  claim if succeeds {
+    is_in_file(route.file(), legs) and is_taken(route, legs, from, to)
+  }
+
   claim if succeeds {
     every who in route.file() { who < legs.size and legs[who].joins(from[who], to[who]) }
   }
@@ -253,12 +268,48 @@ fn plan_route(route: Route, from: [Point], to: [Point], edit legs: [Leg]) fails 
   }
 }
 
-// Everyone's leg joins their two spots, and every route's followers are in file.
+// Everyone's leg joins their two spots, and every route is taken as written, with its followers
+// in file.
 pub spec fn is_plan(legs: [Leg], from: [Point], to: [Point], routes: [Route]) -> Bool {
   legs.size == from.size
     and legs.size == to.size
     and (every who, leg in legs { leg.joins(from[who], to[who]) })
-    and every route in routes { is_in_file(route.file(), legs) }
+    and (every route in routes { is_in_file(route.file(), legs) })
+    and every route in routes { has_good_points(route) and is_taken(route, legs, from, to) }
+}
+
+spec fn is_taken(route: Route, legs: [Leg], from: [Point], to: [Point]) -> Bool {
+  every place, who in route.file() {
+    who < legs.size and legs[who].takes(route, route.file(), place, from, to)
+  }
+}
+
+// The leg's path goes through all of the route's points in order. The performer at `place` starts
+// after the points of those behind them, and before their own.
+spec fn Leg.takes(
+  self,
+  route: Route,
+  file: [Size],
+  place: Int,
+  from: [Point],
+  to: [Point],
+) -> Bool {
+  opaque
+
+  0 <= place < file.size
+    and route.leader < to.size
+    and @path.goes_through(trail(route, file, from) + route.via + [to[route.leader]])
+    and @path.marks.get(trail(route, file[place + 1..], from).size) is some(mark)
+    and identical(@span.start, mark)
+}
+
+// From the back of the file to its front, each performer's spot and then the points in front of it.
+spec fn trail(route: Route, file: [Size], from: [Point]) -> [Point] {
+  who = file.first() else return []
+  spot = from.get(who) else return []
+  trail(route, file[1..], from)
+    + [spot]
+    + route.inside.filter(given => given.in_front_of == who).map(given => given.point)
 }
 
 spec fn has_no_repeats(file: [Size]) -> Bool {
@@ -312,12 +363,17 @@ fn plan_file(route: Route, file: [Size], from: [Point], to: [Point]) -> List<Leg
     }
   }
 
+  claim if succeeds {
+    every place, leg in result { leg.takes(route, file, place, from, to) }
+  }
+
   (points, start_of) = points_of_file(route, file, from)
   path = Frozen.of(Path.through(points + route.via + [to[route.leader]], route.shape))
   lead = Span { start: path.marks[start_of[0]], end: path.length() }
   var legs: List<Leg> = [Leg.new(path, lead, to[file[0]])]
   for place in 1..file.size {
     invariant legs.size == place and identical(legs[place - 1].path, path)
+    invariant every done, leg in legs { leg.takes(route, file, done, from, to) }
     invariant every done in 0..place {
       file[done] < to.size and legs[done].joins(from[file[done]], to[file[done]])
     }
@@ -361,8 +417,18 @@ fn points_of_file(route: Route, file: [Size], from: [Point]) -> (List<Point>, Li
       and identical(result.0[result.1[place]], from[who])
   }
 
+  claim identical(result.0[..], trail(route, file, from))
+  claim every place, start in result.1 {
+    place < file.size and start == trail(route, file[place + 1..], from).size
+  }
+
   var points = List<Point>(), start_of = List.filled(file.size, Size(0))
   for place, who in reverse file {
+    invariant identical(points[..], trail(route, file[place..], from))
+    invariant start_of.size == file.size and every done in place..file.size {
+      start_of[done] == trail(route, file[done + 1..], from).size
+    }
+
     start_of[place] = points.size
     points.push(from[who])
     points += route.inside.filter(given => given.in_front_of == who).map(given => given.point)

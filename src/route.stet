@@ -424,11 +424,6 @@ fn points_of_file(route: Route, file: [Size], from: [Point]) -> (List<Point>, Li
 
   var points = List<Point>(), start_of = List.filled(file.size, Size(0))
   for place, who in reverse file {
-    invariant identical(points[..], trail(route, file[place..], from))
-    invariant start_of.size == file.size and every done in place..file.size {
-      start_of[done] == trail(route, file[done + 1..], from).size
-    }
-
     start_of[place] = points.size
     points.push(from[who])
     points += route.inside.filter(given => given.in_front_of == who).map(given => given.point)

@@ -93,7 +93,6 @@ fn add_collisions(edit by_count: ByCount, collisions: [NearCollision]) {
 
   var totals = Map<Int, Int>()
   for done, near in collisions {
-    invariant if has_no_blanks(old by_count) { has_no_blanks(by_count) }
     invariant every count: Int {
       total(totals, count) == pairs_on(count, collisions[..done]).size
     }

@@ -112,7 +112,7 @@ spread over 50 ms. The air is at 20 °C.
 
 **Size.** For 400 performers on curves, 1,600 counts and 1.3 million notes, `Show::new` took about
 30 ms and `troublesome_counts` 0.4 s. With all 400 piled on one spot it took about 5 s, and the whole
-program peaked at 21 MB, or 110 MB with those notes. While it works, it holds each run that
+program peaked at 28 MB, or 110 MB with those notes. While it works, it holds each run that
 `near_collisions` finds, so a pile that scattered and formed again 50 times took 256 MB.
 
 ## What's proved

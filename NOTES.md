@@ -1,9 +1,7 @@
 # Notes
 
 ## Open questions
-- **Does the 200 MB also cover a pile that keeps scattering and forming again?** It's taken to be for a
-  band that stays piled up. Each time that 400 performers pile up afresh adds about 5 MB while
-  `troublesome_counts` works, though its answer stays small.
+None.
 
 ## Rules that must always hold
 1. Everyone is on their written spot on exactly its count, whatever the tempo does, and marches there
@@ -16,9 +14,27 @@
 5. A note is heard as long after it's played as sound takes from where its player then stands, and a
    chord's spread leaves out none of its notes.
 6. A show that can't be marched as written is refused with the reason, and never quietly changed.
+7. Someone who follows another performer with no lead is never heard ahead of that performer's beat,
+   from any seat, beyond rounding.
+8. In an accepted show, everyone's beat on every count leads back to the conductor.
+9. Cues change no position, stride or near collision. Without them, everyone plays exactly on the count.
 
 ## Other rules
-- Players follow the conductor, and not their ears, so everyone plays exactly on the count.
+- A cue replaces both whom the performer follows and their lead. Nothing carries over from the one before.
+- A note within a millionth of a count before a cue takes that cue, all along its chain. The conductor's
+  time and everyone's places are still those of the count as it's written.
+- Sound between two players goes level across the field, whatever the seat's height. It goes through the
+  seat's air, so each seat of an advice has beats of its own.
+- Of several bad cues, the first in the list is named. Of two for one performer and count, the later in
+  the list is the bad one, even if they're the same. Circles are only looked for once every cue is good.
+- Following oneself is refused as a circle of one. Someone who only follows into a circle isn't in it.
+  A circle is refused even if nobody has a note while it lasts.
+- A passage's ends needn't be whole counts. It's refused if its last count is before its first by any
+  amount, since the millionth is only for notes.
+- Advice covers the anchor's section if others in it have notes. A section's place in the list comes from
+  its first performer, even if that's the anchor or someone with no note.
+- Advice gives the first of these that's wrong: no seat, the anchor, the passage, a seat, a note.
+- Advice isn't cut down to the range of a lead.
 - A step belongs to the count that it lands on, so count 5 covers the movement from 4 to 5. A chord
   between two counts is listed under the earlier one, as a musician would name it.
 - A stride is the distance along the route during one count, so a corner doesn't shorten it. Everyone
@@ -33,7 +49,8 @@
 - A troublesome count lists the first 100 pairs that are close on it, in the order of `near_collisions`,
   which lists them all. If there are more, one trouble right after those pairs says how many were left
   out. Long strides and ragged chords are never left out, and don't count toward the 100.
-- `troublesome_counts` takes under 200 MB at the peak for 400 performers piled up for 1,600 counts.
+- `troublesome_counts` takes under 200 MB at the peak for 400 performers who stay piled up for 1,600
+  counts. That doesn't cover a pile that scatters and forms again.
 - A curve is a centripetal Catmull-Rom spline, marched as short lines within 0.005 yards of it.
 - A route's point is ignored if it repeats the one before it, to within a millionth of a yard. Two that
   are any further apart are both kept.

@@ -3,6 +3,7 @@
 import ./src/collisions {
   Clearance, NearCollision, find_near_collisions, is_real_collision, lists_all,
 }
+import ./src/cues { Cue, CueSheet }
 import ./src/curve { Shape, corners_through }
 import ./src/drill { Drill, Formation, is_well_formed }
 import ./src/point { Point }
@@ -20,7 +21,7 @@ import ./src/trouble {
 import ./src/units { Count, Seconds }
 
 // A show that has been checked. It never changes, so make a new one after each edit.
-pub type Show { performers: List<Performer>, drill: Drill, tempo: TempoMap }
+pub type Show { performers: List<Performer>, drill: Drill, tempo: TempoMap, cues: CueSheet }
   claim @performers.size == @drill.band_size()
 
 // A performer is known everywhere by their index in `performers`. The formations and the tempos
@@ -42,11 +43,16 @@ export fn Show.new(performers: [Performer], formations: [Formation], tempos: [Te
     fail :wrong_band_size(performers.size, drill.band_size())
   }
 
-  Show { performers, drill, tempo: TempoMap.new(tempos) }
+  Show { performers, drill, tempo: TempoMap.new(tempos), cues: CueSheet.new([], performers.size) }
 }
 
 spec fn is_complete(band: [Performer], formations: [Formation], tempos: [TempoChange]) -> Bool {
   is_well_formed(formations) and formations[0].spots.size == band.size and are_playable(tempos)
+}
+
+// Returns the same show with these cues, in place of any that it had. They may be in any order.
+export fn Show.with_cues(self, cues: [Cue]) -> Show fails Problem {
+  Show { ..self, cues: CueSheet.new(cues, @performers.size) }
 }
 
 // Returns the seconds from count 0 to `count`.

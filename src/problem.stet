@@ -12,6 +12,7 @@ pub type Problem =
   | bad_path
   | listener_out_of_range
   | note_without_performer(note: Size)
+  | bad_cue(cue: Size, fault: CueFault)
 
 pub Problem is Shown {
   fn text(self) -> Text {
@@ -31,6 +32,7 @@ pub Problem is Shown {
       :bad_path => "a path needs at least one point, and all of them in range"
       :listener_out_of_range => "the listener's point is out of range"
       :note_without_performer(note) => "note {note} is for a performer who isn't in the band"
+      :bad_cue(cue, fault) => "in cue {cue}, {fault}"
     }
   }
 }
@@ -54,6 +56,20 @@ pub RouteFault is Shown {
       :out_of_order(who) => "follower {who} would have to go backward or catch the one in front"
       :not_a_follower(who) =>
         "a route has a point for performer {who}, who isn't one of its followers"
+    }
+  }
+}
+
+// What's wrong with a cue.
+pub type CueFault = unknown_performer(Size) | count_out_of_range | lead_out_of_range | cued_twice
+
+pub CueFault is Shown {
+  fn text(self) -> Text {
+    match self {
+      :unknown_performer(who) => "performer {who} isn't in the band"
+      :count_out_of_range => "the count isn't from 0 to a million"
+      :lead_out_of_range => "the lead isn't from -1 to 1 seconds"
+      :cued_twice => "the performer already has a cue on that count"
     }
   }
 }

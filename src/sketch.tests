@@ -1,5 +1,6 @@
 // Short ways for tests to write a show.
 
+import ./cues { Cue }
 import ./drill { Formation }
 import ./point { Point }
 import ./roster { Instrument, Performer }
@@ -20,6 +21,14 @@ pub fn in_front_of(who: Size, pairs: [(F64, F64)]) -> List<InsidePoint> {
 
 pub fn player(instrument: Instrument) -> Performer {
   Performer { section: instrument.name, instrument }
+}
+
+pub fn leading(performer: Size, count: Int, lead: F64) -> Cue {
+  Cue { performer, count, follows: :conductor, lead }
+}
+
+pub fn following(performer: Size, count: Int, other: Size, lead: F64 = 0.0) -> Cue {
+  Cue { performer, count, follows: :performer(other), lead }
 }
 
 pub fn is_near(a: Point, b: Point, tolerance: F64 = 1e-9) -> Bool {

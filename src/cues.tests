@@ -1,0 +1,37 @@
+import ./sketch { following, leading }
+
+test "a cue holds until that performer's next, in whatever order they're given" {
+  cues = [leading(1, 16, 0.3), following(1, 4, 0), leading(0, 18, 0.5), leading(1, 20, 0.0)]
+  (count, index) = each((4.0, 1), (15.75, 1), (16.0, 0), (19.0, 0), (20.0, 3), (1e6, 3))
+  expect CueSheet.new(cues, 2).cue_on(1, count) == cues[index]
+}
+
+test "before their first cue, a performer follows the conductor with no lead" {
+  sheet = CueSheet.new([following(1, 4, 0, 0.2)], 2)
+  cue = each(sheet.cue_on(1, 3.5), sheet.cue_on(0, 8.0))
+  expect cue.follows == :conductor and cue.lead == 0.0
+}
+
+test "a count that's within a millionth of a cue is on it" {
+  sheet = CueSheet.new([leading(0, 16, 0.3)], 1)
+  expect sheet.cue_on(0, 15.999999).lead == 0.3 and sheet.cue_on(0, 15.9999989).lead == 0.0
+}
+
+test "a cue can be at either end of its ranges" {
+  cues = [following(2, 0, 0, -1.0), following(0, 1_000_000, 1, 1.0), leading(1, 0, 0.0)]
+  sheet = CueSheet.new(cues, 3)
+  for cue in cues { expect sheet.cue_on(cue.performer, 1e6) == cue }
+}
+
+test "the first bad cue is named by its place in the list" {
+  (bad, fault) = each(
+    (leading(3, 0, 0.0), CueFault.unknown_performer(3)),
+    (following(0, 0, 3), CueFault.unknown_performer(3)),
+    (leading(0, each(-1, 1_000_001), 0.0), CueFault.count_out_of_range),
+    (leading(0, 0, each(1.5, -1.0000001, F64.nan())), CueFault.lead_out_of_range),
+    (each(leading(1, 8, 0.1), following(1, 8, 0)), CueFault.cued_twice),
+  )
+
+  cues = [leading(1, 8, 0.1), leading(1, 4, 0.1), bad, leading(9, 0, 0.0)]
+  expect CueSheet.new(cues, 3) fails :bad_cue(2, found) and found == fault
+}

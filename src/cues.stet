@@ -1,10 +1,8 @@
 // Whom each performer takes their beat from on any count, and how far ahead of it they play.
 
+import ./chains { Timekeeper, first_in_circle }
 import ./problem { CueFault, Problem }
 import ./units { Count, max_count, rounding }
-
-// The conductor is seen at once, but another performer's beat has to arrive as sound.
-pub type Timekeeper = conductor | performer(Size)
 
 // How a performer keeps time, from `count` until their next cue. The numbers' ranges are checked by
 // `with_cues` and not by their types, so that a refusal can say which cue is wrong.
@@ -30,6 +28,8 @@ pub fn CueSheet.new(cues: [Cue], band_size: Size) -> CueSheet fails Problem {
 
   var by_performer = List.filled(band_size, List<Cue>())
   for cue in cues.sorted_by(each => each.count) { by_performer[cue.performer].push(cue) }
+  check_chains(by_performer, Set.of(cues.map(cue => cue.count)).keys().sorted())
+
   CueSheet { by_performer }
 }
 
@@ -50,9 +50,21 @@ fn Cue.fault(self, band_size: Size) -> CueFault? {
   none
 }
 
+// Nobody changes whom they follow between cues, so only the cues' `counts` have to be looked at.
+fn check_chains(by_performer: [List<Cue>], counts: [Int]) fails Problem {
+  for count in counts {
+    follows = List.filled_by(by_performer.size, who => latest_cue(by_performer, who, count).follows)
+    if first_in_circle(follows) is some(who) { fail :circle_of_cues(count, who) }
+  }
+}
+
 // Returns the cue that holds for a performer on a written count.
 pub fn CueSheet.cue_on(self, who: Size, count: Count) -> Cue {
-  own = @by_performer[who]
-  next = own.partition_point(cue => F64(cue.count) <= count + rounding)
+  latest_cue(@by_performer, who, Int((count + rounding).floor()))
+}
+
+fn latest_cue(by_performer: [List<Cue>], who: Size, count: Int) -> Cue {
+  own = by_performer[who]
+  next = own.partition_point(cue => cue.count <= count)
   if next == 0 { Cue { performer: who, count: 0, follows: :conductor } } else { own[next - 1] }
 }

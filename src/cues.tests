@@ -35,3 +35,25 @@ test "the first bad cue is named by its place in the list" {
   cues = [leading(1, 8, 0.1), leading(1, 4, 0.1), bad, leading(9, 0, 0.0)]
   expect CueSheet.new(cues, 3) fails :bad_cue(2, found) and found == fault
 }
+
+const tangle = [following(1, 0, 2), following(0, 4, 1), following(2, 8, 1)]
+
+test "a circle is refused for one of its own performers, and not one who follows into it" {
+  expect CueSheet.new(tangle, 3) fails :circle_of_cues(8, 1)
+}
+
+test "cues on one count take effect together" {
+  released = [leading(1, 8, 0.0)]
+  sheet = CueSheet.new(each(tangle[..] + released, released[..] + tangle), 3)
+  expect sheet.cue_on(1, 8.0).follows == :conductor
+  expect CueSheet.new(tangle[..] + [leading(1, 9, 0.0)], 3) fails :circle_of_cues(8, 1)
+}
+
+test "nobody can follow themselves" {
+  expect CueSheet.new([following(0, 0, 0)], 3) fails :circle_of_cues(0, 0)
+}
+
+test "of several circles, the earliest is refused" {
+  cues = [following(0, 9, 0), following(3, 8, 3)] + tangle[..]
+  expect CueSheet.new(cues, 4) fails :circle_of_cues(8, 1)
+}

@@ -13,6 +13,7 @@ pub type Problem =
   | listener_out_of_range
   | note_without_performer(note: Size)
   | bad_cue(cue: Size, fault: CueFault)
+  | circle_of_cues(count: Int, performer: Size)
 
 pub Problem is Shown {
   fn text(self) -> Text {
@@ -33,6 +34,8 @@ pub Problem is Shown {
       :listener_out_of_range => "the listener's point is out of range"
       :note_without_performer(note) => "note {note} is for a performer who isn't in the band"
       :bad_cue(cue, fault) => "in cue {cue}, {fault}"
+      :circle_of_cues(count, performer) =>
+        "on count {count}, the cues have performer {performer} following their own beat"
     }
   }
 }

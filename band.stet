@@ -1,5 +1,6 @@
 // Marches a band between formations, and works out how it sounds from the stands.
 
+import ./src/beats { net_leads }
 import ./src/collisions {
   Clearance, NearCollision, find_near_collisions, is_real_collision, lists_all,
 }
@@ -127,16 +128,16 @@ export fn Show.near_collisions(self, clearance: Clearance) -> List<NearCollision
   find_near_collisions(@drill, clearance)
 }
 
-// Returns when each note is played and heard, in the order of `notes`. A note leaves from where its
-// performer is on its count.
+// Returns when each note is played and heard, in the order of `notes`. A note is played on its
+// performer's beat, and leaves from where they are on its written count.
 export fn Show.arrivals(self, notes: [Note], listener: Listener) -> List<Arrival> fails Problem {
   claim succeeds == @can_hear(notes, listener)
 
-  // Each note is heard as long after its count as sound takes from where its player then stands.
+  // Each note is heard as long after it's played as sound takes from where its player stands.
   claim if succeeds {
     result.size == notes.size and every i, note in notes {
       identical(result[i].note, note)
-        and identical(result[i].played, @seconds_at(note.count))
+        and (if @cues.is_empty() { identical(result[i].played, @seconds_at(note.count)) })
         and identical(
           result[i].heard,
           result[i].played + travel_time(@drill.position(note.performer, note.count), listener),
@@ -149,8 +150,10 @@ export fn Show.arrivals(self, notes: [Note], listener: Listener) -> List<Arrival
     fail :note_without_performer(index)
   }
 
-  notes.map(note => {
-    played = @seconds_at(note.count)
+  leads = net_leads(notes, @cues, @drill, listener.celsius)
+  List.filled_by(notes.size, i => {
+    note = notes[i]
+    played = @seconds_at(note.count) - leads[i]
     source = @drill.position(note.performer, note.count)
     Arrival { note, played, heard: played + listener.delay_from(source) }
   })

@@ -58,6 +58,8 @@ fn check_chains(by_performer: [List<Cue>], counts: [Int]) fails Problem {
   }
 }
 
+pub fn CueSheet.is_empty(self) -> Bool { @by_performer.all(own => own.is_empty()) }
+
 // Returns the cue that holds for a performer on a written count.
 pub fn CueSheet.cue_on(self, who: Size, count: Count) -> Cue {
   latest_cue(@by_performer, who, Int((count + rounding).floor()))

@@ -21,7 +21,8 @@ pub data Listener {
 // The start of a note.
 pub data Note { performer: Size, count: Count }
 
-// When a note is played and when it's heard, in seconds after count 0.
+// When a note is played and when it's heard, in seconds after count 0. A lead can put either before
+// count 0.
 pub data Arrival { note: Note, played: F64, heard: F64 }
 
 // How late one section sounds, in seconds after the first of the chord's notes is heard.
@@ -59,6 +60,11 @@ pub spec fn travel_time(source: Point, listener: Listener) -> F64 {
   (across, down) = (listener.point.x - source.x, listener.point.y - source.y)
   yards = (across * across + down * down).sqrt().hypot(listener.height)
   yards / (331.3 * (1.0 + listener.celsius / 273.15).sqrt() / 0.9144)
+}
+
+// Returns the seconds that a sound takes from one performer to another.
+pub fn delay_between(from: Point, to: Point, celsius: Celsius) -> F64 {
+  from.distance_to(to) / speed_of_sound(celsius)
 }
 
 // Groups the arrivals into chords, in order of count.

@@ -1,5 +1,6 @@
 // Marches a band between formations, and works out how it sounds from the stands.
 
+import ./src/advice { Advice, Ranges, considered, in_band_order, widen }
 import ./src/beats { net_leads }
 import ./src/collisions {
   Clearance, NearCollision, find_near_collisions, is_real_collision, lists_all,
@@ -145,10 +146,7 @@ export fn Show.arrivals(self, notes: [Note], listener: Listener) -> List<Arrival
     }
   }
 
-  if not listener.point.is_in_range() { fail :listener_out_of_range }
-  if notes.find_where(note => note.performer >= @performers.size) is some(index) {
-    fail :note_without_performer(index)
-  }
+  @check_hearing(notes, [listener])
 
   leads = net_leads(notes, @cues, @drill, listener.celsius)
   List.filled_by(notes.size, i => {
@@ -157,6 +155,13 @@ export fn Show.arrivals(self, notes: [Note], listener: Listener) -> List<Arrival
     source = @drill.position(note.performer, note.count)
     Arrival { note, played, heard: played + listener.delay_from(source) }
   })
+}
+
+fn Show.check_hearing(self, notes: [Note], seats: [Listener]) fails Problem {
+  if not seats.all(seat => seat.point.is_in_range()) { fail :listener_out_of_range }
+  if notes.find_where(note => note.performer >= @performers.size) is some(index) {
+    fail :note_without_performer(index)
+  }
 }
 
 spec fn Show.can_hear(self, notes: [Note], listener: Listener) -> Bool {
@@ -173,6 +178,32 @@ export fn Show.chords(self, notes: [Note], listener: Listener) -> List<Chord> fa
   }
 
   chords_of(@arrivals(notes, listener), @performers)
+}
+
+// Returns how much earlier each section should play from count `first` to `last`, to be heard with
+// the beat of the performer `anchor`. It lists the sections that have notes there, other than the
+// anchor's own, in the order of their first performers.
+export fn Show.advice(
+  self,
+  notes: [Note],
+  first: Count,
+  last: Count,
+  seats: [Listener],
+  anchor: Size,
+) -> List<Advice> fails Problem {
+  if seats.is_empty() { fail :no_seat }
+  if anchor >= @performers.size { fail :unknown_anchor(anchor) }
+  if last < first { fail :backward_passage }
+  @check_hearing(notes, seats)
+
+  passage = considered(notes, first, last, anchor)
+  beats = passage.map(note => Note { ..note, performer: anchor })
+  var ranges = Ranges()
+  for seat in seats {
+    widen(edit ranges, @arrivals(passage, seat), @arrivals(beats, seat), @performers)
+  }
+
+  in_band_order(ranges, @performers)
 }
 
 // Returns each count that has a long stride, a near collision or a ragged chord, in order.

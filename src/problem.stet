@@ -14,6 +14,9 @@ pub type Problem =
   | note_without_performer(note: Size)
   | bad_cue(cue: Size, fault: CueFault)
   | circle_of_cues(count: Int, performer: Size)
+  | no_seat
+  | unknown_anchor(performer: Size)
+  | backward_passage
 
 pub Problem is Shown {
   fn text(self) -> Text {
@@ -36,6 +39,9 @@ pub Problem is Shown {
       :bad_cue(cue, fault) => "in cue {cue}, {fault}"
       :circle_of_cues(count, performer) =>
         "on count {count}, the cues have performer {performer} following their own beat"
+      :no_seat => "advice needs at least one seat"
+      :unknown_anchor(performer) => "the anchor, performer {performer}, isn't in the band"
+      :backward_passage => "the passage ends before it begins"
     }
   }
 }

@@ -1,7 +1,7 @@
 //! Runs a show that's larger than any high school's: 400 performers, 1,600 counts and a note from
 //! everyone on each half count. Add `--nocapture` to see the times.
 
-use std::time::Instant;
+use std::time::{Duration, Instant};
 use stet_band::*;
 
 const SIDE: usize = 20;
@@ -109,4 +109,38 @@ fn a_band_that_is_piled_on_one_spot_gets_a_small_answer() {
     for entry in listed {
         assert_eq!(entry.troubles[100..], [Trouble::MoreNearCollisions { left_out }]);
     }
+}
+
+#[test]
+fn the_whole_band_can_listen_back_along_one_chain() {
+    let (size, counts) = (SIDE * SIDE, MOVES * COUNTS_PER_MOVE);
+    let band = vec![Performer::with_defaults("brass".into(), Instrument::Trumpet); size];
+    let file: Vec<Point> = (0..size).map(|who| Point { x: 0.0, y: who as f64 }).collect();
+    let formations = [0, counts].map(|count| Formation::with_defaults(count, file.clone()));
+    let plain = Show::new(&band, &formations, &[TempoChange::with_defaults(0, 120.0)]).unwrap();
+    let cues: Vec<Cue> = (1..size)
+        .map(|next| Cue::with_defaults(next - 1, 0, Timekeeper::Performer(next)))
+        .collect();
+    let show = timed("with_cues", || plain.with_cues(&cues).unwrap());
+
+    // The notes come a part at a time, so no two in a row share a count.
+    let notes: Vec<Note> = (0..size)
+        .flat_map(|performer| {
+            (0..2 * counts).map(move |half| Note { performer, count: half as f64 / 2.0 })
+        })
+        .collect();
+    let seat = Listener::with_defaults(Point { x: 0.0, y: -20.0 }, 0.0);
+
+    let chords = show.chords(&notes, &seat).unwrap();
+    assert!(chords.len() as i64 == 2 * counts && chords.iter().all(|chord| chord.spread < 1e-6));
+
+    let start = Instant::now();
+    let troubles = timed("troublesome_counts, in one chain", || {
+        show.troublesome_counts(&notes, &seat, &Tolerances::with_defaults()).unwrap()
+    });
+    assert!(start.elapsed() < Duration::from_secs(3));
+    assert_eq!(troubles, []);
+
+    let advice = timed("advice", || show.advice(&notes, 0.0, counts as f64, &[seat], 0).unwrap());
+    assert!(advice.len() == 1 && -1e-6 < advice[0].least && advice[0].greatest < 1e-6);
 }

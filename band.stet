@@ -138,7 +138,7 @@ export fn Show.arrivals(self, notes: [Note], listener: Listener) -> List<Arrival
   claim if succeeds {
     result.size == notes.size and every i, note in notes {
       identical(result[i].note, note)
-        and (if @cues.is_empty() { identical(result[i].played, @seconds_at(note.count)) })
+        and (if @cues.is_empty { identical(result[i].played, @seconds_at(note.count)) })
         and identical(
           result[i].heard,
           result[i].played + travel_time(@drill.position(note.performer, note.count), listener),

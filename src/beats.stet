@@ -13,11 +13,14 @@ type Known { count: Count, lead: F64 }
 // its chain, less the time that sound takes over each link.
 pub fn net_leads(notes: [Note], cues: CueSheet, drill: Drill, celsius: Celsius) -> List<F64> {
   var leads = List.filled(notes.size, 0.0)
-  if cues.is_empty() { return leads }
+  if cues.is_empty { return leads }
 
   // The notes of one count are taken together, so that no link is measured twice.
+  var order = List.filled_by(notes.size, index => index)
+  order.sort_with((a, b) => notes[a].count < notes[b].count)
+
   var known = List<Known?>.filled(drill.band_size(), none)
-  for index in List.filled_by(notes.size, i => i).sorted_by(i => notes[i].count) {
+  for index in order {
     leads[index] = net_lead(notes[index], cues, drill, celsius, edit known)
   }
 

@@ -21,6 +21,7 @@ const longest_lead = 1.0
 pub type CueSheet {
   // Each performer's own cues, in order of count.
   by_performer: List<List<Cue>>,
+  pub readonly is_empty: Bool,
 }
 
 pub fn CueSheet.new(cues: [Cue], band_size: Size) -> CueSheet fails Problem {
@@ -30,7 +31,7 @@ pub fn CueSheet.new(cues: [Cue], band_size: Size) -> CueSheet fails Problem {
   for cue in cues.sorted_by(each => each.count) { by_performer[cue.performer].push(cue) }
   check_chains(by_performer, Set.of(cues.map(cue => cue.count)).keys().sorted())
 
-  CueSheet { by_performer }
+  CueSheet { by_performer, is_empty: cues.is_empty() }
 }
 
 fn check_cues(cues: [Cue], band_size: Size) fails Problem {
@@ -57,8 +58,6 @@ fn check_chains(by_performer: [List<Cue>], counts: [Int]) fails Problem {
     if first_in_circle(follows) is some(who) { fail :circle_of_cues(count, who) }
   }
 }
-
-pub fn CueSheet.is_empty(self) -> Bool { @by_performer.all(own => own.is_empty()) }
 
 // Returns the cue that holds for a performer on a written count.
 pub fn CueSheet.cue_on(self, who: Size, count: Count) -> Cue {

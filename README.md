@@ -45,12 +45,14 @@ count 0, and count 4.5 is halfway from 4 to 5.
 | Call | Returns |
 |-|-|
 | `Show::new` | A checked show, or the `Problem` with it. Make a new one after each edit |
+| `with_cues` | The same show with those cues in place of any that it had, or the `Problem` with them |
 | `positions`, `positions_at_seconds` | Where everyone is |
 | `seconds_at`, `count_at` | A count's time and a time's count, through sudden and gradual tempo changes |
 | `long_strides` | Each step that's too long, with its length and the limit |
 | `near_collisions` | Each run of counts on which a pair is too close, with when they're nearest and how near |
 | `arrivals` | When each note is played and heard |
 | `chords` | The spread of the notes that begin together, and how late each section is |
+| `advice` | How much earlier each section should play in a passage, to line up with one performer |
 | `troublesome_counts` | Long strides, near collisions and ragged chords, count by count |
 | `path_through` | The line that a route is marched on, for drawing it |
 
@@ -100,6 +102,52 @@ For the second move above, that's (-6, 0), (-2, 0), (0, 0), (0, 2) and (0, 10).
 - Two points of a curve only count as one if they're within a millionth of a yard. A double click can
   leave two that are a little further apart, which puts a tight bend in the curve and can move it by a
   yard or more. Have the editor drop the second.
+
+**Cues.** Everyone plays on the conductor's count until a `Cue` says otherwise. It names a performer, a
+whole count, whom they follow, and a lead from -1 to 1 seconds, and holds until that performer's next.
+Their beat is the conductor's time, or the moment when the beat of the one they follow reaches them as
+sound, less their lead. Chains may be of any length, and whoever is followed needn't play. Distances
+are from where people stand on the written count, and notes still form chords by written count.
+
+`with_cues` refuses a cue, by its index, if it names someone who isn't in the band, has a count or lead
+out of range, or is a performer's second on that count. It also refuses cues that ever have someone
+following themselves, directly or around a circle, with the first such count and the lowest performer
+who's then in a circle.
+
+**Advice.** `advice` takes notes, a passage's first and last counts, one or more seats, and an anchor to
+line up with. A note's lateness is when it's heard, less when the anchor's beat for its count would be.
+Each section gets its `least` and `greatest` lateness over those notes and seats, leaving out the
+anchor's own, and their midpoint, `earlier_by`. Here the pit is ten yards in front of the drums, and
+the trumpets forty behind them:
+
+```rust
+let band = [
+    Performer::with_defaults("drums".into(), Instrument::Snare),
+    Performer::with_defaults("trumpets".into(), Instrument::Trumpet),
+    Performer::with_defaults("pit".into(), Instrument::FrontEnsemble),
+];
+let block = Formation::with_defaults(0, vec![at(0.0, 10.0), at(0.0, 50.0), at(0.0, 0.0)]);
+let show = Show::new(&band, &[block], &[TempoChange::with_defaults(0, 120.0)])?;
+let notes = [0, 1, 2].map(|performer| Note { performer, count: 16.0 });
+let seats = [Listener::with_defaults(at(0.0, -20.0), 0.0)];
+println!("{:.3}", show.chords(&notes, &seats[0])?[0].spread); // 0.133, which is ragged
+
+let advice = show.advice(&notes, 16.0, 16.0, &seats, 0)?;
+for each in &advice {
+    println!("{}: {:.3}", each.section, each.earlier_by); // trumpets 0.107, pit -0.027
+}
+
+// The trumpets play ahead of the conductor, and the pit listens back to the drums.
+let mended = show.with_cues(&[
+    Cue { performer: 1, count: 0, follows: Timekeeper::Conductor, lead: advice[0].earlier_by },
+    Cue::with_defaults(2, 0, Timekeeper::Performer(0)),
+])?;
+println!("{:.3}", mended.chords(&notes, &seats[0])?[0].spread); // 0.000
+```
+
+`earlier_by` is measured from how the section plays now, so add it to any lead that they already have.
+A lead also moves everyone who follows that performer, so give it only to the head of a chain, and
+ask again afterward.
 
 **Crowded counts.** A troublesome count lists its long strides, then its close pairs, and then its ragged
 chords. It only lists the first 100 pairs that are close on it, in the order of `near_collisions`. If

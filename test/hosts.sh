@@ -6,6 +6,7 @@ stet build --lib rust band.stet -o dist/rust
 cargo test --offline --quiet --release --manifest-path hosts/rust/Cargo.toml
 
 report=$(cargo run --offline --quiet --release --manifest-path hosts/rust/Cargo.toml)
-for line in 'trumpets 105 to 105 ms late' '16  tubas #10 is too close to tubas #11' '33  tubas #11 oversteps'; do
+for line in 'trumpets 105 to 105 ms late' '16  tubas #10 is too close to tubas #11' '33  tubas #11 oversteps' \
+  'trumpets play 105 ms earlier' "with those cues, it's spread over 0.5 ms"; do
   echo "$report" | grep -qF "$line" || { echo "the demo didn't print: $line"; exit 1; }
 done

@@ -55,6 +55,27 @@ fn formations() -> Vec<Formation> {
     ]
 }
 
+const CENTER_SNARE: usize = 7;
+
+/// Asks how to line the opening chord up with the center snare, and tries what's advised.
+fn mend_opening(show: &Show, notes: &[Note], seat: &Listener) -> Result<(), Box<dyn Error>> {
+    println!("\nto mend the chord on count 0:");
+    let mut cues = vec![];
+    for advice in show.advice(notes, 0.0, 0.0, &[seat.clone()], CENTER_SNARE)? {
+        let (section, lead) = (advice.section, advice.earlier_by);
+        println!("  {section:<9}play {:3.0} ms earlier", lead * 1000.0);
+        for (performer, player) in band().iter().enumerate() {
+            if player.section == section && performer != CENTER_SNARE {
+                cues.push(Cue { performer, count: 0, follows: Timekeeper::Conductor, lead });
+            }
+        }
+    }
+
+    let spread = show.with_cues(&cues)?.chords(notes, seat)?[0].spread * 1000.0;
+    println!("with those cues, it's spread over {spread:.1} ms");
+    Ok(())
+}
+
 fn main() -> Result<(), Box<dyn Error>> {
     let band = band();
     let tempos = [
@@ -98,5 +119,5 @@ fn main() -> Result<(), Box<dyn Error>> {
         }
     }
 
-    Ok(())
+    mend_opening(&show, &notes, &seat)
 }

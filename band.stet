@@ -5,7 +5,7 @@ import ./src/beats { net_leads }
 import ./src/collisions {
   Clearance, NearCollision, find_near_collisions, is_real_collision, lists_all,
 }
-import ./src/cues { Cue, CueSheet }
+import ./src/cues { Cue, CueSheet, are_valid, have_no_circle }
 import ./src/curve { Shape, corners_through }
 import ./src/drill { Drill, Formation, is_well_formed }
 import ./src/point { Point }
@@ -24,7 +24,7 @@ import ./src/units { Count, Seconds }
 
 // A show that has been checked. It never changes, so make a new one after each edit.
 pub type Show { performers: List<Performer>, drill: Drill, tempo: TempoMap, cues: CueSheet }
-  claim @performers.size == @drill.band_size()
+  claim @performers.size == @drill.band_size() and @performers.size == @cues.band_size()
 
 // A performer is known everywhere by their index in `performers`. The formations and the tempos
 // each have to begin on count 0, and be in order of their counts.
@@ -33,6 +33,7 @@ export fn Show.new(performers: [Performer], formations: [Formation], tempos: [Te
   claim if succeeds { identical(result.drill.formations[..], formations) }
   claim if succeeds { identical(result.performers[..], performers) }
   claim if succeeds { identical(result.tempo.changes[..], tempos) }
+  claim if succeeds { result.cues.is_empty }
   claim if succeeds { is_complete(performers, formations, tempos) }
 
   // Nothing else is refused, unless it's for a route.
@@ -54,7 +55,28 @@ spec fn is_complete(band: [Performer], formations: [Formation], tempos: [TempoCh
 
 // Returns the same show with these cues, in place of any that it had. They may be in any order.
 export fn Show.with_cues(self, cues: [Cue]) -> Show fails Problem {
+  claim succeeds == (are_valid(cues, @performers.size) and have_no_circle(cues, @performers.size))
+  claim if succeeds { identical(result.cues.given[..], cues) }
+  claim if succeeds {
+    identical((result.performers, result.drill, result.tempo), (@performers, @drill, @tempo))
+  }
+
   Show { ..self, cues: CueSheet.new(cues, @performers.size) }
+}
+
+pub proof fn cues_move_nobody(
+  show: Show,
+  cues: [Cue],
+  count: Count,
+  seconds: Seconds,
+  clearance: Clearance,
+) {
+  claim if show.with_cues(cues) returns cued {
+    identical(cued.positions(count), show.positions(count))
+      and identical(cued.positions_at_seconds(seconds), show.positions_at_seconds(seconds))
+      and identical(cued.long_strides(), show.long_strides())
+      and identical(cued.near_collisions(clearance), show.near_collisions(clearance))
+  }
 }
 
 // Returns the seconds from count 0 to `count`.

@@ -1,7 +1,7 @@
 // Marches a band between formations, and works out how it sounds from the stands.
 
 import ./src/advice { Advice, Ranges, considered, in_band_order, widen }
-import ./src/beats { net_leads }
+import ./src/beats { ahead_by, net_leads }
 import ./src/collisions {
   Clearance, NearCollision, find_near_collisions, is_real_collision, lists_all,
 }
@@ -160,11 +160,19 @@ export fn Show.arrivals(self, notes: [Note], listener: Listener) -> List<Arrival
   claim if succeeds {
     result.size == notes.size and every i, note in notes {
       identical(result[i].note, note)
-        and (if @cues.is_empty { identical(result[i].played, @seconds_at(note.count)) })
         and identical(
           result[i].heard,
           result[i].played + travel_time(@drill.position(note.performer, note.count), listener),
         )
+    }
+  }
+
+  // It's played on its performer's beat, which is exactly the conductor's if there are no cues.
+  claim if succeeds {
+    every i, note in notes {
+      early = ahead_by(note.performer, note.count, @cues, @drill, listener.celsius)
+      identical(result[i].played, @seconds_at(note.count) - early)
+        and if @cues.is_empty { identical(result[i].played, @seconds_at(note.count)) }
     }
   }
 

@@ -1,10 +1,52 @@
 // Works out how far each performer's beat is from the conductor's.
 
-import ./chains { Timekeeper }
-import ./cues { Cue, CueSheet }
+part proofs/beats
+
+import ./chains { Timekeeper, leads_back }
+import ./cues { Cue, CueSheet, cued_count, timekeepers, timing }
 import ./drill { Drill }
-import ./sound { Celsius, Note, delay_between }
+import ./sound { Celsius, Note, crossing_time, delay_between }
 import ./units { Count }
+
+// How far a performer's beat is ahead of the conductor's.
+pub spec fn ahead_by(who: Size, count: Count, cues: CueSheet, drill: Drill, celsius: F64) -> F64 {
+  relayed(who, count, cues.given, drill, celsius, cues.band_size())
+}
+
+// `links` only ends the recursion. A sheet's chains are never longer than its band.
+spec fn relayed(
+  who: Size,
+  count: Count,
+  cues: [Cue],
+  drill: Drill,
+  celsius: F64,
+  links: Int,
+) -> F64 {
+  decreases links
+
+  (follows, lead) = timing(cues, who, cued_count(count))
+  taken = if follows is :performer(other) and links > 0 {
+    relayed(other, count, cues, drill, celsius, links - 1)
+      - link_time(other, who, count, drill, celsius)
+  } else {
+    0.0
+  }
+
+  taken + lead
+}
+
+spec fn link_time(from: Size, to: Size, count: Count, drill: Drill, celsius: F64) -> F64 {
+  opaque
+
+  if max(from, to) >= drill.band_size() { return F64.nan() }
+
+  // `position` isn't proved to return, and a recursive spec needs a value either way.
+  if not (drill.position(from, count) returns _ and drill.position(to, count) returns _) {
+    return F64.nan()
+  }
+
+  crossing_time(drill.position(from, count), drill.position(to, count), celsius)
+}
 
 // A performer's net lead on the last count that it was needed for.
 type Known { count: Count, lead: F64 }
@@ -12,15 +54,38 @@ type Known { count: Count, lead: F64 }
 // Returns how many seconds ahead of the conductor each note is played. That's all the leads along
 // its chain, less the time that sound takes over each link.
 pub fn net_leads(notes: [Note], cues: CueSheet, drill: Drill, celsius: Celsius) -> List<F64> {
+  claim result.size == notes.size
+  claim every i, note in notes {
+    identical(result[i], ahead_by(note.performer, note.count, cues, drill, celsius))
+  }
+
+  claim if cues.is_empty {
+    every lead in result { identical(lead, 0.0) }
+  }
+
   var leads = List.filled(notes.size, 0.0)
-  if cues.is_empty { return leads }
+  if cues.is_empty {
+    prove every note in notes {
+      identical(ahead_by(note.performer, note.count, cues, drill, celsius), 0.0)
+    } by {
+      no_cue_no_lead(note.performer, note.count, cues, drill, celsius)
+    }
+
+    return leads
+  }
 
   // The notes of one count are taken together, so that no link is measured twice.
   var order = List.filled_by(notes.size, index => index)
   order.sort_with((a, b) => notes[a].count < notes[b].count)
 
+  prove every i in 0..notes.size { order.has(i) }
   var known = List<Known?>.filled(drill.band_size(), none)
-  for index in order {
+  for done, index in order {
+    invariant leads.size == notes.size and are_right(known, cues, drill, celsius)
+    invariant every i in order[..done] {
+      identical(leads[i], ahead_by(notes[i].performer, notes[i].count, cues, drill, celsius))
+    }
+
     leads[index] = net_lead(notes[index], cues, drill, celsius, edit known)
   }
 
@@ -35,10 +100,17 @@ fn net_lead(
   celsius: Celsius,
   edit known: List<Known?>,
 ) -> F64 {
+  proved require are_right(known, cues, drill, celsius)
+
+  claim are_right(known, cues, drill, celsius)
+  claim identical(result, ahead_by(note.performer, note.count, cues, drill, celsius))
+
   count = note.count
   var chain = List<Cue>(), next = Timekeeper.performer(note.performer), lead = 0.0
   while next is :performer(who) {
-    if known[who] is some(found) and found.count == count {
+    invariant is_chain(chain, next, note, cues) and identical(lead, 0.0)
+
+    if known[who] is some(found) and found.count.bits() == count.bits() {
       lead = found.lead
       break
     }
@@ -48,7 +120,11 @@ fn net_lead(
     next = cue.follows
   }
 
-  for cue in reverse chain {
+  for at, cue in reverse chain {
+    invariant are_right(known, cues, drill, celsius)
+    invariant identical(lead, lead_of(end_of(chain, at, note), count, cues, drill, celsius))
+
+    proof one_more_link(cue, count, cues, drill, celsius)
     if cue.follows is :performer(other) {
       (from, to) = (drill.position(other, count), drill.position(cue.performer, count))
       lead -= delay_between(from, to, celsius)

@@ -64,7 +64,17 @@ pub spec fn travel_time(source: Point, listener: Listener) -> F64 {
 
 // Returns the seconds that a sound takes from one performer to another.
 pub fn delay_between(from: Point, to: Point, celsius: Celsius) -> F64 {
+  claim identical(result, crossing_time(from, to, celsius))
+
   from.distance_to(to) / speed_of_sound(celsius)
+}
+
+// Like `travel_time`, this is kept apart from the code that it checks.
+pub spec fn crossing_time(from: Point, to: Point, celsius: F64) -> F64 {
+  opaque
+
+  (across, down) = (to.x - from.x, to.y - from.y)
+  (across * across + down * down).sqrt() / (331.3 * (1.0 + celsius / 273.15).sqrt() / 0.9144)
 }
 
 // Groups the arrivals into chords, in order of count.

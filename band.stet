@@ -1,6 +1,8 @@
 // Marches a band between formations, and works out how it sounds from the stands.
 
-import ./src/advice { Advice, Ranges, considered, in_band_order, widen }
+import ./src/advice {
+  Advice, Ranges, considered, ends_on, in_band_order, is_considered, is_in_band_order, spans, widen,
+}
 import ./src/beats { ahead_by, net_leads }
 import ./src/collisions {
   Clearance, NearCollision, find_near_collisions, is_real_collision, lists_all,
@@ -221,6 +223,37 @@ export fn Show.advice(
   seats: [Listener],
   anchor: Size,
 ) -> List<Advice> fails Problem {
+  claim succeeds
+    == (seats.size > 0
+      and anchor < @performers.size
+      and first <= last
+      and every seat in seats { @can_hear(notes, seat) })
+
+  // From no seat is a note of the passage outside its section's range.
+  spec wanted = notes.filter(note => is_considered(note, first, last, anchor))
+  claim if succeeds {
+    every seat in seats {
+      every note in wanted {
+        late = @lateness(note, seat, anchor)
+        any each in result {
+          each.section == @performers[note.performer].section
+            and not (late < each.least or late > each.greatest)
+        }
+      }
+    }
+  }
+
+  // A range is no wider than its notes.
+  claim if succeeds {
+    every each in result {
+      @has_lateness(each.section, each.least, wanted, seats, anchor)
+        and @has_lateness(each.section, each.greatest, wanted, seats, anchor)
+        and identical(each.earlier_by, (each.least + each.greatest) / 2.0)
+    }
+  }
+
+  claim if succeeds { is_in_band_order(result, @performers) }
+
   if seats.is_empty() { fail :no_seat }
   if anchor >= @performers.size { fail :unknown_anchor(anchor) }
   if last < first { fail :backward_passage }
@@ -229,11 +262,58 @@ export fn Show.advice(
   passage = considered(notes, first, last, anchor)
   beats = passage.map(note => Note { ..note, performer: anchor })
   var ranges = Ranges()
-  for seat in seats {
-    widen(edit ranges, @arrivals(passage, seat), @arrivals(beats, seat), @performers)
+  for done, seat in seats {
+    invariant every i in 0..done {
+      every note in passage {
+        spans(ranges, @performers[note.performer].section, @lateness(note, seats[i], anchor))
+      }
+    }
+
+    invariant every section: Text {
+      every late: F64 {
+        if ends_on(ranges, section, late) { @has_lateness(section, late, passage, seats, anchor) }
+      }
+    }
+
+    (heard, due) = (@arrivals(passage, seat), @arrivals(beats, seat))
+    prove every i, note in passage {
+      identical(heard[i].heard - due[i].heard, @lateness(note, seat, anchor))
+    }
+
+    widen(edit ranges, heard, due, @performers)
+  }
+
+  prove every section, range in ranges {
+    ends_on(ranges, section, range.0) and ends_on(ranges, section, range.1)
   }
 
   in_band_order(ranges, @performers)
+}
+
+spec fn Show.lateness(self, note: Note, seat: Listener, anchor: Size) -> F64 {
+  @beat_heard(note.performer, note.count, seat) - @beat_heard(anchor, note.count, seat)
+}
+
+spec fn Show.beat_heard(self, who: Size, count: Count, seat: Listener) -> F64 {
+  beat = @seconds_at(count) - ahead_by(who, count, @cues, @drill, seat.celsius)
+  beat + travel_time(@drill.position(who, count), seat)
+}
+
+// One of the section's notes is just this late at one of the seats.
+spec fn Show.has_lateness(
+  self,
+  section: Text,
+  late: F64,
+  notes: [Note],
+  seats: [Listener],
+  anchor: Size,
+) -> Bool {
+  any seat in seats {
+    any note in notes {
+      @performers[note.performer].section == section
+        and identical(@lateness(note, seat, anchor), late)
+    }
+  }
 }
 
 // Returns each count that has a long stride, a near collision or a ragged chord, in order.

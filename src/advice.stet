@@ -1,5 +1,7 @@
 // Works out how much earlier each section should play to be heard with an anchor.
 
+part proofs/advice
+
 import ./roster { Performer }
 import ./sound { Arrival, Note }
 import ./units { Count, rounding }
@@ -16,6 +18,8 @@ pub data Advice {
 
 // Returns the notes from `first` to `last`, apart from the anchor's own.
 pub fn considered(notes: [Note], first: Count, last: Count, anchor: Size) -> List<Note> {
+  claim identical(result[..], notes.filter(note => is_considered(note, first, last, anchor))[..])
+
   notes.filter(
     note => note.performer != anchor and first - rounding <= note.count <= last + rounding
   )
@@ -26,22 +30,74 @@ pub type Ranges = Map<Text, (F64, F64)>
 
 // Takes in the notes as one seat hears them. `beats` has the anchor's beat for each of them.
 pub fn widen(edit ranges: Ranges, arrivals: [Arrival], beats: [Arrival], performers: [Performer]) {
+  claim is_widened(old ranges, ranges, arrivals, beats, performers, arrivals.size)
+
   for i, arrival in arrivals {
-    late = arrival.heard - beats[i].heard
-    edit range = ranges.get_or_insert(performers[arrival.note.performer].section, (late, late))
-    if late < range.0 { range.0 = late }
-    if late > range.1 { range.1 = late }
+    invariant is_widened(old ranges, ranges, arrivals, beats, performers, i)
+
+    take_in(edit ranges, performers[arrival.note.performer].section, arrival.heard - beats[i].heard)
   }
+}
+
+fn take_in(edit ranges: Ranges, section: Text, late: F64) {
+  claim spans(ranges, section, late) and keeps_all(old ranges, ranges)
+  claim every name: Text {
+    every end: F64 {
+      if ends_on(ranges, name, end) {
+        ends_on(old ranges, name, end) or (name == section and identical(end, late))
+      }
+    }
+  }
+
+  edit range = ranges.get_or_insert(section, (late, late))
+  if late < range.0 { range.0 = late }
+  if late > range.1 { range.1 = late }
 }
 
 // Returns the advice for each section that has a range, in the order of their first performers.
 pub fn in_band_order(take ranges: Ranges, performers: [Performer]) -> List<Advice> {
+  claim lists_ranges(result, old ranges, performers) and is_in_band_order(result, performers)
+
   var advice = List<Advice>()
-  for performer in performers {
+  for done, performer in performers {
+    invariant lists_ranges(advice, old ranges, performers[..done])
+      and is_in_band_order(advice, performers)
+    invariant every each in advice { first_of(each.section, performers) < done }
+    invariant every name: Text {
+      if any i in 0..done { performers[i].section == name } {
+        not ranges.has(name)
+      } else {
+        identical(ranges.get(name), (old ranges).get(name))
+      }
+    }
+
     section = performer.section
     (least, greatest) = ranges.swap_remove(section) else continue
     advice.push(Advice { section, least, greatest, earlier_by: (least + greatest) / 2.0 })
   }
 
   advice
+}
+
+pub spec fn is_considered(note: Note, first: F64, last: F64, anchor: Size) -> Bool {
+  note.performer != anchor and first - 1e-6 <= note.count <= last + 1e-6
+}
+
+// No section is listed twice, or before one whose first performer is earlier in the band.
+pub spec fn is_in_band_order(advice: [Advice], performers: [Performer]) -> Bool {
+  every i in 1..advice.size {
+    first_of(advice[i - 1].section, performers) < first_of(advice[i].section, performers)
+  }
+}
+
+spec fn first_of(section: Text, performers: [Performer]) -> Int {
+  performers.find_where(each => each.section == section) else performers.size
+}
+
+pub spec fn spans(ranges: Ranges, section: Text, late: F64) -> Bool {
+  ranges.get(section) is some(range) and not (late < range.0 or late > range.1)
+}
+
+pub spec fn ends_on(ranges: Ranges, section: Text, late: F64) -> Bool {
+  ranges.get(section) is some(range) and (identical(late, range.0) or identical(late, range.1))
 }

@@ -9,7 +9,13 @@ import ./sound { Celsius, Note, crossing_time, delay_between }
 import ./units { Count }
 
 // How far a performer's beat is ahead of the conductor's.
-pub spec fn ahead_by(who: Size, count: Count, cues: CueSheet, drill: Drill, celsius: F64) -> F64 {
+pub spec fn ahead_by(
+  who: Size,
+  count: Count,
+  cues: CueSheet,
+  drill: Drill,
+  celsius: Celsius,
+) -> F64 {
   relayed(who, count, cues.given, drill, celsius, cues.band_size())
 }
 
@@ -19,7 +25,7 @@ spec fn relayed(
   count: Count,
   cues: [Cue],
   drill: Drill,
-  celsius: F64,
+  celsius: Celsius,
   links: Int,
 ) -> F64 {
   decreases links
@@ -35,7 +41,7 @@ spec fn relayed(
   taken + lead
 }
 
-spec fn link_time(from: Size, to: Size, count: Count, drill: Drill, celsius: F64) -> F64 {
+spec fn link_time(from: Size, to: Size, count: Count, drill: Drill, celsius: Celsius) -> F64 {
   opaque
 
   if max(from, to) >= drill.band_size() { return F64.nan() }
@@ -46,6 +52,30 @@ spec fn link_time(from: Size, to: Size, count: Count, drill: Drill, celsius: F64
   }
 
   crossing_time(drill.position(from, count), drill.position(to, count), celsius)
+}
+
+// Nobody plays ahead of the one they follow unless they have a lead.
+pub proof fn listening_is_never_early(
+  who: Size,
+  other: Size,
+  count: Count,
+  cues: CueSheet,
+  drill: Drill,
+  celsius: Celsius,
+) {
+  require who < cues.band_size()
+  require timing(cues.given, who, cued_count(count)) == (Timekeeper.performer(other), 0.0)
+
+  claim not (ahead_by(who, count, cues, drill, celsius)
+    > ahead_by(other, count, cues, drill, celsius))
+
+  (follows, lead) = timing(cues.given, who, cued_count(count))
+  one_more_link(Cue { performer: who, count: 0, follows, lead }, count, cues, drill, celsius)
+  delay_is_no_gain(
+    ahead_by(other, count, cues, drill, celsius),
+    link_time(other, who, count, drill, celsius),
+    lead,
+  )
 }
 
 // A performer's net lead on the last count that it was needed for.

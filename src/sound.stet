@@ -70,11 +70,17 @@ pub fn delay_between(from: Point, to: Point, celsius: Celsius) -> F64 {
 }
 
 // Like `travel_time`, this is kept apart from the code that it checks.
-pub spec fn crossing_time(from: Point, to: Point, celsius: F64) -> F64 {
+pub spec fn crossing_time(from: Point, to: Point, celsius: Celsius) -> F64 {
   opaque
 
+  claim not (result < 0.0)
+
   (across, down) = (to.x - from.x, to.y - from.y)
-  (across * across + down * down).sqrt() / (331.3 * (1.0 + celsius / 273.15).sqrt() / 0.9144)
+  yards = (across * across + down * down).sqrt()
+  speed = 331.3 * (1.0 + celsius / 273.15).sqrt() / 0.9144
+  prove 200.0 <= speed <= 500.0
+  prove not (yards < 0.0)
+  yards / speed
 }
 
 // Groups the arrivals into chords, in order of count.

@@ -2,7 +2,7 @@
 
 part of beats
 
-spec fn are_right(known: [Known?], cues: CueSheet, drill: Drill, celsius: F64) -> Bool {
+spec fn are_right(known: [Known?], cues: CueSheet, drill: Drill, celsius: Celsius) -> Bool {
   every who: Size {
     if who < known.size and known[who] is some(found) {
       identical(found.lead, ahead_by(who, found.count, cues, drill, celsius))
@@ -27,11 +27,17 @@ spec fn end_of(chain: [Cue], links: Int, note: Note) -> Timekeeper {
   if 0 < links <= chain.size { chain[links - 1].follows } else { :performer(note.performer) }
 }
 
-spec fn lead_of(whom: Timekeeper, count: Count, cues: CueSheet, drill: Drill, celsius: F64) -> F64 {
+spec fn lead_of(
+  whom: Timekeeper,
+  count: Count,
+  cues: CueSheet,
+  drill: Drill,
+  celsius: Celsius,
+) -> F64 {
   if whom is :performer(who) { ahead_by(who, count, cues, drill, celsius) } else { 0.0 }
 }
 
-proof fn one_more_link(cue: Cue, count: Count, cues: CueSheet, drill: Drill, celsius: F64) {
+proof fn one_more_link(cue: Cue, count: Count, cues: CueSheet, drill: Drill, celsius: Celsius) {
   require is_in_force(cue, count, cues)
 
   spec taken = if cue.follows is :performer(other) {
@@ -55,7 +61,7 @@ proof fn spare_link_is_unused(
   count: Count,
   cues: CueSheet,
   drill: Drill,
-  celsius: F64,
+  celsius: Celsius,
   links: Int,
 ) {
   require leads_back(timekeepers(cues.given, cues.band_size(), cued_count(count)), who, links)
@@ -71,7 +77,7 @@ proof fn spare_link_is_unused(
   }
 }
 
-proof fn no_cue_no_lead(who: Size, count: Count, cues: CueSheet, drill: Drill, celsius: F64) {
+proof fn no_cue_no_lead(who: Size, count: Count, cues: CueSheet, drill: Drill, celsius: Celsius) {
   require cues.is_empty
 
   claim identical(ahead_by(who, count, cues, drill, celsius), 0.0)
@@ -81,4 +87,10 @@ proof fn no_cue_no_lead(who: Size, count: Count, cues: CueSheet, drill: Drill, c
   prove identical(relayed(who, count, cues.given, drill, celsius, cues.band_size()), 0.0) by {
     unfold relayed(who, count, cues.given, drill, celsius, cues.band_size())
   }
+}
+
+proof fn delay_is_no_gain(ahead: F64, delay: F64, lead: F64) {
+  require not (delay < 0.0), lead == 0.0
+
+  claim not (ahead - delay + lead > ahead)
 }

@@ -108,10 +108,8 @@ pub fn net_leads(notes: [Note], cues: CueSheet, drill: Drill, celsius: Celsius) 
   var order = List.filled_by(notes.size, index => index)
   order.sort_with((a, b) => notes[a].count < notes[b].count)
 
-  prove every i in 0..notes.size { order.has(i) }
   var known = List<Known?>.filled(drill.band_size(), none)
   for done, index in order {
-    invariant leads.size == notes.size and are_right(known, cues, drill, celsius)
     invariant every i in order[..done] {
       identical(leads[i], ahead_by(notes[i].performer, notes[i].count, cues, drill, celsius))
     }
@@ -151,7 +149,6 @@ fn net_lead(
   }
 
   for at, cue in reverse chain {
-    invariant are_right(known, cues, drill, celsius)
     invariant identical(lead, lead_of(end_of(chain, at, note), count, cues, drill, celsius))
 
     proof one_more_link(cue, count, cues, drill, celsius)

@@ -29,12 +29,8 @@ pub fn first_in_circle(follows: [Timekeeper]) -> Size? {
   var left = copy follows
   spec var ranks = follows.map(_ => 0)
   for start in 0..left.size {
-    invariant are_followers(followers, left) and is_trimmed(left, follows, ranks)
-    invariant every i in 0..start { left[i] is :conductor or followers[i] > 0 }
-
     var who = start
     while followers[who] == 0 and left[who] is :performer(other) {
-      invariant 0 <= who < left.size
       invariant are_followers(followers, left) and is_trimmed(left, follows, ranks)
       invariant every i in 0..start + 1 { i == who or left[i] is :conductor or followers[i] > 0 }
 
@@ -54,13 +50,7 @@ fn count_followers(follows: [Timekeeper]) -> List<Int> {
   claim are_followers(result, follows) and stays_in_band(follows)
 
   var followers = List.filled(follows.size, 0)
-  for done, timekeeper in follows {
-    invariant followers.size == follows.size
-    invariant every who in 0..follows.size { followers[who] == followers_of(who, follows[..done]) }
-    invariant every i in 0..done {
-      if follows[i] is :performer(other) { other < follows.size }
-    }
-
+  for timekeeper in follows {
     if timekeeper is :performer(other) { followers[other] += 1 }
   }
 

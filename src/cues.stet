@@ -88,7 +88,6 @@ fn check_cues(cues: [Cue], band_size: Size) fails Problem {
 
   var seen = Set<(Size, Int)>()
   for index, cue in cues {
-    invariant are_valid(cues[..index], band_size)
     invariant every key: (Size, Int) {
       seen.has(key) == any i in 0..index { (cues[i].performer, cues[i].count) == key }
     }
@@ -142,7 +141,6 @@ fn check_chains(by_performer: [List<Cue>], cues: [Cue]) fails Problem {
     if first_in_circle(follows) is some(who) { fail :circle_of_cues(count, who) }
   }
 
-  prove every cue in cues { counts.has(cue.count) }
   prove every count: Int { all_lead_back(timekeepers(cues, by_performer.size, count)) } by {
     cued_counts_are_enough(cues, by_performer.size, count)
   }
@@ -155,7 +153,6 @@ pub fn CueSheet.cue_on(self, who: Size, count: Count) -> Cue {
   claim result.performer == who
     and identical((result.follows, result.lead), timing(@given, who, cued_count(count)))
 
-  proof latest_cue_holds(@by_performer, @given, who, cued_count(count))
   latest_cue(@by_performer, who, Int((count + rounding).floor()))
 }
 

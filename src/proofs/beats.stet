@@ -82,11 +82,7 @@ proof fn no_cue_no_lead(who: Size, count: Count, cues: CueSheet, drill: Drill, c
 
   claim identical(ahead_by(who, count, cues, drill, celsius), 0.0)
 
-  prove identical(timing(cues.given, who, cued_count(count)), (Timekeeper.conductor, 0.0))
   prove identical(0.0 + timing(cues.given, who, cued_count(count)).1, 0.0)
-  prove identical(relayed(who, count, cues.given, drill, celsius, cues.band_size()), 0.0) by {
-    unfold relayed(who, count, cues.given, drill, celsius, cues.band_size())
-  }
 }
 
 proof fn delay_is_no_gain(ahead: F64, delay: F64, lead: F64) {

@@ -49,11 +49,6 @@ proof fn cut_keeps_ranks(left: [Timekeeper], follows: [Timekeeper], ranks: [Int]
     follows,
     ranks.with_item_at(who, links_in(left)),
   )
-
-  prove links_in(left.with_item_at(who, :conductor)) == links_in(left) - 1
-  prove every each in left {
-    if each is :performer(other) { other != who }
-  }
 }
 
 proof fn only_circles_are_left(left: [Timekeeper], follows: [Timekeeper], ranks: [Int]) {

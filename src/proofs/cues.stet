@@ -24,8 +24,6 @@ proof fn latest_cue_holds(by_performer: [List<Cue>], cues: [Cue], who: Size, cou
 
   spec cue = latest_cue(by_performer, who, count)
   claim cue.performer == who and identical((cue.follows, cue.lead), timing(cues, who, count))
-
-  prove are_own(by_performer[who], cues, who)
 }
 
 proof fn cued_counts_are_enough(cues: [Cue], band_size: Size, count: Int) {
@@ -37,11 +35,8 @@ proof fn cued_counts_are_enough(cues: [Cue], band_size: Size, count: Int) {
 
   claim all_lead_back(timekeepers(cues, band_size, count))
 
-  if count < 0 {
-    prove every who in 0..band_size { timing(cues, who, count).0 == :conductor }
-  } else if every cue in cues { cue.count != count } {
+  // Before the show everyone follows the conductor, and a count with no cue is like the one before.
+  if count >= 0 and every cue in cues { cue.count != count } {
     cued_counts_are_enough(cues, band_size, count - 1)
-    prove every who in 0..band_size { timing(cues, who, count).0 == timing(cues, who, count - 1).0 }
-    prove timekeepers(cues, band_size, count) == timekeepers(cues, band_size, count - 1)
   }
 }

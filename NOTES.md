@@ -11,8 +11,8 @@ None.
 3. Every stride that's too long for the performer's instrument is flagged, and no other.
 4. Every pair who come too close is flagged, even if it's only between two counts, and no other. On each
    troublesome count, the pairs that are listed and the number left out add up to all of them.
-5. A note is heard as long after it's played as sound takes from where its player then stands, and a
-   chord's spread leaves out none of its notes.
+5. A note is heard as long after it's played as sound takes from where its player stands on its
+   written count, and a chord's spread leaves out none of its notes.
 6. A show that can't be marched as written is refused with the reason, and never quietly changed.
 7. Someone who follows another performer with no lead is never heard ahead of that performer's beat,
    from any seat, beyond rounding.

@@ -2,7 +2,7 @@
 
 A library for a drill editor written in Rust. It marches a band between formations on musical counts,
 flags strides that are too long and performers who come too close, and works out how late each section
-sounds in the stands. The editor keeps the notation and the playback.
+sounds in the stands and how to mend that. The editor keeps the notation and the playback.
 
 ## Try it
 Build the crate, and then run the demo in hosts/rust, which rehearses a short show:
@@ -163,6 +163,11 @@ spread over 50 ms. The air is at 20 °C.
 program peaked at 28 MB, or 110 MB with those notes. While it works, it holds each run that
 `near_collisions` finds, so a pile that scattered and formed again 50 times took 256 MB.
 
+With all 400 in one chain of cues, `troublesome_counts` took 0.3 s, and `advice` on the whole show
+0.3 s a seat. Piled up, with the notes given a part at a time, they peaked at 156 MB. Notes share the
+work on a chain if their counts are exactly equal, so it took 7 s when no two were. `with_cues` looks at
+the whole band on each count that has a cue. That took 0.1 s for 1,600 such counts, and 15 s for a million.
+
 ## What's proved
 The claims are in band.stet and beside the code in src/, and the longer arguments are in src/proofs.
 They cover the calls that return. Those marked † are for paths of up to a million yards and a million
@@ -211,7 +216,26 @@ a lane wider than the clearance between their whole steps.
 - Solving for the nearest moment is only tested. So are the time and distance that are reported, and
   that one run of counts is listed once.
 
-**Sound.** Each note is heard as long after its count as sound takes from where its player then stands.
+**Accepting cues.** Cues are accepted if, and only if, they name members of the band, are in range, give
+nobody two on one count, and leave everyone's beat on every count leading back to the conductor. They
+change no position, stride or near collision.
+- Which cue, count and performer a refusal names is only tested.
+
+**Beats.** Each note is played at the conductor's time for its count, less every lead along its chain,
+plus the time that sound takes over each link. The chain is made of each performer's latest cue. With no
+cues, each note is played exactly on its count. Someone with no lead never plays before the beat of the
+one they follow.
+- That they're never *heard* before it, from any seat, is only tested.
+
+**Advice.** It fails for just the reasons that `arrivals` would, or for no seat, an anchor who isn't in
+the band or a passage that ends before it begins. It lists just the sections with notes in the passage
+other than the anchor's, once each and in the order of their first performers. No such note is outside
+its section's range from any seat, each end of the range is some such note's lateness, and `earlier_by`
+is halfway between them.
+- That those figures are finite is only tested.
+
+**Sound.** Each note is heard as long after it's played as sound takes from where its player stands on
+its written count.
 Every note is in a chord, and a chord has all the notes that begin with it. Its spread runs exactly
 from the first of them that's heard to the last, and each is within its own section's delay. These
 calls fail only for a note with no performer or a listener who's out of range.
@@ -236,6 +260,8 @@ in order, with none repeated or empty.
   files with any number of points inside them have to march the line through those points.
 - Generated tempos are compared with a sum of a thousand parts a count, and arrivals with a second
   formula, out to the ends of every range.
+- Generated shows of six have their circles, arrivals and advice compared with a slow model
+  (tests/rehearsal.tests). Circles are also checked in all 7,776 ways that five can follow each other.
 - test/hosts.sh calls the built crate from Rust, with up to 400 performers.
 
 ## What's checked as it runs

@@ -138,6 +138,7 @@ fn net_lead(
   while next is :performer(who) {
     invariant is_chain(chain, next, note, cues) and identical(lead, 0.0)
 
+    // Bits are compared since 0 and -0 are equal, but aren't the same count to the proof.
     if known[who] is some(found) and found.count.bits() == count.bits() {
       lead = found.lead
       break

@@ -1,13 +1,15 @@
 # Notes
 
 ## Open questions
-None.
+- Should a wait ever let a follower pass the performer in front? Anyone on a route may wait, but rule 2
+  says that followers keep their order, and the request for waits doesn't mention it. So rule 2 holds: a
+  show is refused if its waits would have a follower draw level with the one in front, or pass them.
 
 ## Rules that must always hold
 1. Everyone is on their written spot on exactly its count, whatever the tempo does, and marches there
-   without a jump.
-2. A follower stays on the shared path, and never passes the performer in front. That path goes through
-   every point that's given for it, in order.
+   without a jump. Someone who waits is exactly on their old spot until they step off.
+2. A follower stays on the shared path, and never passes the performer in front, whoever waits. That
+   path goes through every point that's given for it, in order.
 3. Every stride that's too long for the performer's instrument is flagged, and no other.
 4. Every pair who come too close is flagged, even if it's only between two counts, and no other. On each
    troublesome count, the pairs that are listed and the number left out add up to all of them.
@@ -18,8 +20,19 @@ None.
    from any seat, beyond rounding.
 8. In an accepted show, everyone's beat on every count leads back to the conductor.
 9. Cues change no position, stride or near collision. Without them, everyone plays exactly on the count.
+10. A wait only changes when that performer marches that move, and never their line. A wait of 0 changes
+    nothing about a move.
 
 ## Other rules
+- A wait of 0 is still a wait, so it's refused in the opening formation, for someone who isn't in the
+  band, or as a performer's second.
+- Of several bad waits, the first in the earliest formation is named. A formation's waits are checked
+  before its routes.
+- Followers don't take on the wait of the one in front. If they'd catch that performer, the refusal is
+  the one for a follower who's out of order, and names the first such follower from the front. Their
+  drifts so far count toward that, in any direction that the path heads where the two march.
+- Waits never change which pass of their spot a follower stops on, even if an earlier pass would have
+  kept them in order.
 - A cue replaces both whom the performer follows and their lead. Nothing carries over from the one before.
 - A note within a millionth of a count before a cue takes that cue, all along its chain. The conductor's
   time and everyone's places are still those of the count as it's written.

@@ -77,12 +77,14 @@ let formations = [
         spots: vec![at(0.0, 2.0), at(-2.0, 0.0), at(-6.0, 0.0)],
         // As this move begins, the corner is ahead of the leader.
         routes: vec![Route { via: vec![at(0.0, 0.0)], ..file.clone() }],
+        waits: vec![],
     },
     Formation {
         count: 24,
         spots: vec![at(0.0, 10.0), at(0.0, 6.0), at(0.0, 2.0)],
         // As this one begins, it's between performer 1 and the leader.
         routes: vec![Route { inside: vec![InsidePoint { in_front_of: 1, point: at(0.0, 0.0) }], ..file }],
+        waits: vec![],
     },
 ];
 ```

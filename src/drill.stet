@@ -7,6 +7,7 @@ import ./problem { Problem }
 import ./route { Leg, Route, is_plan, leg_has_no_jump, leg_leads_there, plan_legs, step_is_bounded }
 import ./step { Step }
 import ./units { WholeCount }
+import ./waits { Wait, fraction_marched, plan_step_offs }
 
 // Where everyone stands on a count. To hold still, give the same spots again on a later count.
 pub data Formation {
@@ -15,12 +16,16 @@ pub data Formation {
   spots: List<Point>,
   // How performers get here from the formation before. Those who have no route go straight.
   routes: List<Route> = [],
+  // Who steps off late on the way here, in any order. The others step off at once.
+  waits: List<Wait> = [],
 }
 
 pub type Drill {
   pub readonly formations: List<Formation>,
   // `moves[i]` has each performer's leg from formation i to the next.
   moves: List<List<Leg>>,
+  // `step_offs[i]` has the count on which each performer begins that leg.
+  step_offs: List<List<WholeCount>>,
 }
   claim is_well_formed(@formations)
   // Each move has the legs that were planned for it.
@@ -52,14 +57,16 @@ pub fn Drill.new(formations: [Formation]) -> Drill fails Problem {
 
   check_formations(formations)
 
-  var moves = List<List<Leg>>()
+  var moves = List<List<Leg>>(), step_offs = List<List<WholeCount>>()
   for index in 1..formations.size {
     (from, to) = (formations[index - 1], formations[index])
+    starts = plan_step_offs(to.waits, to.spots.size, from.count, to.count, index)
     legs = plan_legs(from.spots, to.spots, to.routes) catch fault { fail :bad_route(index, fault) }
     moves.push(legs)
+    step_offs.push(starts)
   }
 
-  Drill { formations, moves }
+  Drill { formations, moves, step_offs }
 }
 
 fn check_formations(formations: [Formation]) fails Problem {
@@ -67,6 +74,7 @@ fn check_formations(formations: [Formation]) fails Problem {
 
   if formations.is_empty() or formations[0].count != 0 { fail :no_opening_formation }
   if not formations[0].routes.is_empty() { fail :route_into_opening }
+  if formations[0].waits.first() is some(wait) { fail :bad_wait(0, wait.performer, :into_opening) }
 
   for index, formation in formations {
     if index > 0 and formation.count <= formations[index - 1].count {
@@ -99,10 +107,11 @@ pub fn Drill.position(self, who: Size, count: F64) -> Point {
 
   next = @formations.partition_point(formation => F64(formation.count) <= count)
   from = @formations[next - 1]
-  if next == @formations.size or F64(from.count) == count { return from.spots[who] }
+  if next == @formations.size { return from.spots[who] }
 
-  fraction = (count - F64(from.count)) / F64(@formations[next].count - from.count)
-  @moves[next - 1][who].at(fraction)
+  start = @step_offs[next - 1][who]
+  if count <= F64(start) { return from.spots[who] }
+  @moves[next - 1][who].at(fraction_marched(start, @formations[next].count, count))
 }
 
 // The fraction of a move's counts that have gone by.
@@ -146,10 +155,13 @@ pub fn Drill.step(self, who: Size, count: Int) -> Step {
   if count == 0 { return Step.standing(@formations[0].spots[who]) }
 
   next = @formations.partition_point(formation => formation.count < count)
-  start = F64(@formations[next - 1].count)
-  counts = F64(@formations[next].count - @formations[next - 1].count)
-  step =
-    @moves[next - 1][who].step((F64(count - 1) - start) / counts, (F64(count) - start) / counts)
+  (start, end) = (@step_offs[next - 1][who], @formations[next].count)
+  if count <= start { return Step.standing(@formations[next - 1].spots[who]) }
+
+  step = @moves[next - 1][who].step(
+    fraction_marched(start, end, F64(count - 1)),
+    fraction_marched(start, end, F64(count)),
+  )
   prove if @is_ordinary() {
     step.is_bounded() and @is_between_positions(step, who, count)
   } by {

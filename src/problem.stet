@@ -17,6 +17,7 @@ pub type Problem =
   | no_seat
   | unknown_anchor(performer: Size)
   | backward_passage
+  | bad_wait(formation: Size, performer: Size, fault: WaitFault)
 
 pub Problem is Shown {
   fn text(self) -> Text {
@@ -42,6 +43,8 @@ pub Problem is Shown {
       :no_seat => "advice needs at least one seat"
       :unknown_anchor(performer) => "the anchor, performer {performer}, isn't in the band"
       :backward_passage => "the passage ends before it begins"
+      :bad_wait(formation, performer, fault) =>
+        "performer {performer}'s wait in formation {formation} {fault}"
     }
   }
 }
@@ -79,6 +82,21 @@ pub CueFault is Shown {
       :count_out_of_range => "the count isn't from 0 to a million"
       :lead_out_of_range => "the lead isn't from -1 to 1 seconds"
       :cued_twice => "the performer already has a cue on that count"
+    }
+  }
+}
+
+// What's wrong with a wait.
+pub type WaitFault = unknown_performer | negative | too_long | given_twice | into_opening
+
+pub WaitFault is Shown {
+  fn text(self) -> Text {
+    match self {
+      :unknown_performer => "is for someone who isn't in the band"
+      :negative => "is negative"
+      :too_long => "leaves no count to march in"
+      :given_twice => "is their second there"
+      :into_opening => "has no move, since nothing comes before the opening formation"
     }
   }
 }

@@ -35,7 +35,7 @@ pub const path_tolerance = 0.15625
 // The part of a path that one performer marches, as distances along it.
 pub data Span { start: F64, end: F64 }
 
-// Returns the distance along the path when `fraction` of the move's counts have gone by.
+// Returns the distance along the path when `fraction` of the span has been marched.
 pub fn Span.along(self, fraction: F64) -> F64 { @start + (@end - @start) * fraction }
 
 fn Span.plus(self, yards: F64) -> Span { Span { start: @start, end: @end + yards } }
@@ -80,7 +80,7 @@ pub spec fn Leg.yards(self) -> F64 {
   (@span.end - @span.start).abs() + max(@drift.x.abs(), @drift.y.abs())
 }
 
-// Returns where the performer is when `fraction` of the move's counts have gone by.
+// Returns where the performer is when `fraction` of the counts that they march in have gone by.
 pub fn Leg.at(self, fraction: F64) -> Point {
   @path.point_at(@span.along(fraction)) + @drift * fraction
 }
@@ -138,7 +138,7 @@ const most_sway = 0.32
 
 fn Leg.has_slight_drift(self) -> Bool { @drift.is_within(path_tolerance) }
 
-// Returns the movement between two fractions of the move, with every corner that's turned.
+// Returns the movement between two fractions of the leg, with every corner that's turned.
 pub fn Leg.step(self, from: F64, to: F64) -> Step {
   claim @is_step(result.waypoints, from, to)
 

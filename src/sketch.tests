@@ -6,6 +6,7 @@ import ./point { Point }
 import ./roster { Instrument, Performer }
 import ./route { InsidePoint, Route }
 import ./units { WholeCount }
+import ./waits { Wait }
 
 pub fn point(x: F64, y: F64) -> Point { Point { x, y } }
 
@@ -13,6 +14,11 @@ pub fn points(pairs: [(F64, F64)]) -> List<Point> { pairs.map(((x, y)) => point(
 
 pub fn formation(count: WholeCount, spots: [(F64, F64)], routes: [Route] = []) -> Formation {
   Formation { count, spots: points(spots), routes }
+}
+
+// Each wait is a performer and their counts.
+pub fn waiting(plain: Formation, waits: [(Size, Int)]) -> Formation {
+  Formation { ..plain, waits: waits.map(((performer, counts)) => Wait { performer, counts }) }
 }
 
 pub fn in_front_of(who: Size, pairs: [(F64, F64)]) -> List<InsidePoint> {

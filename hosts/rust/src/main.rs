@@ -50,8 +50,8 @@ fn formations() -> Vec<Formation> {
 
     vec![
         Formation::with_defaults(0, opening.concat()),
-        Formation { count: 32, spots: turned.concat(), routes: vec![follow] },
-        Formation { count: 48, spots: closer.concat(), routes: vec![swing] },
+        Formation { count: 32, spots: turned.concat(), routes: vec![follow], waits: vec![] },
+        Formation { count: 48, spots: closer.concat(), routes: vec![swing], waits: vec![] },
     ]
 }
 

@@ -23,6 +23,7 @@ fn formation(index: i64) -> Formation {
         count: index * COUNTS_PER_MOVE,
         spots: everyone.clone().map(|who| spot(who, angle)).collect(),
         routes: if index == 0 { vec![] } else { everyone.map(curve).collect() },
+        waits: vec![],
     }
 }
 
@@ -79,7 +80,7 @@ fn the_whole_band_can_follow_one_leader_around_a_circle() {
         Route { followers: (1..size).collect(), ..Route::with_defaults(0, via, Shape::Curved) };
     let formations = [
         Formation::with_defaults(0, spots(0)),
-        Formation { count: 1000, spots: spots(500), routes: vec![file] },
+        Formation { count: 1000, spots: spots(500), routes: vec![file], waits: vec![] },
     ];
     let band = vec![Performer::with_defaults("tubas".into(), Instrument::Sousaphone); size];
 

@@ -1,0 +1,127 @@
+// How waits change where performers are, and which are refused.
+
+import /band { Show }
+import /src/drill { Formation }
+import /src/route { Route }
+import /src/sketch { formation, player, point, points, waiting }
+import /src/sound { Note }
+import /src/tempo { TempoChange }
+import /src/trouble { Tolerances }
+import ./rehearsal { are_ms, seat, steady }
+
+fn trumpets(formations: [Formation], tempos: [TempoChange] = steady) -> Show {
+  Show.new(List.filled(formations[0].spots.size, player(:trumpet)), formations, tempos)
+}
+
+// A show with one move, of sixteen counts.
+fn one_move(
+  from: [(F64, F64)],
+  to: [(F64, F64)],
+  waits: [(Size, Int)],
+  routes: [Route] = [],
+) -> Show {
+  trumpets([formation(0, from), waiting(formation(16, to, routes), waits)])
+}
+
+fn solo(waits: [(Size, Int)], yards: F64 = 12.0) -> Show {
+  one_move([(0.0, 0.0)], [(yards, 0.0)], waits)
+}
+
+fn troublesome(show: Show) -> List<Int> {
+  show.troublesome_counts([], seat, Tolerances {}).map(entry => entry.count)
+}
+
+test "a performer stands through their wait, and marches evenly in the counts that are left" {
+  show = solo([(0, 4)])
+  (count, x) = each((2.0, 0.0), (4.0, 0.0), (4.5, 0.5), (10.0, 6.0), (16.0, 12.0))
+  expect show.positions(count) == [point(x, 0.0)]
+  expect show.long_strides() == []
+}
+
+test "a longer wait makes longer strides, on just the counts that are marched" {
+  (wait, length) = each((6, 1.2), (15, 12.0))
+  show = solo([(0, wait)])
+  marched = List.filled_by(16 - wait, i => wait + 1 + i)
+  expect show.long_strides().map(stride => stride.count) == marched
+  expect show.long_strides().all(stride => stride.length.is_near(length, 1e-9))
+  expect troublesome(show) == marched
+}
+
+test "a line steps off two counts apart, and arrives together" {
+  (from, to) = ([0.0, 2.0, 4.0, 6.0].map(x => (x, 0.0)), [0.0, 2.0, 4.0, 6.0].map(x => (x, 10.0)))
+  show = one_move(from, to, [(3, 6), (0, 0), (2, 4), (1, 2)])
+  for who, y in [5.0, 4.2857, 3.3333, 2.0] {
+    place = show.positions(8.0)[who]
+    expect place.x == from[who].0 and place.y.is_near(y, 5e-5)
+  }
+
+  expect show.positions(16.0) == points(to) and troublesome(show) == []
+}
+
+test "a wait can let someone cross first" {
+  (from, to) = ([(-5.0, 0.0), (0.0, -5.0)], [(5.0, 0.0), (0.0, 5.0)])
+  expect one_move(from, to, []).near_collisions(1.0) is [near]
+    and (near.first_count, near.last_count) == (7, 10)
+  expect one_move(from, to, [(1, 6)]).near_collisions(1.0) == []
+}
+
+test "someone who waits can be run into" {
+  (from, to) = ([(-2.5, 0.0), (0.0, 0.0)], [(7.5, 0.0), (0.0, 8.0)])
+  expect one_move(from, to, []).near_collisions(1.0) == []
+  expect one_move(from, to, [(1, 8)]).near_collisions(1.0) is [near]
+    and (near.first_count, near.last_count, near.closest_count, near.distance) == (3, 6, 4.0, 0.0)
+}
+
+test "a wait holds on a route, and is for that move alone" {
+  opening = formation(0, [(0.0, 0.0)])
+  flank = Route { leader: 0, via: [point(4.0, 0.0)], shape: :straight }
+  turned = waiting(formation(16, [(4.0, 4.0)], [flank]), [(0, 8)])
+  last = formation(24, [(4.0, 8.0)])
+
+  once = trumpets([opening, turned, last])
+  expect [8.0, 12.0, 14.0, 20.0].map(count => once.positions(count)[0])
+    == points([(0.0, 0.0), (4.0, 0.0), (4.0, 2.0), (4.0, 6.0)])
+
+  twice = trumpets([opening, turned, waiting(last, [(0, 4)])])
+  expect [20.0, 22.0].map(count => twice.positions(count)[0]) == points([(4.0, 4.0), (4.0, 6.0)])
+}
+
+test "a wait is in counts whatever the tempo does, and notes leave from where it has the player" {
+  show = trumpets(
+    [formation(0, [(0.0, 50.0)]), waiting(formation(16, [(0.0, 42.0)]), [(0, 8)])],
+    steady[..] + [TempoChange { count: 4, per_minute: 60.0 }],
+  )
+
+  expect show.positions_at_seconds(6.0) == [point(0.0, 50.0)]
+  expect show.positions_at_seconds(10.0) == [point(0.0, 46.0)]
+  arrivals = show.arrivals([8.0, 12.0].map(count => Note { performer: 0, count }), seat)
+  expect are_ms(arrivals.map(arrival => arrival.heard), [6186.5, 10175.8])
+}
+
+test "a bad wait is refused, even for someone whose spot doesn't change" {
+  yards = each(12.0, 0.0)
+  for counts in [16, 17, Int.max_value()] {
+    expect solo([(0, counts)], yards) fails :bad_wait(1, 0, :too_long)
+  }
+
+  for counts in [-1, Int.min_value()] {
+    expect solo([(0, counts)], yards) fails :bad_wait(1, 0, :negative)
+  }
+
+  for counts in [4, 0] {
+    expect solo([(1, counts)], yards) fails :bad_wait(1, 1, :unknown_performer)
+    expect solo([(0, counts), (0, counts)], yards) fails :bad_wait(1, 0, :given_twice)
+  }
+}
+
+const pair = [(0.0, 0.0), (2.0, 0.0)]
+
+test "any wait in the opening formation is refused" {
+  formations = [waiting(formation(0, pair), [(1, each(4, 0))]), formation(16, pair)]
+  expect trumpets(formations[..each(1, 2)]) fails :bad_wait(0, 1, :into_opening)
+}
+
+test "a wait has to fit its own move, and the first that's bad is named" {
+  last = waiting(formation(20, pair), [(1, 4), (0, -1)])
+  expect trumpets([formation(0, pair), formation(16, pair), last]) fails :bad_wait(2, 1, :too_long)
+}

@@ -4,7 +4,10 @@ part proofs/drill
 
 import ./point { Point }
 import ./problem { Problem }
-import ./route { Leg, Route, is_plan, leg_has_no_jump, leg_leads_there, plan_legs, step_is_bounded }
+import ./route {
+  Leg, Route, check_step_offs, is_plan, leg_has_no_jump, leg_leads_there, plan_legs,
+  step_is_bounded,
+}
 import ./step { Step }
 import ./units { WholeCount }
 import ./waits { Wait, fraction_marched, plan_step_offs }
@@ -62,6 +65,7 @@ pub fn Drill.new(formations: [Formation]) -> Drill fails Problem {
     (from, to) = (formations[index - 1], formations[index])
     starts = plan_step_offs(to.waits, to.spots.size, from.count, to.count, index)
     legs = plan_legs(from.spots, to.spots, to.routes) catch fault { fail :bad_route(index, fault) }
+    check_step_offs(to.routes, legs, starts, to.count) catch fault { fail :bad_route(index, fault) }
     moves.push(legs)
     step_offs.push(starts)
   }

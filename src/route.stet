@@ -7,7 +7,8 @@ import ./path { Corner, Path, is_at_mark, path_has_no_gap, stays_in_range }
 import ./point { Point }
 import ./problem { RouteFault }
 import ./step { Step, Waypoint }
-import ./units { rounding }
+import ./units { WholeCount, rounding }
+import ./waits { fraction_marched }
 
 // A way to the next formation, other than straight there. Its path runs from the last follower,
 // through the performers in front and any points between them, and through `via`, to the leader's
@@ -45,6 +46,11 @@ fn Span.is_forward(self) -> Bool { @end >= @start - rounding }
 // Two performers whose distances only differ by rounding are level, so neither is behind.
 fn Span.is_behind(self, ahead: Span) -> Bool {
   @start + rounding <= ahead.start and @end + rounding <= ahead.end
+}
+
+// The same, once each has marched this fraction of their own span.
+fn Span.is_behind_at(self, mine: F64, ahead: Span, theirs: F64) -> Bool {
+  @along(mine) + rounding <= ahead.along(theirs)
 }
 
 // One performer's march between two formations, at an even pace.
@@ -112,6 +118,24 @@ fn Leg.stays_behind(self, ahead: Leg) -> Bool {
 
   headings = @path.headings(@span.start, ahead.span.end)
   headings.all(heading => @progress(heading).is_behind(ahead.progress(heading)))
+}
+
+// Whether a follower is still behind as the later of the two steps off. Their gap changes evenly
+// before that count and after it, so a wait can't bring them level unless it has by then.
+fn Leg.is_behind_at_step_off(
+  self,
+  ahead: Leg,
+  step_offs: (WholeCount, WholeCount),
+  end: WholeCount,
+) -> Bool {
+  count = F64(max(step_offs.0, step_offs.1))
+  mine = fraction_marched(step_offs.0, end, count)
+  theirs = fraction_marched(step_offs.1, end, count)
+  headings = @path.headings(@span.start, ahead.span.end)
+  @span.is_behind_at(mine, ahead.span, theirs)
+    and headings.all(
+      heading => @progress(heading).is_behind_at(mine, ahead.progress(heading), theirs)
+    )
 }
 
 fn Leg.never_backs_up(self) -> Bool {
@@ -205,6 +229,21 @@ pub fn plan_legs(from: [Point], to: [Point], routes: [Route]) -> List<Leg> fails
   }
 
   legs
+}
+
+// Refuses a follower who'd catch the one in front by stepping off on a different count. The legs
+// already keep those who step off together in order.
+pub fn check_step_offs(routes: [Route], legs: [Leg], step_offs: [WholeCount], end: WholeCount)
+    fails RouteFault {
+  for route in routes {
+    for place, who in route.followers {
+      ahead = route.in_front_of(place)
+      counts = (step_offs[who], step_offs[ahead])
+      if counts.0 != counts.1 and not legs[who].is_behind_at_step_off(legs[ahead], counts, end) {
+        fail :out_of_order(who)
+      }
+    }
+  }
 }
 
 fn check_points(route: Route) fails RouteFault {
@@ -349,6 +388,11 @@ fn straight_leg(from: Point, to: Point) -> Leg {
 
 // Returns everyone who takes the route, from front to back.
 fn Route.file(self) -> List<Size> { [@leader] + @followers }
+
+// Returns whom `followers[place]` follows.
+fn Route.in_front_of(self, place: Size) -> Size {
+  if place == 0 { @leader } else { @followers[place - 1] }
+}
 
 // Returns the leg of each performer in a route's file, from front to back.
 fn plan_file(route: Route, file: [Size], from: [Point], to: [Point]) -> List<Leg> fails RouteFault {

@@ -125,3 +125,83 @@ test "a wait has to fit its own move, and the first that's bad is named" {
   last = waiting(formation(20, pair), [(1, 4), (0, -1)])
   expect trumpets([formation(0, pair), formation(16, pair), last]) fails :bad_wait(2, 1, :too_long)
 }
+
+const file = Route { leader: 0, followers: [1, 2], via: [], shape: :straight }
+
+// A file of three, two yards apart, that marches eight yards along the x axis.
+fn advance(waits: [(Size, Int)]) -> Show {
+  one_move([4.0, 2.0, 0.0].map(x => (x, 0.0)), [12.0, 10.0, 8.0].map(x => (x, 0.0)), waits, [file])
+}
+
+test "a file can step off from the front, or from the back while there's room" {
+  expect advance([(1, 8), (2, 12)]).positions(12.0) == points([(10.0, 0.0), (6.0, 0.0), (0.0, 0.0)])
+  expect advance([(0, 3)]).positions(3.0) == points([(4.0, 0.0), (3.5, 0.0), (1.5, 0.0)])
+  expect advance([(0, 15), (1, 15), (2, 15)]) succeeds
+}
+
+test "a follower can't draw level with someone who waits, or pass them" {
+  counts = each(4, 5, 15)
+  expect advance([(0, counts)]) fails :bad_route(1, :out_of_order(1))
+  expect advance([(1, counts)]) fails :bad_route(1, :out_of_order(2))
+  expect advance([(0, counts), (1, counts)]) fails :bad_route(1, :out_of_order(2))
+}
+
+test "a drift can't take a follower past someone who waits" {
+  // Along the path, the follower is 0.05 yards behind on count 8, when half their drift is added.
+  from = [(4.05, 0.0), (0.0, 0.0)]
+  flank = Route { ..file, followers: [1], via: [point(6.0, 0.0)] }
+  expect one_move(from, [(6.0, 4.0), (each(6.0, 6.09, 5.85), 2.0)], [(0, 8)], [flank]) succeeds
+  expect one_move(from, [(6.0, 4.0), (6.15, 2.0)], [], [flank]) succeeds
+  expect one_move(from, [(6.0, 4.0), (6.15, 2.0)], [(0, 8)], [flank]) fails :bad_route(
+    1,
+    :out_of_order(1),
+  )
+}
+
+test "a file on a lap isn't cut short to make room for a wait" {
+  spots = [(4.0, 0.0), (2.0, 0.0), (0.0, 0.0)]
+  lap = Route { ..file, via: points([(4.0, 4.0), (0.0, 4.0), (0.0, 0.0)]) }
+  expect one_move(spots, spots, [(0, 8)], [lap]) fails :bad_route(1, :out_of_order(1))
+}
+
+type Yards = Int where 1 <= it <= 12
+type Delay = Int where 0 <= it <= 15
+
+// How far someone starts ahead of the performer behind them, and the least that they end ahead.
+data Place { start_gap: Yards, end_gap: Yards, wait: Delay }
+type Places = List<Place> where 2 <= it.size <= 6
+
+// The model looks at every count, and not just those on which someone steps off.
+test "a straight file is refused just when its waits would bring a follower level" (
+  places: Places,
+  reach: Yards,
+) {
+  // Performer 0 is at the back.
+  var from = List<(F64, F64)>(), to = List<(F64, F64)>(), tracks = List<List<F64>>()
+  var start = 0.0, end = 2.0 * F64(reach)
+  for place in places {
+    start += F64(place.start_gap)
+    end = max(end + F64(place.end_gap), start)
+    from.push((start, 0.0))
+    to.push((end, 0.0))
+    stride = (end - start) / F64(16 - place.wait)
+    tracks.push(List.filled_by(17, count => start + stride * F64(max(count - place.wait, 0))))
+  }
+
+  leader = places.size - 1
+  followers = List.filled_by(leader, i => Size(leader - 1 - i))
+  caught = followers.first_where(who => any count in 0..17 {
+    tracks[who][count] > tracks[who + 1][count] - 1e-9
+  })
+
+  waits = List.filled_by(places.size, who => (Size(who), Int(places[who].wait)))
+  show = one_move(from, to, waits, [Route { ..file, leader, followers }]) catch problem {
+    expect caught is some(who) and problem == :bad_route(1, :out_of_order(who))
+    return
+  }
+
+  expect caught is none
+  for count in 0..17 {
+    for who, here in show.positions(F64(count)) { expect here.x.is_near(tracks[who][count], 1e-9) }
+  }
+}

@@ -1,7 +1,10 @@
 import ./src/route { InsidePoint, Route }
-import ./src/sketch { Cell, formation, in_front_of, is_near, on_grid, player, point, points }
+import ./src/sketch {
+  Cell, formation, in_front_of, is_near, on_grid, player, point, points, waiting,
+}
 import ./src/tempo { CountsPerMinute }
 import ./src/trouble { Trouble }
+import ./src/waits { Wait }
 
 const steady = [TempoChange { count: 0, per_minute: 120.0 }]
 
@@ -245,7 +248,15 @@ type BandSize = Int where 2 <= it <= largest_band
 
 // One performer's part in a move. Unless `place` is 0, they ask to follow the performer before
 // them, by way of `inside`.
-data Part { spot: Spot, via: [Spot; 2]?, inside: [Spot; 2]?, shape: Shape, place: Cell }
+data Part {
+  spot: Spot,
+  via: [Spot; 2]?,
+  inside: [Spot; 2]?,
+  shape: Shape,
+  place: Cell,
+  wait: Counts?,
+}
+
 data Move { counts: Counts, parts: [Part; largest_band], longest_file: FileSize }
 type FileSize = Int where 1 <= it <= largest_band
 
@@ -254,8 +265,9 @@ fn write_formations(opening: [Spot], moves: [Move]) -> List<Formation> {
   for move in moves {
     before = formations[formations.size - 1]
     parts = move.parts[..opening.size]
-    var spots = on_grid(parts.map(part => part.spot)), routes = List<Route>()
+    var spots = on_grid(parts.map(part => part.spot)), routes = List<Route>(), waits = List<Wait>()
     for file in files_of(before.spots, move) {
+      waits += waits_of(file, move)
       (leader, followers) = (file[0], file[1..])
       var via = if parts[leader].via is some(cells) { on_grid(cells) } else { List<Point>() }
 
@@ -275,7 +287,7 @@ fn write_formations(opening: [Spot], moves: [Move]) -> List<Formation> {
       routes.push(Route { leader, followers, via, shape: parts[leader].shape, inside })
     }
 
-    formations.push(Formation { count: before.count + move.counts, spots, routes })
+    formations.push(Formation { count: before.count + move.counts, spots, routes, waits })
   }
 
   formations
@@ -296,6 +308,17 @@ fn files_of(starts: [Point], move: Move) -> List<List<Size>> {
   }
 
   files
+}
+
+// Nobody steps off before the one in front, so the file keeps its order.
+fn waits_of(file: [Size], move: Move) -> List<Wait> {
+  var given = List<Wait>(), counts = 0
+  for performer in file {
+    counts = max(counts, (move.parts[performer].wait else 0) % move.counts)
+    if counts > 0 { given.push(Wait { performer, counts }) }
+  }
+
+  given
 }
 
 const quartet = [
@@ -365,6 +388,43 @@ test "everyone marches onto each spot on its count, whatever the tempo does" (
       for who, place in show.positions(nearby) { expect apart(place, written.spots[who]) < 1e-6 }
     }
   }
+}
+
+test "a wait only changes when that performer marches that move" (
+  size: BandSize,
+  opening: [Spot; largest_band],
+  moves: [Move; 3],
+) {
+  formations = write_formations(opening[..size], moves)
+  show = Show.new(band_of(size), formations, steady)
+  plain = Show.new(band_of(size), formations.map(each => waiting(each, [])), steady)
+  for index, move in moves {
+    (from, to) = (formations[index], formations[index + 1])
+    for tick in 0..=8 * move.counts {
+      gone = F64(tick) / 8.0
+      for who, place in show.positions(F64(from.count) + gone) {
+        wait = F64(to.waits.first_where(each => each.performer == who)?.counts else 0)
+        if wait == 0.0 {
+          expect place == plain.positions(F64(from.count) + gone)[who]
+        } else if gone <= wait {
+          expect place == from.spots[who]
+        } else {
+          unhurried = (gone - wait) * F64(move.counts) / (F64(move.counts) - wait)
+          expect is_near(place, plain.positions(F64(from.count) + unhurried)[who])
+        }
+      }
+    }
+  }
+}
+
+test "a wait of 0 changes nothing" (size: BandSize, opening: [Spot; largest_band], move: Move) {
+  [from, to] = write_formations(opening[..size], [move]) else panic("there's one move")
+  zeros = List.filled_by(size, who => (Size(who), 0))
+  show = Show.new(band_of(size), [from, waiting(to, zeros)], steady)
+  plain = Show.new(band_of(size), [from, waiting(to, [])], steady)
+  expect show.long_strides() == plain.long_strides()
+  expect show.near_collisions(1.0) == plain.near_collisions(1.0)
+  for count in 1..=to.count { expect film(show, count) == film(plain, count) }
 }
 
 test "the strides that are flagged are those that are seen to be too long" (

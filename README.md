@@ -105,6 +105,33 @@ For the second move above, that's (-6, 0), (-2, 0), (0, 0), (0, 2) and (0, 10).
   leave two that are a little further apart, which puts a tight bend in the curve and can move it by a
   yard or more. Have the editor drop the second.
 
+**Waits.** Everyone steps off as a move begins, unless the formation that it leads to has a `Wait` for
+them. They then stand on their old spot for that many counts, and march the same line at an even pace in
+the counts that are left. It's for that performer and that move alone, on a route or off one. Here a line
+ripples off two counts apart, and arrives together:
+
+```rust
+let band = vec![Performer::with_defaults("trumpets".into(), Instrument::Trumpet); 4];
+let line = |y| [0.0, 2.0, 4.0, 6.0].map(|x| at(x, y)).to_vec();
+let waits = [(1, 2), (2, 4), (3, 6)].map(|(performer, counts)| Wait { performer, counts }).to_vec();
+let formations = [
+    Formation::with_defaults(0, line(0.0)),
+    Formation { waits, ..Formation::with_defaults(16, line(10.0)) },
+];
+let show = Show::new(&band, &formations, &[TempoChange::with_defaults(0, 120.0)])?;
+for place in show.positions(8.0)? {
+    println!("{:.2}", place.y); // 5.00, 4.29, 3.33, 2.00
+}
+```
+
+`Show::new` refuses a wait with `BadWait`, which names the formation and the performer, if it's negative,
+leaves no count to march in, is for someone who isn't in the band, is a performer's second in that
+formation, or is in the opening formation.
+
+Followers still have to keep their order, and they don't wait just because the one in front does. If
+waits would have a follower draw level with that performer or pass them, the show is refused with
+`BadRoute` and that follower's `OutOfOrder`. Give the follower a wait too.
+
 **Cues.** Everyone plays on the conductor's count until a `Cue` says otherwise. It names a performer, a
 whole count, whom they follow, and a lead from -1 to 1 seconds, and holds until that performer's next.
 Their beat is the conductor's time, or the moment when the beat of the one they follow reaches them as

@@ -68,6 +68,31 @@ fn a_large_show_is_checked_in_full() {
 }
 
 #[test]
+fn the_whole_band_can_wait_in_every_move() {
+    let size = SIDE * SIDE;
+    let band = vec![Performer::with_defaults("brass".into(), Instrument::Trumpet); size];
+
+    // The block marches ten yards out and back, with each column a count later than the last.
+    let wait = |performer| Wait { performer, counts: (performer % SIDE % 8) as i64 };
+    let formations: Vec<Formation> = (0..=MOVES)
+        .map(|index| {
+            let moved = |home: Point| Point { y: home.y + 10.0 * (index % 2) as f64, ..home };
+            let spots = (0..size).map(|who| moved(spot(who, 0.0))).collect();
+            let waits = if index == 0 { vec![] } else { (0..size).map(wait).collect() };
+            Formation { waits, ..Formation::with_defaults(index * COUNTS_PER_MOVE, spots) }
+        })
+        .collect();
+    let tempos = [TempoChange::with_defaults(0, 120.0)];
+    let show = timed("new, with waits", || Show::new(&band, &formations, &tempos).unwrap());
+
+    // Two columns wait seven counts, which leaves them nine for ten yards.
+    let strides = timed("long_strides, with waits", || show.long_strides().unwrap());
+    assert_eq!(strides.len(), 2 * SIDE * 9 * MOVES as usize);
+    assert!(strides.iter().all(|stride| wait(stride.performer).counts == 7));
+    assert_eq!(timed("near_collisions, with waits", || show.near_collisions(1.9).unwrap()), []);
+}
+
+#[test]
 fn the_whole_band_can_follow_one_leader_around_a_circle() {
     let size = SIDE * SIDE;
     let on_circle = |place: usize| {
@@ -78,7 +103,7 @@ fn the_whole_band_can_follow_one_leader_around_a_circle() {
     let via = (size..size + 499).map(on_circle).collect();
     let file =
         Route { followers: (1..size).collect(), ..Route::with_defaults(0, via, Shape::Curved) };
-    let formations = [
+    let mut formations = [
         Formation::with_defaults(0, spots(0)),
         Formation { count: 1000, spots: spots(500), routes: vec![file], waits: vec![] },
     ];
@@ -91,6 +116,13 @@ fn the_whole_band_can_follow_one_leader_around_a_circle() {
     for (here, expected) in show.positions(500.0).unwrap().iter().zip::<Vec<Point>>(spots(250)) {
         assert!((here.x - expected.x).hypot(here.y - expected.y) < 0.01);
     }
+
+    // They can also step off a count apart.
+    formations[1].waits =
+        (0..size).map(|performer| Wait { performer, counts: performer as i64 }).collect();
+    let ripple =
+        timed("new, in one file with waits", || Show::new(&band, &formations, &tempos).unwrap());
+    assert_eq!(ripple.near_collisions(1.4).unwrap(), []);
 }
 
 #[test]

@@ -9,7 +9,7 @@ import ./src/collisions {
 }
 import ./src/cues { Cue, CueSheet, are_valid, have_no_circle }
 import ./src/curve { Shape, corners_through }
-import ./src/drill { Drill, Formation, is_well_formed }
+import ./src/drill { Drill, Formation, has_good_waits, is_well_formed }
 import ./src/point { Point }
 import ./src/problem { Problem }
 import ./src/roster { Performer }
@@ -52,7 +52,10 @@ export fn Show.new(performers: [Performer], formations: [Formation], tempos: [Te
 }
 
 spec fn is_complete(band: [Performer], formations: [Formation], tempos: [TempoChange]) -> Bool {
-  is_well_formed(formations) and formations[0].spots.size == band.size and are_playable(tempos)
+  is_well_formed(formations)
+    and formations[0].spots.size == band.size
+    and has_good_waits(formations)
+    and are_playable(tempos)
 }
 
 // Returns the same show with these cues, in place of any that it had. They may be in any order.
@@ -93,6 +96,16 @@ export fn Show.positions(self, count: Count) -> List<Point> {
   // On a formation's count, everyone is exactly on their written spot.
   claim every formation in @drill.formations {
     if count == F64(formation.count) { identical(result, formation.spots) }
+  }
+
+  // Someone who waits is exactly on their old spot until they step off.
+  claim every next in 1..@drill.formations.size {
+    from = @drill.formations[next - 1]
+    every wait in @drill.formations[next].waits {
+      if F64(from.count) <= count <= F64(from.count + wait.counts) {
+        identical(result[wait.performer], from.spots[wait.performer])
+      }
+    }
   }
 
   // `march_has_no_jump` is about these positions.

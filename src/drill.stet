@@ -10,7 +10,7 @@ import ./route {
 }
 import ./step { Step }
 import ./units { WholeCount }
-import ./waits { Wait, fraction_marched, plan_step_offs }
+import ./waits { Wait, are_good_waits, are_step_offs, fraction_marched, plan_step_offs }
 
 // Where everyone stands on a count. To hold still, give the same spots again on a later count.
 pub data Formation {
@@ -34,6 +34,9 @@ pub type Drill {
   // Each move has the legs that were planned for it.
   claim @moves.size == @formations.size - 1
   claim every i, legs in @moves { is_move(legs, @formations[i], @formations[i + 1]) }
+  // Everyone steps off when their wait is over.
+  claim @step_offs.size == @moves.size
+  claim every i, starts in @step_offs { is_timed(starts, @formations[i], @formations[i + 1]) }
 
 spec fn is_move(legs: [Leg], from: Formation, to: Formation) -> Bool {
   opaque
@@ -41,6 +44,23 @@ spec fn is_move(legs: [Leg], from: Formation, to: Formation) -> Bool {
   is_plan(legs, from.spots, to.spots, to.routes)
     and plan_legs(from.spots, to.spots, to.routes) returns planned
     and identical(planned[..], legs)
+}
+
+spec fn is_timed(step_offs: [WholeCount], from: Formation, to: Formation) -> Bool {
+  step_offs.size == to.spots.size
+    and (every count in step_offs { from.count <= count < to.count })
+    and are_step_offs(step_offs, to.waits, from.count)
+}
+
+// Each wait fits the move into its formation, so the opening one has none.
+pub spec fn has_good_waits(formations: [Formation]) -> Bool {
+  every i, to in formations {
+    if i == 0 {
+      to.waits.is_empty()
+    } else {
+      are_good_waits(to.waits, to.spots.size, to.count - formations[i - 1].count)
+    }
+  }
 }
 
 // The formations begin on count 0, are in order, and have a spot in range for all of the same band.
@@ -54,7 +74,10 @@ pub spec fn is_well_formed(formations: [Formation]) -> Bool {
 
 pub fn Drill.new(formations: [Formation]) -> Drill fails Problem {
   claim if succeeds { identical(result.formations[..], formations) }
-  claim if is_well_formed(formations) and formations.all(each => each.routes.is_empty()) {
+  claim if succeeds { has_good_waits(formations) }
+  claim if is_well_formed(formations)
+      and has_good_waits(formations)
+      and formations.all(each => each.routes.is_empty()) {
     succeeds
   }
 
@@ -74,7 +97,10 @@ pub fn Drill.new(formations: [Formation]) -> Drill fails Problem {
 }
 
 fn check_formations(formations: [Formation]) fails Problem {
-  claim succeeds == (is_well_formed(formations) and formations[0].routes.is_empty())
+  claim succeeds
+    == (is_well_formed(formations)
+      and formations[0].routes.is_empty()
+      and formations[0].waits.is_empty())
 
   if formations.is_empty() or formations[0].count != 0 { fail :no_opening_formation }
   if not formations[0].routes.is_empty() { fail :route_into_opening }
@@ -100,10 +126,17 @@ pub fn Drill.position(self, who: Size, count: F64) -> Point {
     if count == F64(formation.count) { identical(result, formation.spots[who]) }
   }
 
-  // Between two formations they're on their leg of that move, and after the last they stand still.
+  // They're on their old spot until they step off, and then on their leg of that move. After the
+  // last formation they stand still.
   claim every move in 0..@moves.size {
-    if F64(@formations[move].count) < count < F64(@formations[move + 1].count) {
-      who < @moves[move].size and identical(result, @moves[move][who].at(@share(move, count)))
+    if F64(@formations[move].count) <= count <= F64(@step_offs[move][who]) {
+      identical(result, @formations[move].spots[who])
+    }
+  }
+
+  claim every move in 0..@moves.size {
+    if F64(@step_offs[move][who]) < count < F64(@formations[move + 1].count) {
+      who < @moves[move].size and identical(result, @moves[move][who].at(@share(move, who, count)))
     }
   }
 
@@ -118,13 +151,13 @@ pub fn Drill.position(self, who: Size, count: F64) -> Point {
   @moves[next - 1][who].at(fraction_marched(start, @formations[next].count, count))
 }
 
-// The fraction of a move's counts that have gone by.
-spec fn Drill.share(self, move: Int, count: F64) -> F64 {
-  share_of(@formations[move].count, @formations[move + 1].count, count)
+// Of the counts that a performer marches in during a move, the fraction that have gone by.
+spec fn Drill.share(self, move: Int, who: Int, count: F64) -> F64 {
+  share_of(@step_offs[move][who], @formations[move + 1].count, count)
 }
 
 spec fn share_of(start: WholeCount, end: WholeCount, count: F64) -> F64 {
-  (count - F64(start)) / F64(end - start)
+  if count > F64(start) { (count - F64(start)) / F64(end - start) } else { 0.0 }
 }
 
 pub fn Drill.positions(self, count: F64) -> List<Point> {
@@ -144,14 +177,21 @@ pub fn Drill.step(self, who: Size, count: Int) -> Step {
     result.is_bounded() and @is_between_positions(result, who, count)
   }
 
-  // On the way, it turns each corner of their leg.
+  // Until they step off, it goes nowhere.
   claim every move in 0..@moves.size {
-    if @formations[move].count < count <= @formations[move + 1].count {
+    if @formations[move].count < count <= @step_offs[move][who] {
+      every waypoint in result.waypoints { identical(waypoint.point, @formations[move].spots[who]) }
+    }
+  }
+
+  // After that, it turns each corner of their leg.
+  claim every move in 0..@moves.size {
+    if @step_offs[move][who] < count <= @formations[move + 1].count {
       who < @moves[move].size
         and @moves[move][who].is_step(
           result.waypoints,
-          @share(move, F64(count - 1)),
-          @share(move, F64(count)),
+          @share(move, who, F64(count - 1)),
+          @share(move, who, F64(count)),
         )
     }
   }

@@ -2,8 +2,9 @@
 
 part of drill
 
-// Between any two times in a move, a performer covers no more than that share of their yards, to
-// within 0.02 on each axis. Either time may be a formation's own count, when they're on their spot.
+// Between any two times in a move, a performer covers no more of their yards than of the counts
+// that they march in, to within 0.02 on each axis. Either time may be during their wait or on a
+// formation's own count, when they're on their spot.
 pub proof fn march_has_no_jump(drill: Drill, move: Size, who: Size, a: F64, b: F64) {
   require move < drill.moves.size, who < drill.band_size()
   require every leg in drill.moves[move] { leg.is_ordinary() }
@@ -11,12 +12,13 @@ pub proof fn march_has_no_jump(drill: Drill, move: Size, who: Size, a: F64, b: F
 
   claim who < drill.moves[move].size
     and (drill.position(who, b) - drill.position(who, a)).is_within(
-      drill.moves[move][who].yards() * (drill.share(move, b) - drill.share(move, a)).abs() + 0.02
+      drill.moves[move][who].yards() * (drill.share(move, who, b) - drill.share(move, who, a)).abs()
+        + 0.02
     )
 
   is_on_leg(drill, move, who, a)
   is_on_leg(drill, move, who, b)
-  (leg, f, g) = (drill.moves[move][who], drill.share(move, a), drill.share(move, b))
+  (leg, f, g) = (drill.moves[move][who], drill.share(move, who, a), drill.share(move, who, b))
   leg_has_no_jump(
     leg,
     drill.formations[move].spots[who],
@@ -38,11 +40,11 @@ pub proof fn march_has_no_jump(drill: Drill, move: Size, who: Size, a: F64, b: F
 proof fn step_is_marched(drill: Drill, move: Size, who: Size, count: WholeCount, step: Step) {
   require move < drill.moves.size, who < drill.band_size(), who < drill.moves[move].size
   require drill.is_ordinary(),
-    drill.formations[move].count < count <= drill.formations[move + 1].count
+    drill.step_offs[move][who] < count <= drill.formations[move + 1].count
   require drill.moves[move][who].is_step(
     step.waypoints,
-    drill.share(move, F64(count - 1)),
-    drill.share(move, F64(count)),
+    drill.share(move, who, F64(count - 1)),
+    drill.share(move, who, F64(count)),
   )
 
   claim step.is_bounded() and drill.is_between_positions(step, who, count)
@@ -50,7 +52,7 @@ proof fn step_is_marched(drill: Drill, move: Size, who: Size, count: WholeCount,
   is_on_leg(drill, move, who, F64(count - 1))
   is_on_leg(drill, move, who, F64(count))
   (from, to) = (drill.formations[move].spots[who], drill.formations[move + 1].spots[who])
-  (f, g) = (drill.share(move, F64(count - 1)), drill.share(move, F64(count)))
+  (f, g) = (drill.share(move, who, F64(count - 1)), drill.share(move, who, F64(count)))
   step_is_bounded(drill.moves[move][who], from, to, step, f, g)
 }
 
@@ -61,19 +63,19 @@ proof fn is_on_leg(drill: Drill, move: Size, who: Size, count: F64) {
 
   spec from = drill.formations[move]
   spec to = drill.formations[move + 1]
-  spec share = drill.share(move, count)
+  spec share = drill.share(move, who, count)
   claim who < drill.moves[move].size
     and drill.moves[move][who].is_sound(from.spots[who], to.spots[who])
   claim 0.0 <= share <= 1.0 and drill.position(who, count).is_within(1e6)
   claim who < drill.moves[move].size
     and (drill.moves[move][who].at(share) - drill.position(who, count)).is_within(0.005)
 
-  leg = drill.moves[move][who]
-  share_runs_from_0_to_1(from.count, to.count, count)
+  (leg, start) = (drill.moves[move][who], drill.step_offs[move][who])
+  share_runs_from_0_to_1(start, to.count, count)
   leg_leads_there(leg, from.spots[who], to.spots[who], share)
   leg_has_no_jump(leg, from.spots[who], to.spots[who], share, share)
   here = drill.position(who, count)
-  if count == F64(from.count) {
+  if count <= F64(start) {
     prove identical(here, from.spots[who])
   } else if count == F64(to.count) {
     prove identical(here, to.spots[who])
@@ -83,14 +85,14 @@ proof fn is_on_leg(drill: Drill, move: Size, who: Size, count: F64) {
 }
 
 proof fn share_runs_from_0_to_1(start: WholeCount, end: WholeCount, count: F64) {
-  require start < end, F64(start) <= count <= F64(end)
+  require start < end, 0.0 <= count <= F64(end)
 
   claim 0.0 <= share_of(start, end, count) <= 1.0
-  claim if count == F64(start) { share_of(start, end, count) <= 1e-13 }
+  claim if count <= F64(start) { share_of(start, end, count) <= 1e-13 }
   claim if count == F64(end) { share_of(start, end, count) >= 1.0 - 1e-13 }
 
   prove F64(end) - F64(start) == F64(end - start)
-  prove 0.0 <= count - F64(start) <= F64(end - start)
+  prove if count > F64(start) { 0.0 <= count - F64(start) <= F64(end - start) }
 }
 
 proof fn errors_add_up(

@@ -5,8 +5,8 @@ part proofs/drill
 import ./point { Point }
 import ./problem { Problem }
 import ./route {
-  Leg, Route, check_step_offs, is_plan, leg_has_no_jump, leg_leads_there, plan_legs,
-  step_is_bounded,
+  Leg, Route, check_step_offs, follower_never_passes, is_plan, leg_has_no_jump, leg_leads_there,
+  plan_legs, step_is_bounded,
 }
 import ./step { Step }
 import ./units { WholeCount }
@@ -37,6 +37,8 @@ pub type Drill {
   // Everyone steps off when their wait is over.
   claim @step_offs.size == @moves.size
   claim every i, starts in @step_offs { is_timed(starts, @formations[i], @formations[i + 1]) }
+  // No follower has caught the one in front by the time that both have stepped off.
+  claim every i, legs in @moves { is_orderly(legs, @step_offs[i], @formations[i + 1]) }
 
 spec fn is_move(legs: [Leg], from: Formation, to: Formation) -> Bool {
   opaque
@@ -50,6 +52,12 @@ spec fn is_timed(step_offs: [WholeCount], from: Formation, to: Formation) -> Boo
   step_offs.size == to.spots.size
     and (every count in step_offs { from.count <= count < to.count })
     and are_step_offs(step_offs, to.waits, from.count)
+}
+
+spec fn is_orderly(legs: [Leg], step_offs: [WholeCount], to: Formation) -> Bool {
+  opaque
+
+  every route in to.routes { route.steps_off_in_order(legs, step_offs, to.count) }
 }
 
 // Each wait fits the move into its formation, so the opening one has none.

@@ -8,7 +8,7 @@ import ./point { Point }
 import ./problem { RouteFault }
 import ./step { Step, Waypoint }
 import ./units { WholeCount, rounding }
-import ./waits { fraction_marched }
+import ./waits { fraction_is_bounded, fraction_marched, is_even_after, is_even_until, is_partway }
 
 // A way to the next formation, other than straight there. Its path runs from the last follower,
 // through the performers in front and any points between them, and through `via`, to the leader's
@@ -235,15 +235,46 @@ pub fn plan_legs(from: [Point], to: [Point], routes: [Route]) -> List<Leg> fails
 // already keep those who step off together in order.
 pub fn check_step_offs(routes: [Route], legs: [Leg], step_offs: [WholeCount], end: WholeCount)
     fails RouteFault {
+  require legs.size == step_offs.size
+
+  claim if succeeds {
+    every route in routes { route.steps_off_in_order(legs, step_offs, end) }
+  }
+
   for route in routes {
-    for place, who in route.followers {
-      ahead = route.in_front_of(place)
+    file = route.file()
+    for place in 1..file.size {
+      (who, ahead) = (file[place], file[place - 1])
       counts = (step_offs[who], step_offs[ahead])
       if counts.0 != counts.1 and not legs[who].is_behind_at_step_off(legs[ahead], counts, end) {
         fail :out_of_order(who)
       }
     }
   }
+}
+
+pub spec fn Route.steps_off_in_order(
+  self,
+  legs: [Leg],
+  step_offs: [WholeCount],
+  end: WholeCount,
+) -> Bool {
+  every place in 1..@file().size {
+    (who, ahead) = (@file()[place], @file()[place - 1])
+    max(who, ahead) < min(legs.size, step_offs.size)
+      and leaves_room(legs[who], legs[ahead], (step_offs[who], step_offs[ahead]), end)
+  }
+}
+
+spec fn leaves_room(
+  follower: Leg,
+  ahead: Leg,
+  step_offs: (WholeCount, WholeCount),
+  end: WholeCount,
+) -> Bool {
+  opaque
+
+  step_offs.0 == step_offs.1 or follower.is_behind_at_step_off(ahead, step_offs, end)
 }
 
 fn check_points(route: Route) fails RouteFault {
@@ -387,12 +418,7 @@ fn straight_leg(from: Point, to: Point) -> Leg {
 }
 
 // Returns everyone who takes the route, from front to back.
-fn Route.file(self) -> List<Size> { [@leader] + @followers }
-
-// Returns whom `followers[place]` follows.
-fn Route.in_front_of(self, place: Size) -> Size {
-  if place == 0 { @leader } else { @followers[place - 1] }
-}
+pub fn Route.file(self) -> List<Size> { [@leader] + @followers }
 
 // Returns the leg of each performer in a route's file, from front to back.
 fn plan_file(route: Route, file: [Size], from: [Point], to: [Point]) -> List<Leg> fails RouteFault {

@@ -1,5 +1,7 @@
 // The count on which each performer steps off in a move.
 
+part proofs/waits
+
 import ./problem { Problem }
 import ./units { WholeCount }
 

@@ -1,4 +1,5 @@
-// Shows that the march leads to each spot, which `position` alone could just jump to.
+// Shows that the march leads to each spot, which `position` alone could just jump to, and that
+// followers keep their order on the way.
 
 part of drill
 
@@ -34,6 +35,46 @@ pub proof fn march_has_no_jump(drill: Drill, move: Size, who: Size, a: F64, b: F
     leg.yards(),
     f,
     g,
+  )
+}
+
+// Whoever waits, each follower is behind the one in front at every moment of a move.
+pub proof fn followers_keep_their_order(
+  drill: Drill,
+  move: Size,
+  route: Size,
+  place: Size,
+  count: F64,
+) {
+  require move < drill.moves.size, route < drill.formations[move + 1].routes.size
+  require 1 <= place < drill.formations[move + 1].routes[route].file().size
+  require every leg in drill.moves[move] { leg.is_ordinary() }
+  require F64(drill.formations[move].count) <= count <= F64(drill.formations[move + 1].count)
+
+  spec file = drill.formations[move + 1].routes[route].file()
+  spec who = file[place]
+  spec ahead = file[place - 1]
+  spec legs = drill.moves[move]
+  claim max(who, ahead) < legs.size
+    and legs[who].trails(
+      drill.share(move, who, count),
+      legs[ahead],
+      drill.share(move, ahead, count),
+    )
+
+  (from, to, starts) = (drill.formations[move], drill.formations[move + 1], drill.step_offs[move])
+  prove is_plan(legs, from.spots, to.spots, to.routes)
+  prove to.routes[route].steps_off_in_order(legs, starts, to.count)
+  is_on_leg(drill, move, who, count)
+  is_on_leg(drill, move, ahead, count)
+  spots = [from.spots[who], to.spots[who], from.spots[ahead], to.spots[ahead]]
+  follower_never_passes(
+    legs[who],
+    legs[ahead],
+    spots,
+    (starts[who], starts[ahead]),
+    to.count,
+    count,
   )
 }
 

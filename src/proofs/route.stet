@@ -88,45 +88,152 @@ proof fn is_a_fraction(low: F64, along: F64, high: F64) {
   claim 0.0 <= (along - low) / (high - low) <= 1.0
 }
 
-// A follower is behind at every moment of the move, both along the path and with the drifts added.
-pub proof fn follower_never_passes(follower: Leg, ahead: Leg, spots: [Point; 4], fraction: F64) {
-  require follows(follower, ahead), 0.0 <= fraction <= 1.0
+// With these fractions marched, the follower is behind both along the path and with the drifts
+// added.
+pub spec fn Leg.trails(self, mine: F64, ahead: Leg, theirs: F64) -> Bool {
+  @span.along(mine) < ahead.span.along(theirs)
+    and every heading in @path.headings(@span.start, ahead.span.end) {
+      @span.along(mine) + @drift.dot(heading) * mine
+        < ahead.span.along(theirs) + ahead.drift.dot(heading) * theirs
+    }
+}
+
+// A follower is behind at every moment of the move.
+pub proof fn follower_never_passes(
+  follower: Leg,
+  ahead: Leg,
+  spots: [Point; 4],
+  step_offs: (WholeCount, WholeCount),
+  end: WholeCount,
+  count: F64,
+) {
+  require follows(follower, ahead), leaves_room(follower, ahead, step_offs, end)
+  require step_offs.0 < end, step_offs.1 < end, 0.0 <= count <= F64(end)
   require follower.is_sound(spots[0], spots[1]), ahead.is_sound(spots[2], spots[3])
 
-  claim follower.span.along(fraction) < ahead.span.along(fraction)
-  claim every heading in follower.path.headings(follower.span.start, ahead.span.end) {
-    follower.span.along(fraction) + follower.drift.dot(heading) * fraction
-      < ahead.span.along(fraction) + ahead.drift.dot(heading) * fraction
-  }
+  spec f = fraction_marched(step_offs.0, end, count)
+  spec g = fraction_marched(step_offs.1, end, count)
+  claim follower.trails(f, ahead, g)
 
   leg_is_bounded(follower, spots[0], spots[1])
   leg_is_bounded(ahead, spots[2], spots[3])
-  stays_in_order(follower.span, 0.0, ahead.span, 0.0, fraction)
+  fraction_is_bounded(step_offs.0, end, count)
+  fraction_is_bounded(step_offs.1, end, count)
+  stays_in_order(follower.span, ahead.span, step_offs, end, count)
+  gap_is_a_lead(follower.span, 0.0, f, ahead.span, 0.0, g)
   prove every heading in follower.path.headings(follower.span.start, ahead.span.end) {
-    follower.span.along(fraction) + follower.drift.dot(heading) * fraction
-      < ahead.span.along(fraction) + ahead.drift.dot(heading) * fraction
+    follower.span.along(f) + follower.drift.dot(heading) * f
+      < ahead.span.along(g) + ahead.drift.dot(heading) * g
   } by {
     gain_is_bounded(follower.drift, heading)
     gain_is_bounded(ahead.drift, heading)
-    stays_in_order(
+    stays_in_order(follower.progress(heading), ahead.progress(heading), step_offs, end, count)
+    gap_is_a_lead(
       follower.span,
       follower.drift.dot(heading),
+      f,
       ahead.span,
       ahead.drift.dot(heading),
-      fraction,
+      g,
     )
   }
 }
 
-proof fn stays_in_order(follower: Span, gain: F64, ahead: Span, lead: F64, fraction: F64) {
-  require follower.is_bounded(), ahead.is_bounded(), gain.abs() <= 1e6, lead.abs() <= 1e6
-  require 0.0 <= fraction <= 1.0
+// There's a gap at each end of the move and as the later steps off, and it changes evenly between.
+proof fn stays_in_order(
+  follower: Span,
+  ahead: Span,
+  step_offs: (WholeCount, WholeCount),
+  end: WholeCount,
+  count: F64,
+) {
+  require follower.is_within(3e6), ahead.is_within(3e6), follower.is_behind(ahead)
+  require step_offs.0 < end, step_offs.1 < end, 0.0 <= count <= F64(end)
+  require step_offs.0 == step_offs.1
+    or follower.is_behind_at(
+      fraction_marched(step_offs.0, end, F64(max(step_offs.0, step_offs.1))),
+      ahead,
+      fraction_marched(step_offs.1, end, F64(max(step_offs.0, step_offs.1))),
+    )
 
-  claim if follower.is_behind(ahead) { follower.along(fraction) < ahead.along(fraction) }
-  claim if follower.plus(gain).is_behind(ahead.plus(lead)) {
-    follower.along(fraction) + gain * fraction < ahead.along(fraction) + lead * fraction
+  spec now = (fraction_marched(step_offs.0, end, count), fraction_marched(step_offs.1, end, count))
+  claim gap(follower, ahead, now) >= 5e-7
+
+  (mine, theirs) = step_offs
+  (earlier, later) = (min(mine, theirs), max(mine, theirs))
+  then = (fraction_marched(mine, end, F64(later)), fraction_marched(theirs, end, F64(later)))
+  if mine == theirs {
+    fraction_is_bounded(mine, end, count)
+    gap_lasts(follower, ahead, (0.0, 0.0), (1.0, 1.0), now.0, now)
+  } else if count <= F64(later) {
+    is_even_until(mine, earlier, later, end, count)
+    is_even_until(theirs, earlier, later, end, count)
+    gap_lasts(follower, ahead, (0.0, 0.0), then, fraction_marched(earlier, later, count), now)
+  } else {
+    is_even_after(mine, later, end, count)
+    is_even_after(theirs, later, end, count)
+    gap_lasts(follower, ahead, then, (1.0, 1.0), fraction_marched(later, end, count), now)
   }
 }
+
+// How far a follower is behind, when the two have marched these fractions.
+spec fn gap(follower: Span, ahead: Span, fractions: (F64, F64)) -> F64 {
+  ahead.along(fractions.1) - follower.along(fractions.0)
+}
+
+proof fn gap_lasts(
+  follower: Span,
+  ahead: Span,
+  from: (F64, F64),
+  to: (F64, F64),
+  share: F64,
+  now: (F64, F64),
+) {
+  require follower.is_within(3e6), ahead.is_within(3e6)
+  require is_partway(from.0, to.0, share, now.0), is_partway(from.1, to.1, share, now.1)
+  require gap(follower, ahead, from) >= 9e-7, gap(follower, ahead, to) >= 9e-7
+
+  claim gap(follower, ahead, now) >= 5e-7
+
+  along_is_even(follower, from.0, to.0, share, now.0)
+  along_is_even(ahead, from.1, to.1, share, now.1)
+  blends_keep_a_gap(
+    follower.along(from.0),
+    follower.along(to.0),
+    ahead.along(from.1),
+    ahead.along(to.1),
+    share,
+  )
+}
+
+proof fn along_is_even(span: Span, from: F64, to: F64, share: F64, now: F64) {
+  require span.is_within(3e6), is_partway(from, to, share, now)
+
+  claim (span.along(from) + (span.along(to) - span.along(from)) * share - span.along(now)).abs()
+    <= 1.5e-7
+  claim span.along(from).abs() <= 1e7
+    and span.along(to).abs() <= 1e7
+    and span.along(now).abs() <= 1e7
+}
+
+proof fn blends_keep_a_gap(a: F64, b: F64, c: F64, d: F64, share: F64) {
+  require a.abs() <= 1e7, b.abs() <= 1e7, c.abs() <= 1e7, d.abs() <= 1e7, 0.0 <= share <= 1.0
+  require c - a >= 9e-7, d - b >= 9e-7
+
+  claim c + (d - c) * share - (a + (b - a) * share) >= 8.5e-7
+}
+
+proof fn gap_is_a_lead(follower: Span, gain: F64, f: F64, ahead: Span, lead: F64, g: F64) {
+  require follower.is_bounded(), ahead.is_bounded(), gain.abs() <= 1e6, lead.abs() <= 1e6
+  require 0.0 <= f <= 1.0, 0.0 <= g <= 1.0
+
+  claim if gap(follower, ahead, (f, g)) >= 5e-7 { follower.along(f) < ahead.along(g) }
+  claim if gap(follower.plus(gain), ahead.plus(lead), (f, g)) >= 5e-7 {
+    follower.along(f) + gain * f < ahead.along(g) + lead * g
+  }
+}
+
+spec fn Span.is_within(self, yards: F64) -> Bool { @start.abs() <= yards and @end.abs() <= yards }
 
 proof fn gain_is_bounded(drift: Point, heading: Point) {
   require drift.is_within(3e5), heading.is_within(1.001)

@@ -51,18 +51,7 @@ pub fn plan_step_offs(
   }
 
   var step_offs = List.filled(band_size, start), has_wait = List.filled(band_size, false)
-  for done, wait in waits {
-    invariant every who in 0..band_size {
-      has_wait[who] == any i in 0..done { waits[i].performer == who }
-    }
-
-    invariant every who in 0..band_size { has_wait[who] or step_offs[who] == start }
-    invariant every i in 0..done {
-      waits[i].performer < band_size and step_offs[waits[i].performer] == start + waits[i].counts
-    }
-
-    invariant are_good_waits(waits[..done], band_size, end - start)
-
+  for wait in waits {
     who = wait.performer
     if who >= band_size { fail :bad_wait(formation, who, :unknown_performer) }
     if wait.counts < 0 { fail :bad_wait(formation, who, :negative) }

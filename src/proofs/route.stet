@@ -195,6 +195,7 @@ proof fn gap_lasts(
 
   claim gap(follower, ahead, now) >= 5e-7
 
+  // Both are the same share of the way between two places where they have a gap.
   along_is_even(follower, from.0, to.0, share, now.0)
   along_is_even(ahead, from.1, to.1, share, now.1)
   blends_keep_a_gap(

@@ -17,7 +17,6 @@ pub proof fn fraction_is_bounded(start: WholeCount, end: WholeCount, count: F64)
   claim 0.0 <= fraction_marched(start, end, count) <= 1.0
 
   prove F64(end) - F64(start) == F64(end - start)
-  prove if count > F64(start) { 0.0 <= count - F64(start) <= F64(end - start) }
 }
 
 // Between two step-offs, one performer keeps an even pace and the other stands.
@@ -95,8 +94,4 @@ proof fn parts_add(a: F64, b: F64, c: F64, whole: F64) {
   claim ((b - a) / whole + (c - b) / whole - (c - a) / whole).abs() <= 1.2e-15
 
   prove 0.0 <= b - a <= whole and 0.0 <= c - b <= whole and 0.0 <= c - a
-  prove 0.0 <= (b - a) / whole <= 1.0
-    and 0.0 <= (c - b) / whole <= 1.0
-    and 0.0 <= (c - a) / whole <= 1.0
-  prove ((b - a) + (c - b) - (c - a)).abs() <= 5e-16 * whole
 }

@@ -30,7 +30,9 @@
   before its routes.
 - Followers don't take on the wait of the one in front. If they'd catch that performer, the refusal is
   the one for a follower who's out of order, and names the first such follower from the front. Their
-  drifts so far count toward that, in any direction that the path heads where the two march.
+  drifts so far count toward that, in any direction that the path heads from the follower's start to
+  the other's spot. So on a path that turns, two who'd come within half a step may be refused though
+  they'd just have missed.
 - Waits never change which pass of their spot a follower stops on, even if an earlier pass would have
   kept them in order.
 - A cue replaces both whom the performer follows and their lead. Nothing carries over from the one before.

@@ -197,6 +197,9 @@ With all 400 in one chain of cues, `troublesome_counts` took 0.3 s, and `advice`
 work on a chain if their counts are exactly equal, so it took 7 s when no two were. `with_cues` looks at
 the whole band on each count that has a cue. That took 0.1 s for 1,600 such counts, and 15 s for a million.
 
+With all 400 waiting in one file, through a move of a million counts, `Show::new` took 4 ms and
+`troublesome_counts` 42 s.
+
 ## What's proved
 The claims are in band.stet and beside the code in src/, and the longer arguments are in src/proofs.
 They cover the calls that return. Those marked † are for paths of up to a million yards and a million
@@ -204,14 +207,17 @@ corners. A longer path is accepted, but they don't cover it.
 
 **Accepting a show.** A show keeps the performers, formations and tempos that it was given. It's
 refused if its formations or tempos don't open on count 0 or are out of order, or if a formation doesn't
-have just one spot, in range, for each performer. A show with no routes is refused for nothing else.
+have just one spot, in range, for each performer. It's refused for each of the five kinds of bad wait
+above. A show with no routes is refused for nothing else.
 - That good routes are accepted, and which reason a refusal gives, are only tested.
 
-**Reaching spots.** On a formation's count, `positions` returns exactly the written spots. Between
-formations, everyone is on the leg that was planned for that move, and after the last they stand still.
+**Reaching spots.** On a formation's count, `positions` returns exactly the written spots. Someone who
+waits is exactly on their old spot until they step off, and everyone else steps off at once. From then on,
+they're on the leg that would be planned for that move with no waits, as far along it as they are through
+the counts that they march in. After the last formation they stand still.
 `positions_at_seconds` gives the same places, for the count that `count_at` gives.
 The march leads from one spot to the next without a jump†: in any part of a move, nobody covers more
-than that share of their leg, to within 0.02 yards on each axis.
+of their leg than of the counts that they march in, to within 0.02 yards on each axis.
 - That a leg goes straight if it has no route is only tested. So is the shape of a curve.
 
 **A route's points.** The path of everyone on a route goes through all of its points, to within a
@@ -227,11 +233,11 @@ exactly on their spot when its count is due.
 - That's only tested with gradual changes, as is the number of seconds that a tempo gives a count.
 
 **Followers.** Each follower has the same path as the performer in front, and is behind them on it at
-every moment†. That's still so when their drifts to the written spots are added, in each direction
-that the path is found to head there, and no drift takes a follower backward by more than a millionth
-of a yard.
+every moment†, whoever waits. That's still so when their drifts to the written spots are added, in each
+direction that the path is found to head there, and no drift takes a follower backward by more than a
+millionth of a yard.
 - Finding those directions is only tested. So are keeping a follower within a quarter step of the path,
-  and which pass of their spot they stop on.
+  which pass of their spot they stop on, and that waits which keep a file in order are accepted.
 
 **Strides.** `long_strides` lists every step that's more than a millionth of a yard over its
 performer's limit, and none that's within it. The claims work out the length and choose the limit for
@@ -281,6 +287,9 @@ in order, with none repeated or empty.
 ## How the rest is tested
 - Generated shows have up to 16 performers, in several files or one long one, with and without points
   inside them. Their strides and near collisions are compared with positions taken 200 times a count.
+  Some performers wait, and the positions are compared with those of the same show without waits.
+- Generated straight files with any waits have to be refused just when a slow model, which looks at
+  every count, has a follower level with the one in front or past them.
 - Generated files of up to nine are packed tighter than their drifts, on a line and around a corner.
   Those that are accepted have to keep their order, and those that are refused have to deserve it.
 - Files whose spots are taken from their own path have to be accepted, however it crosses itself, and

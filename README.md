@@ -202,54 +202,56 @@ With all 400 waiting in one file, through a move of a million counts, `Show::new
 
 ## What's proved
 The claims are in band.stet and beside the code in src/, and the longer arguments are in src/proofs.
-They cover the calls that return. Those marked † are for paths of up to a million yards and a million
-corners. A longer path is accepted, but they don't cover it.
+They're about the answers and refusals that calls give, and don't rule out the errors under "What's checked
+as it runs". Those marked † are for shows with no path of over a million yards or a million corners.
+A longer path is accepted, but they don't cover it.
 
 **Accepting a show.** A show keeps the performers, formations and tempos that it was given. It's
 refused if its formations or tempos don't open on count 0 or are out of order, or if a formation doesn't
 have just one spot, in range, for each performer. It's refused for each of the five kinds of bad wait
-above. A show with no routes is refused for nothing else.
+above. A show with no routes is refused for nothing else, as long as its numbers are in range.
 - That good routes are accepted, and which reason a refusal gives, are only tested.
 
 **Reaching spots.** On a formation's count, `positions` returns exactly the written spots. Someone who
-waits is exactly on their old spot until they step off, and everyone else steps off at once. From then on,
-they're on the leg that would be planned for that move with no waits, as far along it as they are through
-the counts that they march in. After the last formation they stand still.
-`positions_at_seconds` gives the same places, for the count that `count_at` gives.
-The march leads from one spot to the next without a jump†: in any part of a move, nobody covers more
-of their leg than of the counts that they march in, to within 0.02 yards on each axis.
-- That a leg goes straight if it has no route is only tested. So is the shape of a curve.
+waits is exactly on their old spot until they step off, and then marches the same line as they would
+have, in the counts that are left. Everyone else steps off at once. Nobody jumps†: between any two moments
+of a move, they go no further than an even pace would take them, to within 0.02 yards on each axis.
+After the last formation they stand still. `positions_at_seconds` gives the same places, for the count
+that `count_at` gives.
+- That someone with no route goes straight is only tested.
 
-**A route's points.** The path of everyone on a route goes through all of its points, to within a
-millionth of a yard, in the order that's given above for `path_through`. Each performer starts on it
-after the points of those behind them, and before their own. A show is refused if a route has a point
-that's out of range, or one for someone who isn't among its followers.
-- That the path makes no detour between those points, and so is the line that `path_through` draws, is
-  only tested.
+**A route's points.** A route's path goes through all of its points, to within a millionth of a yard, in
+the order that's given above for `path_through`. Each performer starts at their own place in that order.
+A show is refused if a route has a point that's out of range, or one for someone who isn't among its
+followers.
+- That performers keep to the path is only tested: that the leader marches all of it, through each `via`
+  point, and that followers stay within a quarter step of it.
+- So is the path's shape between its points, and that it's the line that `path_through` draws.
 
 **Tempo.** Each count is timed from the last change on or before it, and each change takes over at the
 time that the one before it ends. If all the changes are sudden, playback in seconds has everyone
 exactly on their spot when its count is due.
-- That's only tested with gradual changes, as is the number of seconds that a tempo gives a count.
+- In a show with a gradual change, being on the spot when it's due is only tested. In any show, so are
+  how many seconds a count lasts, and what `count_at` gives between two whole counts.
 
 **Followers.** Each follower has the same path as the performer in front, and is behind them on it at
-every moment†, whoever waits. That's still so when their drifts to the written spots are added, in each
-direction that the path is found to head there, and no drift takes a follower backward by more than a
-millionth of a yard.
-- Finding those directions is only tested. So are keeping a follower within a quarter step of the path,
-  which pass of their spot they stop on, and that waits which keep a file in order are accepted.
+every moment†, whoever waits. A follower whose next spot is just off the path drifts to it during the
+move. Measured in each direction that the path heads there, that drift never takes them past the one in
+front†, or backward by more than a millionth of a yard.
+- Finding those directions is only tested. So are which pass of their spot a follower stops on, and that
+  waits which keep a file in order are accepted.
 
 **Strides.** `long_strides` lists every step that's more than a millionth of a yard over its
-performer's limit, and none that's within it. The claims work out the length and choose the limit for
-themselves. A step takes in each corner of the path, and its ends are within 0.005 yards, on each axis,
-of the performer's positions on its two counts†.
-- Each instrument's figure is only tested, against a second table in inches.
+performer's limit, and none that's within the limit. A step is measured around each corner that it turns.
+Its ends are within 0.005 yards, on each axis, of the performer's positions on its two counts†.
+- Each instrument's limit is only tested, against a second table in inches.
 
-**Near collisions.** A pair is listed on each count where their nearest moment is found to be more
-than a millionth of a yard inside the clearance†, and on no other. The only pairs that are skipped have
-a lane wider than the clearance between their whole steps.
-- Solving for the nearest moment is only tested. So are the time and distance that are reported, and
-  that one run of counts is listed once.
+**Near collisions.** On each count, the library finds how near each pair come. It only skips those who
+have a lane wider than the clearance between their whole steps†. A pair is listed on each count where
+that distance is more than a millionth of a yard inside the clearance†, and on no other.
+- Finding that distance is only tested. So it isn't proved that every near collision is caught, on a count
+  or between two.
+- The time and distance that are reported are only tested too, as is listing each run of counts once.
 
 **Accepting cues.** Cues are accepted if, and only if, they name members of the band, are in range, give
 nobody two on one count, and leave everyone's beat on every count leading back to the conductor. They
@@ -277,9 +279,10 @@ calls fail only for a note with no performer or a listener who's out of range.
 - The proof about chords takes the arrival times to be finite, which is only tested. So are the speed
   of sound, the order of sections, and that a section's delay is no wider than its notes.
 
-**Troublesome counts.** Of what those calls find, a count lists exactly this, in this order: all its
-long strides, its first 100 near collisions, how many more it has if there are any, and all its ragged
-chords. The pairs that are listed and the number left out add up to the near collisions on that count.
+**Troublesome counts.** Of what `long_strides`, `near_collisions` and `chords` find, a count lists exactly
+this, in this order: all its long strides, its first 100 near collisions, how many more it has if there
+are any, and all its ragged chords. The pairs that are listed and the number left out add up to the near
+collisions on that count.
 A chord is ragged if its spread is more than a millionth of a second over the tolerance. The counts are
 in order, with none repeated or empty.
 - That `near_collisions` never has a pair twice on one count is only tested. Memory is only measured.

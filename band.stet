@@ -222,6 +222,18 @@ export fn Show.chords(self, notes: [Note], listener: Listener) -> List<Chord> fa
     are_chords_of(result, arrivals, @performers)
   }
 
+  // No chord begins between two notes that are within a thousandth of a count, whatever other notes
+  // there are. Two counts that are written a thousandth apart may be held 2e-10 further apart.
+  claim if succeeds {
+    every chord in result {
+      every a in notes {
+        every b in notes {
+          if a.count < chord.count <= b.count { b.count - a.count > 0.001 + 2e-10 }
+        }
+      }
+    }
+  }
+
   chords_of(@arrivals(notes, listener), @performers)
 }
 

@@ -76,3 +76,50 @@ test "a note that's two thousandths short of a count is outside its passage and 
   cued = trumpets().with_cues([leading(1, 16, 0.1)])
   expect cued.arrivals(notes, seat)[1].played.is_near(7.999, 1e-9)
 }
+
+// The tests below count in whole ticks, of which a thousandth of a count has four. So what they
+// expect has no rounding.
+type Ticks = Int where -12 <= it <= 12
+type Whole = Int where 1 <= it <= 999_999
+
+fn count_of(whole: Whole, ticks: Ticks) -> F64 { F64(4000 * whole + ticks) / 4000.0 }
+
+test "notes in any order are split into chords at just the gaps of over a thousandth" (
+  whole: Whole,
+  written: List<Ticks>,
+) {
+  (show, notes) = (trumpets(), notes_on(written.map(ticks => count_of(whole, ticks))))
+  var heard_from = Map<Ticks, List<F64>>()
+  for i, arrival in show.arrivals(notes, seat) {
+    var first = written[i]
+    while written.first_where(ticks => first - 4 <= ticks < first) is some(earlier) {
+      first = earlier
+    }
+
+    heard_from.get_or_insert(first, []).push(arrival.heard)
+  }
+
+  (chords, firsts) = (show.chords(notes, seat), heard_from.keys().sorted())
+  expect chords.map(chord => chord.count) == firsts.map(ticks => count_of(whole, ticks))
+  for i, chord in chords {
+    heard = heard_from[firsts[i]].sorted()
+    expect chord.first_heard == heard[0] and chord.spread == heard[heard.size - 1] - heard[0]
+  }
+}
+
+test "a whole count, a cue and a passage each take in just the notes within a thousandth" (
+  whole: Whole,
+) {
+  show = trumpets().with_cues([leading(1, whole, -0.5)])
+  for ticks in -5..=5 {
+    (count, is_on_or_after) = (count_of(whole, ticks), ticks >= -4)
+    expect troublesome([count, count]) == [if is_on_or_after { whole } else { whole - 1 }]
+
+    notes = notes_on([count, count])
+    late = if is_on_or_after { 0.5 } else { 0.0 }
+    expect show.arrivals(notes, seat)[1].played.is_near(count / 2.0 + late, 1e-9)
+
+    advice = show.advice(notes, F64(whole), F64(whole), [seat], 0)
+    expect advice.is_empty() == (ticks.abs() > 4)
+  }
+}

@@ -22,6 +22,8 @@
 9. Cues change no position, stride or near collision. Without them, everyone plays exactly on the count.
 10. A wait only changes when that performer marches that move, and never their line. A wait of 0 changes
     nothing about a move.
+11. Two notes within a thousandth of a count are in the same chord, whatever other notes there are, and
+    each note is in just one chord.
 
 ## Other rules
 - A wait of 0 is still a wait, so it's refused in the opening formation, for someone who isn't in the
@@ -36,7 +38,7 @@
 - Waits never change which pass of their spot a follower stops on, even if an earlier pass would have
   kept them in order.
 - A cue replaces both whom the performer follows and their lead. Nothing carries over from the one before.
-- A note within a millionth of a count before a cue takes that cue, all along its chain. The conductor's
+- A note within a thousandth of a count before a cue takes that cue, all along its chain. The conductor's
   time and everyone's places are still those of the count as it's written.
 - Sound between two players goes level across the field, whatever the seat's height. It goes through the
   seat's air, so each seat of an advice has beats of its own.
@@ -45,7 +47,7 @@
 - Following oneself is refused as a circle of one. Someone who only follows into a circle isn't in it.
   A circle is refused even if nobody has a note while it lasts.
 - A passage's ends needn't be whole counts. It's refused if its last count is before its first by any
-  amount, since the millionth is only for notes.
+  amount, since the thousandth is only for notes.
 - Advice covers the anchor's section if others in it have notes. A section's place in the list comes from
   its first performer, even if that's the anchor or someone with no note.
 - Advice gives the first of these that's wrong: no seat, the anchor, the passage, a seat, a note.
@@ -88,8 +90,9 @@
   on a path that turns, two who end within half a step of each other may be refused though they'd
   just have missed. On a corner, the path heads halfway through the turn.
 - Tempo changes and formations fall on whole counts. A gradual change adds the same tempo on each count.
-- Notes that begin within a millionth of a count are one chord. A section's lateness is measured from
-  the first note of the chord to be heard.
+- A thousandth of a count allows a billionth more, so that exactly a thousandth is always within it.
+- A cue or a passage goes by each note's own count, so it may take in only part of a chord.
+- A section's lateness is measured from the first note of the chord to be heard.
 - Sound goes straight through still, dry air. Wind, echoes, loudness and facing are left out.
 - To keep rounding errors small, coordinates are within 10,000 yards of the origin, counts are at most
   a million, and a tempo is from 1 to 10,000 counts a minute.

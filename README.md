@@ -132,6 +132,15 @@ Followers still have to keep their order, and they don't wait just because the o
 waits would have a follower draw level with that performer or pass them, the show is refused with
 `BadRoute` and that follower's `OutOfOrder`. Give the follower a wait too.
 
+**Chords.** Parts may round a count differently. Taken in order of count, a note joins the chord of the
+note just before it if it's at most a thousandth of a count later. Exactly a thousandth is within it, on any
+count. So notes on 16, 16.0008 and 16.0016 are one chord, and two without the middle one. A chord's count
+is its earliest note's.
+
+A note also takes a cue that's up to a thousandth after it, and is in a passage if it's within a thousandth
+of either end. A ragged chord is listed under the whole count that it's in, or under the next if its count
+is within a thousandth of that. Notes are timed and placed by their counts as written.
+
 **Cues.** Everyone plays on the conductor's count until a `Cue` says otherwise. It names a performer, a
 whole count, whom they follow, and a lead from -1 to 1 seconds, and holds until that performer's next.
 Their beat is the conductor's time, or the moment when the beat of the one they follow reaches them as
@@ -273,11 +282,12 @@ is halfway between them.
 
 **Sound.** Each note is heard as long after it's played as sound takes from where its player stands on
 its written count.
-Every note is in a chord, and a chord has all the notes that begin with it. Its spread runs exactly
-from the first of them that's heard to the last, and each is within its own section's delay. These
-calls fail only for a note with no performer or a listener who's out of range.
-- The proof about chords takes the arrival times to be finite, which is only tested. So are the speed
-  of sound, the order of sections, and that a section's delay is no wider than its notes.
+Each note is in just one chord, and two that are within a thousandth of a count are in the same one,
+whatever other notes there are. A new chord begins after each wider gap, on its earliest note's count.
+Its spread runs exactly from the first of its notes that's heard to the last, and each is within its own
+section's delay. These calls fail only for a note with no performer or a listener who's out of range.
+- The proof about spreads and delays takes the arrival times to be finite, which is only tested. So are the
+  speed of sound, the order of sections, and that a section's delay is no wider than its notes.
 
 **Troublesome counts.** Of what `long_strides`, `near_collisions` and `chords` find, a count lists exactly
 this, in this order: all its long strides, its first 100 near collisions, how many more it has if there

@@ -14,7 +14,8 @@ import ./src/point { Point }
 import ./src/problem { Problem }
 import ./src/roster { Performer }
 import ./src/sound {
-  Arrival, Chord, Listener, Note, are_chords_of, are_finite, chords_of, travel_time,
+  Arrival, Chord, Listener, Note, are_chords_of, are_finite, are_split_at_gaps, chords_of,
+  gap_is_wide, travel_time,
 }
 import ./src/strides { LongStride, find_long_strides, is_flagged, is_real_stride, oversteps }
 import ./src/tempo { TempoChange, TempoMap, are_playable, count_is_reached_on_time }
@@ -216,6 +217,9 @@ spec fn Show.can_hear(self, notes: [Note], listener: Listener) -> Bool {
 // Returns a chord for each count on which notes begin, in order, with how late each section sounds.
 export fn Show.chords(self, notes: [Note], listener: Listener) -> List<Chord> fails Problem {
   claim succeeds == @can_hear(notes, listener)
+  claim if succeeds and @arrivals(notes, listener) returns arrivals {
+    are_split_at_gaps(result, arrivals)
+  }
 
   // No note is left out. That every arrival time is a finite number is only tested.
   claim if succeeds and @arrivals(notes, listener) returns arrivals and are_finite(arrivals) {
@@ -232,6 +236,8 @@ export fn Show.chords(self, notes: [Note], listener: Listener) -> List<Chord> fa
         }
       }
     }
+  } by {
+    gap_is_wide(result, @arrivals(notes, listener), chord.count, a.count, b.count)
   }
 
   chords_of(@arrivals(notes, listener), @performers)

@@ -4,7 +4,7 @@ part proofs/advice
 
 import ./roster { Performer }
 import ./sound { Arrival, Note }
-import ./units { Count, rounding }
+import ./units { Count, count_rounding }
 
 // How late one section's notes are heard, in seconds after the anchor's beat would be. A figure
 // that's negative is early.
@@ -21,7 +21,8 @@ pub fn considered(notes: [Note], first: Count, last: Count, anchor: Size) -> Lis
   claim identical(result[..], notes.filter(note => is_considered(note, first, last, anchor))[..])
 
   notes.filter(
-    note => note.performer != anchor and first - rounding <= note.count <= last + rounding
+    note => note.performer != anchor
+      and first - count_rounding <= note.count <= last + count_rounding
   )
 }
 
@@ -80,7 +81,7 @@ pub fn in_band_order(take ranges: Ranges, performers: [Performer]) -> List<Advic
 }
 
 pub spec fn is_considered(note: Note, first: F64, last: F64, anchor: Size) -> Bool {
-  note.performer != anchor and first - 1e-6 <= note.count <= last + 1e-6
+  note.performer != anchor and first - 0.001_000_001 <= note.count <= last + 0.001_000_001
 }
 
 // No section is listed twice, or before one whose first performer is earlier in the band.

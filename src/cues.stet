@@ -4,7 +4,7 @@ part proofs/cues
 
 import ./chains { Timekeeper, all_lead_back, first_in_circle }
 import ./problem { CueFault, Problem }
-import ./units { Count, max_count, rounding }
+import ./units { Count, count_rounding, max_count }
 
 // How a performer keeps time, from `count` until their next cue. The numbers' ranges are checked by
 // `with_cues` and not by their types, so that a refusal can say which cue is wrong.
@@ -69,7 +69,7 @@ spec fn holds(cue: Cue, cues: [Cue], who: Int, count: Int) -> Bool {
 }
 
 // The whole count whose cues hold for a written one.
-pub spec fn cued_count(count: Count) -> Int { Int((count + 1e-6).floor()) }
+pub spec fn cued_count(count: Count) -> Int { Int((count + 0.001_000_001).floor()) }
 
 pub fn CueSheet.new(cues: [Cue], band_size: Size) -> CueSheet fails Problem {
   claim succeeds == (are_valid(cues, band_size) and have_no_circle(cues, band_size))
@@ -153,7 +153,7 @@ pub fn CueSheet.cue_on(self, who: Size, count: Count) -> Cue {
   claim result.performer == who
     and identical((result.follows, result.lead), timing(@given, who, cued_count(count)))
 
-  latest_cue(@by_performer, who, Int((count + rounding).floor()))
+  latest_cue(@by_performer, who, Int((count + count_rounding).floor()))
 }
 
 fn latest_cue(by_performer: [List<Cue>], who: Size, count: Int) -> Cue {

@@ -12,9 +12,9 @@ test "before their first cue, a performer follows the conductor with no lead" {
   expect cue.follows == :conductor and cue.lead == 0.0
 }
 
-test "a count that's within a millionth of a cue is on it" {
+test "a count that's within a thousandth of a cue is on it" {
   sheet = CueSheet.new([leading(0, 16, 0.3)], 1)
-  expect sheet.cue_on(0, 15.999999).lead == 0.3 and sheet.cue_on(0, 15.9999989).lead == 0.0
+  expect sheet.cue_on(0, 15.999).lead == 0.3 and sheet.cue_on(0, 15.9989999).lead == 0.0
 }
 
 test "a cue can be at either end of its ranges" {

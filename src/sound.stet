@@ -4,7 +4,7 @@ part proofs/sound
 
 import ./point { Point }
 import ./roster { Performer }
-import ./units { Count, rounding }
+import ./units { Count, count_rounding }
 
 pub type Celsius = F64 where -100.0 <= it <= 100.0
 pub type Height = F64 where -10_000.0 <= it <= 10_000.0
@@ -85,60 +85,65 @@ pub spec fn crossing_time(from: Point, to: Point, celsius: Celsius) -> F64 {
 
 // Groups the arrivals into chords, in order of count.
 pub fn chords_of(arrivals: [Arrival], performers: [Performer]) -> List<Chord> {
+  claim are_split_at_gaps(result, arrivals)
   claim if are_finite(arrivals) { are_chords_of(result, arrivals, performers) }
 
   by_count = arrivals.sorted_by(arrival => arrival.note.count)
   var chords = List<Chord>(), start = 0
   while start < by_count.size {
-    invariant 0 <= start <= by_count.size
-      and ends_at(chords, by_count, start)
-      and are_spaced(chords)
+    invariant 0 <= start <= by_count.size and are_split_until(chords, by_count, start)
     invariant if are_finite(by_count) {
-      every i in 0..start { chords.any(chord => chord.includes(by_count[i], performers)) }
+      are_exact(chords, count_from(by_count, start), by_count, performers)
     }
 
-    invariant if are_finite(by_count) { chords.all(chord => chord.is_exact(by_count, performers)) }
-
     (chord, end) = chord_from(by_count, start, performers)
+    proof one_more_chord(chords, chord, by_count, start, end)
     chords.push(chord)
     start = end
   }
 
-  prove every chord in chords {
-    if chord.is_exact(by_count, performers) { chord.is_exact(arrivals, performers) }
+  prove every i, chord in chords {
+    until = next_count(chords, i, F64.infinity())
+    if chord.is_exact(until, by_count, performers) { chord.is_exact(until, arrivals, performers) }
   } by {
-    order_is_ignored(chord, by_count, arrivals, performers)
+    order_is_ignored(chord, next_count(chords, i, F64.infinity()), by_count, arrivals, performers)
   }
 
+  proof all_are_split(chords, by_count, arrivals)
   chords
 }
 
 // Returns the chord that begins with the note at `start`, and the index after its last note.
 fn chord_from(by_count: [Arrival], start: Size, performers: [Performer]) -> (Chord, Int) {
-  proved require start < by_count.size and is_by_count(by_count)
-  proved require every i in 0..start { by_count[i].note.count < by_count[start].note.count }
+  proved require start < by_count.size and is_by_count(by_count) and is_gap(by_count, start)
 
-  claim start < result.1 <= by_count.size and identical(result.0.count, by_count[start].note.count)
-  claim every i, each in by_count { (i < result.1) == (each.note.count <= result.0.count + 1e-6) }
+  claim identical(result.0.count, by_count[start].note.count) and is_run(by_count, start, result.1)
   claim if are_finite(by_count) {
-    result.0.is_exact(by_count, performers)
-      and every i in start..result.1 { result.0.includes(by_count[i], performers) }
+    result.0.is_exact(count_from(by_count, result.1), by_count, performers)
   }
 
-  // An editor's triplets may be rounded differently in each part, and are still one chord.
-  count = by_count[start].note.count
-  end = by_count.partition_point(arrival => arrival.note.count <= count + rounding)
-  chord = Chord.new(count, by_count[start..end], performers)
+  // Each note is measured from the one before, so a third note can't split two that are together.
+  var end = start + 1
+  while end < by_count.size
+      and by_count[end].note.count <= by_count[end - 1].note.count + count_rounding {
+    invariant start < end <= by_count.size and every i in start + 1..end { not is_gap(by_count, i) }
 
-  (chord, end)
+    end += 1
+  }
+
+  proof gap_parts_notes(by_count, start)
+  proof gap_parts_notes(by_count, end)
+  (Chord.new(by_count[start].note.count, by_count[start..end], performers), end)
 }
 
 fn Chord.new(count: F64, arrivals: [Arrival], performers: [Performer]) -> Chord {
   require not arrivals.is_empty()
 
   claim identical(result.count, count)
-  claim if are_finite(arrivals) and every arrival in arrivals { begins_on(arrival, count) } {
-    result.is_tight(arrivals) and every arrival in arrivals { result.includes(arrival, performers) }
+  claim if are_finite(arrivals) {
+    (any first in arrivals { result.opens_with(first) })
+      and (any last in arrivals { result.closes_with(last) })
+      and every arrival in arrivals { result.includes(arrival, performers) }
   }
 
   as_heard = arrivals.sorted_by(arrival => arrival.heard)
@@ -201,36 +206,91 @@ pub spec fn are_finite(arrivals: [Arrival]) -> Bool {
   every arrival in arrivals { arrival.heard.is_finite() }
 }
 
-// Every note is in a chord. A chord has all the notes that begin with it, and is no wider than they
-// are. The chords are in order, with none repeated.
-pub spec fn are_chords_of(chords: [Chord], arrivals: [Arrival], performers: [Performer]) -> Bool {
-  arrivals.all(arrival => chords.any(chord => chord.includes(arrival, performers)))
-    and chords.all(chord => chord.is_exact(arrivals, performers))
-    and are_spaced(chords)
+// A chord begins on just those notes that have no other within a thousandth of a count before them.
+// The chords are in order, and each note is in just one.
+pub spec fn are_split_at_gaps(chords: [Chord], arrivals: [Arrival]) -> Bool {
+  are_in_order(chords)
+    and (every chord in chords {
+      any arrival in arrivals { identical(chord.count, arrival.note.count) }
+    })
+    and (every arrival in arrivals {
+      follows_gap(arrival.note.count, arrivals) == has_chord_on(chords, arrival.note.count)
+    })
+    and every arrival in arrivals { is_in_just_one(chords, arrival) }
 }
 
-spec fn are_spaced(chords: [Chord]) -> Bool {
-  every i in 1..chords.size { chords[i - 1].count + 1e-6 < chords[i].count }
-}
-
-spec fn Chord.is_exact(self, arrivals: [Arrival], performers: [Performer]) -> Bool {
-  opaque
-
-  @is_tight(arrivals) and every arrival in arrivals {
-    if begins_on(arrival, @count) { @includes(arrival, performers) }
+spec fn are_in_order(chords: [Chord]) -> Bool {
+  every j in 0..chords.size {
+    every i in 0..j { chords[i].count < chords[j].count }
   }
 }
 
-spec fn begins_on(arrival: Arrival, count: F64) -> Bool {
-  count <= arrival.note.count <= count + 1e-6
+spec fn follows_gap(count: F64, arrivals: [Arrival]) -> Bool {
+  every each in arrivals {
+    not (each.note.count < count <= each.note.count + 0.001_000_001)
+  }
 }
 
-// The note begins with the chord, and is heard within its spread and its own section's delay.
+spec fn has_chord_on(chords: [Chord], count: F64) -> Bool {
+  any chord in chords { chord.count == count }
+}
+
+spec fn is_in_just_one(chords: [Chord], arrival: Arrival) -> Bool {
+  opaque
+
+  any own in 0..chords.size {
+    every i, chord in chords {
+      chord.holds(arrival, next_count(chords, i, F64.infinity())) == (i == own)
+    }
+  }
+}
+
+// A chord's notes are those from its own count until the next chord's.
+spec fn Chord.holds(self, arrival: Arrival, until: F64) -> Bool {
+  @count <= arrival.note.count < until
+}
+
+spec fn next_count(chords: [Chord], index: Int, after_last: F64) -> F64 {
+  if 0 <= index < chords.size - 1 { chords[index + 1].count } else { after_last }
+}
+
+// Each chord spans all of its notes, and is no wider than they are.
+pub spec fn are_chords_of(chords: [Chord], arrivals: [Arrival], performers: [Performer]) -> Bool {
+  are_exact(chords, F64.infinity(), arrivals, performers)
+}
+
+spec fn are_exact(
+  chords: [Chord],
+  until: F64,
+  arrivals: [Arrival],
+  performers: [Performer],
+) -> Bool {
+  every i, chord in chords {
+    chord.is_exact(next_count(chords, i, until), arrivals, performers)
+  }
+}
+
+spec fn Chord.is_exact(self, until: F64, arrivals: [Arrival], performers: [Performer]) -> Bool {
+  opaque
+
+  (any first in arrivals { @holds(first, until) and @opens_with(first) })
+    and (any last in arrivals { @holds(last, until) and @closes_with(last) })
+    and every arrival in arrivals {
+      if @holds(arrival, until) { @includes(arrival, performers) }
+    }
+}
+
+spec fn Chord.opens_with(self, first: Arrival) -> Bool { identical(first.heard, @first_heard) }
+
+spec fn Chord.closes_with(self, last: Arrival) -> Bool {
+  identical(last.heard - @first_heard, @spread)
+}
+
+// The note is heard within the chord's spread, and within its own section's delay.
 spec fn Chord.includes(self, arrival: Arrival, performers: [Performer]) -> Bool {
   opaque
 
-  begins_on(arrival, @count)
-    and @first_heard <= arrival.heard
+  @first_heard <= arrival.heard
     and arrival.heard - @first_heard <= @spread
     and any delay in @sections { delay.includes(arrival, @first_heard, performers) }
 }
@@ -244,14 +304,4 @@ spec fn SectionDelay.includes(
   arrival.note.performer < performers.size
     and @section == performers[arrival.note.performer].section
     and @earliest <= arrival.heard - first_heard <= @latest
-}
-
-// Notes of this chord are heard at both ends of its spread.
-spec fn Chord.is_tight(self, arrivals: [Arrival]) -> Bool {
-  (any first in arrivals {
-    begins_on(first, @count) and identical(first.heard, @first_heard)
-  })
-    and any last in arrivals {
-      begins_on(last, @count) and identical(last.heard - @first_heard, @spread)
-    }
 }

@@ -5,7 +5,7 @@ part proofs/trouble
 import ./collisions { Clearance, NearCollision }
 import ./sound { Chord }
 import ./strides { LongStride }
-import ./units { Seconds, rounding }
+import ./units { Seconds, count_rounding, rounding }
 
 // What the arranger will put up with.
 pub data Tolerances {
@@ -66,7 +66,7 @@ pub fn gather_troubles(
 
     // A spread is the gap between two times in the show, so its rounding differs on each count.
     if chord.spread <= widest_spread + rounding { continue }
-    count = (chord.count + rounding).floor().to_int() else panic("a note's count is in range")
+    count = (chord.count + count_rounding).floor().to_int() else panic("a note's count is in range")
     add(edit by_count, count, :ragged_chord(chord.count, chord.spread))
   }
 
@@ -220,7 +220,8 @@ spec fn ragged_on(count: Int, chords: [Chord], widest_spread: F64) -> [Trouble] 
 }
 
 spec fn is_ragged(chord: Chord, count: Int, widest_spread: F64) -> Bool {
-  not (chord.spread <= widest_spread + 1e-6) and (chord.count + 1e-6).floor().to_int() == count
+  not (chord.spread <= widest_spread + 1e-6)
+    and (chord.count + 0.001_000_001).floor().to_int() == count
 }
 
 spec fn under(by_count: ByCount, count: Int) -> [Trouble] {

@@ -12,5 +12,9 @@ pub type Count = F64 where 0.0 <= it <= F64(max_count)
 // A time in seconds. The range covers every count at the slowest tempo.
 pub type Seconds = F64 where 0.0 <= it <= 1e8
 
-// Yards, counts or seconds that differ by less than this are taken to be the same.
+// Yards or seconds that differ by less than this are taken to be the same.
 pub const rounding = 1e-6
+
+// Each part may round a note's count differently, so counts within a thousandth are taken to be the
+// same. The extra billionth keeps exactly a thousandth within it, on any count.
+pub const count_rounding = 0.001_000_001

@@ -26,8 +26,8 @@ test "only the notes in the passage are considered" {
   expect show.advice(both_ends, 1.0, 15.0, [seat], 0) == []
 }
 
-test "a note within a millionth of a count of a passage's end is in it" {
-  (count, found) = each((3.9999989, 0), (3.999999, 1), (8.500001, 1), (8.5000011, 0))
+test "a note within a thousandth of a count of a passage's end is in it" {
+  (count, found) = each((3.9989999, 0), (3.999, 1), (8.501, 1), (8.5010001, 0))
   expect trio([]).advice([Note { performer: 1, count }], 4.0, 8.5, [seat], 0).size == found
 }
 
@@ -90,7 +90,7 @@ test "advice agrees with the model, from seats that each have their own air" (
     var lates = List<F64>()
     for note in notes {
       if note.performer == anchor or sections[note.performer] != section { continue }
-      if first - note.count > 1e-6 or note.count - last > 1e-6 { continue }
+      if first - note.count > 1e-3 or note.count - last > 1e-3 { continue }
       for at in seats {
         heard = beat_heard(plain, cues, note.performer, note.count, at)
         lates.push(heard - beat_heard(plain, cues, anchor, note.count, at))

@@ -48,10 +48,10 @@ type Lead = F64 where -1.0 <= it <= 1.0
 // How far a generated count is from a whole one.
 pub table Offset | counts: F64 {
   on             | 0.0
-  just_before    | -5e-7
-  just_after     | 5e-7
-  before         | -3e-6
-  after          | 3e-6
+  just_before    | -5e-4
+  just_after     | 5e-4
+  before         | -3e-3
+  after          | 3e-3
   between        | 0.75
 }
 
@@ -111,7 +111,7 @@ pub fn Sextet.cues(self) -> List<Cue> {
 
 pub fn holding(cues: [Cue], who: Size, count: F64) -> Cue? {
   cues
-    .filter(cue => cue.performer == who and F64(cue.count) - count <= 1e-6)
+    .filter(cue => cue.performer == who and F64(cue.count) - count <= 1e-3)
     .max_by(cue => cue.count)
 }
 

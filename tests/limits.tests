@@ -39,3 +39,41 @@ test "a follower whose spot is over a step before a hairpin goes around it" {
   expect hairpin(8300, 626).long_strides().map(stride => stride.performer)
     == List.filled(8, Size(1))
 }
+
+type Tenths = Int where -99_000 <= it <= 99_000
+type Degrees = Int where 0 <= it < 360
+
+// Where a drill is put, and how far it's turned.
+data Placing { x: Tenths, y: Tenths, degrees: Degrees }
+
+fn Placing.put(self, written: Point) -> Point {
+  angle = F64(@degrees).to_radians()
+  point(F64(@x), F64(@y)) / 10.0
+    + point(angle.cos(), angle.sin()) * written.x
+    + point(-angle.sin(), angle.cos()) * written.y
+}
+
+// Returns a show with this move, of eight counts, put in its place.
+fn Placing.show(self, from: [Point], to: [Point], route: Route) -> Show {
+  placed = Route { ..route, via: route.via.map(each => @put(each)) }
+  one_move(from.map(each => @put(each)), to.map(each => @put(each)), placed, 8)
+}
+
+// The degrees between a hairpin's two sides, which are then within a quarter step at a step from
+// it.
+type Opening = Int where 1 <= it <= 14
+
+test "wherever a hairpin is, a follower goes around it just if it's over a step from their spot" (
+  placing: Placing,
+  opening: Opening,
+) {
+  angle = F64(opening).to_radians() * each(1.0, -1.0)
+  short = each(0.62499, 0.625, 0.62501)
+  to = [point(-angle.cos(), angle.sin()) * 3.0, point(-short, 0.0)]
+  route = Route { ..pair, via: [point(0.0, 0.0)] }
+  show = placing.show(points([(-4.0, 0.0), (-6.0, 0.0)]), to, route)
+
+  // Someone who stops before the turn goes straight there.
+  has_stopped = is_near(show.positions(4.0)[1], placing.put(point((-6.0 - short) / 2.0, 0.0)))
+  expect has_stopped == (short <= 0.625)
+}

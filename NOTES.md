@@ -82,9 +82,9 @@
   follower's spot is off the path, out of order or even a hair backward along it, or if they start or
   end level with the one in front.
 - If the path passes a follower's spot more than once, they stop on the last pass that's behind the
-  one in front, even if an earlier one is nearer. A pass lasts until the path is a full step from the
-  spot, so beside a sharp turn they stop on the nearer side. If the spot is slightly off the path, they
-  drift to it evenly over the move.
+  one in front, even if an earlier one is nearer. A pass lasts until the path is more than a step from
+  the spot, by over a millionth of a yard. So beside a sharp turn they stop on the nearer side, or the
+  later if both are as near. If the spot is slightly off the path, they drift to it evenly over the move.
 - That drift counts toward the order. The show is refused if the whole drift would take a follower
   backward, or level with the one in front, in any direction that the path heads where they march. So
   on a path that turns, two who end within half a step of each other may be refused though they'd

@@ -98,9 +98,16 @@ A follower may have any number of points, listed in the order that they're march
 For the second move above, that's (-6, 0), (-2, 0), (0, 0), (0, 2) and (0, 10).
 
 **Two things to watch for.**
-- Where a path comes by a follower's spot twice, they stop on the last pass, even if an earlier one is
-  nearer. In a turn of over 165° or a small loop, that can send them further than you meant, with longer
-  strides and a smaller gap to the one in front. Check their positions there.
+- Where a path comes within a quarter step of a follower's spot twice, they stop on the last pass that's
+  behind the one in front, even if an earlier one is nearer. A pass ends only where the path is more than
+  a step (22½ inches) from the spot, beyond rounding. Within one pass, they stop where the path is nearest,
+  or at the later of two places that are as near.
+
+  So a follower whose spot is up to a step before a hairpin stops there, unless the way back is as near.
+  One whose spot is any further from it goes around, if the way back comes within a quarter step. That
+  can happen in a turn of under 165° when the spot is a little off the path, and in a loop of any size. It
+  can send them further than you meant, with longer strides and a smaller gap to the one in front. Check
+  their positions there, and leave someone who's meant to hold off a route that comes back by their spot.
 - Two points of a curve only count as one if they're within a millionth of a yard. A double click can
   leave two that are a little further apart, which puts a tight bend in the curve and can move it by a
   yard or more. Have the editor drop the second.

@@ -4,6 +4,7 @@ part proofs/path
 
 import ./curve { Shape, corners_through, is_same_place }
 import ./point { Point }
+import ./units { rounding }
 
 // `along` is the distance from the start of the path.
 pub data Corner { point: Point, along: F64 }
@@ -107,8 +108,8 @@ fn Path.heading_at(self, along: F64) -> Point {
   @point_at(max(along - 1e-4, 0.0)).heading_to(@point_at(along + 1e-4))
 }
 
-// A path has left a spot once it's a full 8-to-5 step away, so both sides of a sharp turn beside
-// the spot are one pass.
+// A path has left a spot once it's more than an 8-to-5 step away, so both sides of a sharp turn
+// beside the spot are one pass.
 const pass_reach = 0.625
 
 // Two misses are tied if they differ by less than this, which is more than a point's own rounding.
@@ -139,7 +140,7 @@ pub fn Path.last_pass(
       (found, least_miss) = (nearest, miss)
     }
 
-    has_left = found is not none and spot.distance_to(from.point) > pass_reach
+    has_left = found is not none and spot.distance_to(from.point) > pass_reach + rounding
     if has_left or along == low { break }
     to = from
   }

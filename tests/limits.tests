@@ -40,6 +40,20 @@ test "a follower whose spot is over a step before a hairpin goes around it" {
     == List.filled(8, Size(1))
 }
 
+// A file marches along `y`, and the follower's spot is on `spot_y`.
+fn beside_line(y: F64, spot_y: F64) -> Show {
+  one_move(points([(2.0, y), (0.0, y)]), points([(10.0, y), (8.0, spot_y)]), pair, 16)
+}
+
+test "a spot that's exactly a quarter step off the path is accepted" {
+  (y, spot_y) = each((3.9, 4.05625), (0.4, 0.24375), (1.1, 0.94375), (16.1, 15.94375))
+  expect is_near(beside_line(y, spot_y).positions(8.0)[1], point(4.0, (y + spot_y) / 2.0))
+}
+
+test "a spot that's over a quarter step off the path is refused" {
+  expect beside_line(3.9, 4.057) fails :bad_route(1, :off_path(1))
+}
+
 type Tenths = Int where -99_000 <= it <= 99_000
 type Degrees = Int where 0 <= it < 360
 

@@ -1,6 +1,7 @@
 // Drills that are exactly at a limit of a route, in different places on the field.
 
 import /band { Show }
+import /src/curve { Shape }
 import /src/drill { Formation }
 import /src/point as field { Point }
 import /src/route { Route }
@@ -90,4 +91,25 @@ test "wherever a hairpin is, a follower goes around it just if it's over a step 
   // Someone who stops before the turn goes straight there.
   has_stopped = is_near(show.positions(4.0)[1], placing.put(point((-6.0 - short) / 2.0, 0.0)))
   expect has_stopped == (short <= 0.625)
+}
+
+// How far a follower marches along the x axis, in tenths of a yard.
+type Advance = Int where 0 <= it <= 99
+
+test "wherever a file is, a spot is off its path just if it's over a quarter step to either side" (
+  placing: Placing,
+  advance: Advance,
+  shape: Shape,
+) {
+  (from, route) = (points([(2.0, 0.0), (0.0, 0.0)]), Route { ..pair, shape })
+  (goal, side) = (point(10.0, 0.0), each(1.0, -1.0))
+  spot = point(F64(advance) / 10.0, 0.15625 * side)
+  show = placing.show(from, [goal, spot], route)
+  expect is_near(show.positions(4.0)[1], placing.put(spot / 2.0))
+
+  beyond = point(spot.x, 0.15626 * side)
+  expect placing.show(from, [goal, beyond], route) fails :bad_route(1, :off_path(1))
+
+  level = point(goal.x, spot.y)
+  expect placing.show(from, [goal, level], route) fails :bad_route(1, :out_of_order(1))
 }

@@ -24,6 +24,8 @@
     nothing about a move.
 11. Two notes within a thousandth of a count are in the same chord, whatever other notes there are, and
     each note is in just one chord.
+12. A drill that's exactly at a limit of a route is accepted and marched the same wherever it is on the
+    field.
 
 ## Other rules
 - A wait of 0 is still a wait, so it's refused in the opening formation, for someone who isn't in the
@@ -57,7 +59,8 @@
 - A stride is the distance along the route during one count, so a corner doesn't shorten it. Everyone
   takes one step a count, and its limit depends on neither tempo nor direction.
 - The default longest strides, clearance and spread are settled. The editor can replace each one.
-- A stride, an interval or a spread that's exactly at its limit is allowed.
+- A stride, an interval, a spread or a spot's distance from its path is allowed if it's exactly at its
+  limit, or past it by up to a millionth of a yard or a second.
 - Clearance is from center to center, and is the same for every instrument.
 - After the last formation the band stands still and may play on. Collisions are listed only up to
   that formation's count.

@@ -60,9 +60,9 @@ count 0, and count 4.5 is halfway from 4 to 5.
 `Route` for them. A route passes through its `via` points, with sharp corners or in a smooth curve.
 Give it `followers` for follow-the-leader. The shared path then runs from the last follower, through
 those in front and any `inside` points between them, and through `via`, to the leader's next spot. Each
-follower's next spot has to be within a quarter step (5⅝ inches) of that path. So take those spots from
-`path_through`, or add them to the route: to `via` if they lie beyond the leader's start, and otherwise
-to `inside`. The leader would turn back for one of those in `via`.
+follower's next spot may be at most a quarter step (5⅝ inches) from that path, on either side. So take
+those spots from `path_through`, or add them to the route: to `via` if they lie beyond the leader's start,
+and otherwise to `inside`. The leader would turn back for one of those in `via`.
 
 **A corner across two moves.** Nothing is remembered from the move before. So if a formation catches a
 file partway around a corner, give the corner again in the next route's `inside`, in front of the first

@@ -136,7 +136,7 @@ pub fn Path.last_pass(
     fraction = spot.nearest_fraction(from.point, to.point)
     nearest = from.along + (to.along - from.along) * fraction
     miss = spot.distance_to(from.point.toward(to.point, fraction))
-    if miss <= tolerance and miss < least_miss - tie and is_allowed(nearest) {
+    if miss <= tolerance + rounding and miss < least_miss - tie and is_allowed(nearest) {
       (found, least_miss) = (nearest, miss)
     }
 

@@ -1,6 +1,6 @@
 // Drills that are exactly at a limit of a route, in different places on the field.
 
-import /band { Show }
+import /band { Show, path_through }
 import /src/curve { Shape }
 import /src/drill { Formation }
 import /src/point as field { Point }
@@ -112,4 +112,34 @@ test "wherever a file is, a spot is off its path just if it's over a quarter ste
 
   level = point(goal.x, spot.y)
   expect placing.show(from, [goal, level], route) fails :bad_route(1, :out_of_order(1))
+}
+
+// The first follower ends a quarter step beyond a corner, and the second just inside it.
+fn stop_at_corner(placing: Placing) -> Show {
+  from = points([(-2.0, 0.0), (-4.0, 0.0), (-6.0, 0.0)])
+  to = points([(0.0, 2.0), (0.15625, 0.0), (-0.125, 0.15)])
+  placing.show(from, to, Route { ..pair, followers: [1, 2], via: [point(0.0, 0.0)] })
+}
+
+// This curve bends exactly as much as ten lines allow.
+const arch = points([(0.0, 0.0), (5.0, 2.0), (10.0, 0.0)])
+
+// The follower ends a quarter step outside the start of one of the lines that's drawn for `arch`.
+fn stop_beside_arch(placing: Placing, line: Size) -> Show {
+  drawn = path_through(arch, :curved)
+  heading = drawn[line].heading_to(drawn[line + 1])
+  spot = drawn[line] + point(-heading.y, heading.x) * 0.15625
+  placing.show([arch[1], arch[0]], [arch[2], spot], Route { ..pair, shape: :curved })
+}
+
+test "a spot that's a quarter step from a corner is accepted all along the field" {
+  for x in -500..=500 {
+    expect stop_at_corner(Placing { x, y: 0, degrees: 30 }) succeeds
+  }
+}
+
+test "a spot that's a quarter step from a curve is accepted all along the field" {
+  for x in -500..=500 {
+    expect stop_beside_arch(Placing { x, y: x, degrees: 0 }, 4) succeeds
+  }
 }

@@ -5,7 +5,7 @@ import /src/curve { Shape }
 import /src/drill { Formation }
 import /src/point as field { Point }
 import /src/route { Route }
-import /src/sketch { is_near, player, point, points }
+import /src/sketch { Cell, is_near, player, point, points }
 import /src/units { WholeCount }
 import ./rehearsal { steady }
 
@@ -142,4 +142,54 @@ test "a spot that's a quarter step from a curve is accepted all along the field"
   for x in -500..=500 {
     expect stop_beside_arch(Placing { x, y: x, degrees: 0 }, 4) succeeds
   }
+}
+
+const unmoved = Placing { x: 0, y: 0, degrees: 0 }
+
+// Whether `moved` is the same march as `plain`, put in this place.
+fn Placing.matches(self, plain: Show, moved: Show) -> Bool {
+  every count in 0..9 {
+    every who, place in plain.positions(F64(count)) {
+      is_near(moved.positions(F64(count))[who], @put(place), 1e-6)
+    }
+  }
+}
+
+type ArchLine = Int where 0 <= it <= 9
+
+test "a drill with a spot a quarter step from a corner or a curve is marched the same anywhere" (
+  placing: Placing,
+  line: ArchLine,
+) {
+  expect placing.matches(stop_at_corner(unmoved), stop_at_corner(placing))
+  expect placing.matches(stop_beside_arch(unmoved, line), stop_beside_arch(placing, line))
+}
+
+// A follower's spot is at one of the route's points, or a quarter step from it.
+table Aside | x: F64   | y: F64 {
+  on        | 0.0      | 0.0
+  left      | -0.15625 | 0.0
+  right     | 0.15625  | 0.0
+  front     | 0.0      | -0.15625
+  back      | 0.0      | 0.15625
+}
+
+// Whole steps and whole yards often put a drill exactly at a limit, whatever the limits are.
+test "a drill on a grid is refused or marched the same, wherever it's put" (
+  placing: Placing,
+  cells: [(Cell, Cell); 7],
+  asides: [Aside; 2],
+  shape: Shape,
+) {
+  unit = each(0.625, 1.0)
+  given = cells.map(((x, y)) => point(F64(x), F64(y)) * unit)
+  from = given[..3].reversed()
+  to = [given[6]] + [0, 1].map(i => given[4 - i] + point(asides[i].x, asides[i].y))
+  route = Route { leader: 0, followers: [1, 2], via: given[3..6], shape }
+  plain = unmoved.show(from, to, route) catch problem {
+    expect placing.show(from, to, route) fails same and same == problem
+    return
+  }
+
+  expect placing.matches(plain, placing.show(from, to, route))
 }

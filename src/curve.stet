@@ -108,7 +108,9 @@ fn add_corners(edit corners: List<Point>, piece: Piece) {
     (piece.out - piece.into * 2.0 + piece.to).length(),
   )
 
-  parts = (0.75 * bend / flatness).sqrt().ceil().to_int() else panic("the points are in range")
+  // Round coordinates often need exactly a whole number, and rounding mustn't then add a part.
+  needed = (0.75 * bend / flatness).sqrt()
+  parts = (needed - rounding).ceil().to_int() else panic("the points are in range")
   for part in 1..parts { corners.push(piece.at(F64(part) / F64(parts))) }
   corners.push(piece.to)
 }

@@ -89,14 +89,15 @@ pub fn Path.point_at(self, along: F64) -> Point {
   from.point.toward(to.point, (along - from.along) / (to.along - from.along))
 }
 
-// Returns each way that the path heads from the distance `low` to `high`.
+// Returns each way that the path heads from the distance `low` to `high`. If `high` is only past a
+// corner by rounding, the line beyond that corner is left out.
 pub fn Path.headings(self, low: F64, high: F64) -> List<Point> {
   claim every heading in result { heading.is_within(1.001) }
 
   var headings: List<Point> = [@heading_at(low), @heading_at(high)]
   for index in @corner_after(low)..@corners.size {
     from = @corners[index - 1]
-    if from.along >= high { break }
+    if from.along >= high - rounding { break }
     headings.push(from.point.heading_to(@corners[index].point))
   }
 

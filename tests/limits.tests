@@ -55,6 +55,13 @@ test "a spot that's over a quarter step off the path is refused" {
   expect beside_line(3.9, 4.057) fails :bad_route(1, :off_path(1))
 }
 
+test "a point that's repeated exactly a millionth of a yard away doesn't bend a curve" {
+  (x, again) = each((1.666666, 1.666667), (4.666666, 4.666667), (8.666666, 8.666667))
+  once = points([(0.0, 0.0), (x, 6.0), (20.0, 0.0)])
+  expect path_through(once[..2] + [point(again, 6.0), once[2]], :curved)
+    == path_through(once, :curved)
+}
+
 type Tenths = Int where -99_000 <= it <= 99_000
 type Degrees = Int where 0 <= it < 360
 

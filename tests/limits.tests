@@ -200,3 +200,11 @@ test "a drill on a grid is refused or marched the same, wherever it's put" (
 
   expect placing.matches(plain, placing.show(from, to, route))
 }
+
+test "wherever two points are, they count as one just if they're within a millionth of a yard" (
+  placing: Placing,
+) {
+  (gap, kept) = each((1e-6, 1), (1.0001e-6, 2))
+  given = [0.0, gap].map(x => placing.put(point(x, 0.0)))
+  expect path_through(given, each(Shape.all)).size == kept
+}

@@ -73,7 +73,7 @@
   counts. That doesn't cover a pile that scatters and forms again.
 - A curve is a centripetal Catmull-Rom spline, marched as short lines within 0.005 yards of it.
 - A route's point is ignored if it repeats the one before it, to within a millionth of a yard. Two that
-  are any further apart are both kept.
+  are further apart, by over 1e-11 yards, are both kept.
 - A route may give any number of points between a follower and the performer in front, in the order
   that they're marched. The path goes through them as it does through `via`. That follower and those
   behind march by way of them, and nobody in front turns back for them.

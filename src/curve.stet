@@ -13,6 +13,10 @@ pub type Shape =
 // A curve is marched as short straight lines, which stay within this many yards of it.
 const flatness = 0.005
 
+// A point repeats another that's within a millionth of a yard. The extra keeps exactly a millionth
+// within it, anywhere on the field.
+const repeat_reach = 1.00001e-6
+
 // Returns the corners of the path through `points`. Each of the points is a corner, and the second
 // list says which.
 pub fn corners_through(points: [Point], shape: Shape) -> (List<Point>, List<Size>) {
@@ -26,7 +30,7 @@ pub fn corners_through(points: [Point], shape: Shape) -> (List<Point>, List<Size
   for index, point in points {
     invariant lists_points(knots, knot_of, points[..index]) and never_falls(knot_of)
 
-    if knots[knots.size - 1].distance_to(point) > rounding { knots.push(point) }
+    if knots[knots.size - 1].distance_to(point) > repeat_reach { knots.push(point) }
     knot_of.push(knots.size - 1)
   }
 
@@ -60,7 +64,7 @@ spec fn never_falls(indexes: [Size]) -> Bool {
 }
 
 pub spec fn is_same_place(a: Point, b: Point) -> Bool {
-  identical(a, b) or not (a.distance_to(b) > 1e-6)
+  identical(a, b) or not (a.distance_to(b) > 1.00001e-6)
 }
 
 // A cubic Bézier curve.

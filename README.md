@@ -97,6 +97,51 @@ A follower may have any number of points, listed in the order that they're march
 
 For the second move above, that's (-6, 0), (-2, 0), (0, 0), (0, 2) and (0, 10).
 
+**A curve across two moves.** Don't give a curve's points again as you would a corner. Its shape depends on
+all of them, including where the file stands, so each move would get a different curve and stray or be
+refused. Draw the whole curve once with `path_through`, and give each move a `Shape::Straight` route with
+the corners of that line: those within the file in `inside`, and those that the leader passes in `via`.
+
+```rust
+fn apart(a: Point, b: Point) -> f64 {
+    (a.x - b.x).hypot(a.y - b.y)
+}
+
+/// The route along `line` for a file that stands on it, and whose leader goes to `goal`.
+fn along(line: &[Point], file: &[Point], goal: Point) -> Route {
+    let next_corner = |spot| {
+        let is_between = |a, b| apart(a, spot) + apart(spot, b) <= apart(a, b) + 1e-9;
+        (1..line.len()).find(|&i| is_between(line[i - 1], line[i])).expect("it's on the line")
+    };
+    let corners = |from, to| &line[next_corner(from)..next_corner(to)];
+    let mut route = Route::with_defaults(0, corners(file[0], goal).to_vec(), Shape::Straight);
+    for who in 1..file.len() {
+        route.followers.push(who);
+        for &point in corners(file[who], file[who - 1]) {
+            route.inside.push(InsidePoint { in_front_of: who, point });
+        }
+    }
+    route
+}
+```
+
+That's for a file numbered from 0, on a curve that doesn't cross itself. Take the spots from the line,
+without rounding them. Here the show `whole` marches a file from `start` to `end` on one curve in 64 counts,
+and a formation is added on count 30:
+
+```rust
+let mut points: Vec<Point> = start.iter().rev().copied().collect();
+points.extend([at(10.0, 6.0), at(20.0, 0.0), end[0]]);
+let line = path_through(&points, Shape::Curved)?;
+let caught = whole.positions(30.0)?;
+let (first, second) = (along(&line, &start, caught[0]), along(&line, &caught, end[0]));
+let formations = [
+    Formation::with_defaults(0, start),
+    Formation { routes: vec![first], ..Formation::with_defaults(30, caught) },
+    Formation { routes: vec![second], ..Formation::with_defaults(64, end) },
+];
+```
+
 **Two things to watch for.**
 - Where a path comes within a quarter step of a follower's spot twice, they stop on the last pass that's
   behind the one in front, even if an earlier one is nearer. A pass ends only where the path is more than
@@ -320,7 +365,8 @@ in order, with none repeated or empty.
   formula, out to the ends of every range.
 - Generated shows of six have their circles, arrivals and advice compared with a slow model
   (tests/rehearsal.tests). Circles are also checked in all 7,776 ways that five can follow each other.
-- test/hosts.sh calls the built crate from Rust, with up to 400 performers.
+- test/hosts.sh calls the built crate from Rust, with up to 400 performers. It splits a curve on each of
+  63 counts with `along`, and the file has to march just as it did in one move.
 
 ## What's checked as it runs
 The ranges of numbers are checked on each call, and `Show::new` checks that each curve stays within

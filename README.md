@@ -261,6 +261,21 @@ the whole band on each count that has a cue. That took 0.1 s for 1,600 such coun
 With all 400 waiting in one file, through a move of a million counts, `Show::new` took 4 ms and
 `troublesome_counts` 42 s.
 
+**Memory.** Finding the troublesome counts peaks at under 200 MB for 400 performers who stay piled up for
+1,600 counts, with formations at least eight counts apart and up to 1.3 million notes. At those limits the
+whole program took about 170 MB. More of either costs more, and nearly as much in a band that isn't piled:
+
+| More | Costs about | For example |
+|-|-|-|
+| Notes | 110 MB a million | 300 MB with four notes a count from everyone, and a formation every 16 counts |
+| Formations | 12 MB a hundred | 225 MB with one on every count and no notes, or 340 MB with 1.3 million |
+
+The promise is for a pile that has no routes, and plays its notes together in up to 20 sections. At the same
+limits, it took 226 MB with everyone on a curve of their own in every move, 205 MB with a section for each
+performer, and 278 MB when every note was a chord of its own. To measure the pile on Linux, run:
+
+    cargo test --release --manifest-path hosts/rust/Cargo.toml --test memory -- --ignored --nocapture
+
 ## What's proved
 The claims are in band.stet and beside the code in src/, and the longer arguments are in src/proofs.
 They're about the answers and refusals that calls give, and don't rule out the errors under "What's checked

@@ -4,15 +4,12 @@
 - Should the promise of 200 MB cover every pile that's within its limits on formations and notes? One on
   curves, in hundreds of sections, or whose notes all have different counts can take 205 to 280 MB. For
   now the promise leaves those out, and README.md says so.
-- Should a wait ever let a follower pass the performer in front? Anyone on a route may wait, but rule 2
-  says that followers keep their order, and the request for waits doesn't mention it. So rule 2 holds: a
-  show is refused if its waits would have a follower draw level with the one in front, or pass them.
 
 ## Rules that must always hold
 1. Everyone is on their written spot on exactly its count, whatever the tempo does, and marches there
    without a jump. Someone who waits is exactly on their old spot until they step off.
-2. A follower stays on the shared path, and never passes the performer in front, whoever waits. That
-   path goes through every point that's given for it, in order.
+2. A follower stays on the shared path, and never draws level with the performer in front or passes them,
+   whoever waits. That path goes through every point that's given for it, in order.
 3. Every stride that's too long for the performer's instrument is flagged, and no other.
 4. Every pair who come too close is flagged, even if it's only between two counts, and no other. On each
    troublesome count, the pairs that are listed and the number left out add up to all of them.

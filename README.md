@@ -199,6 +199,9 @@ Their beat is the conductor's time, or the moment when the beat of the one they 
 sound, less their lead. Chains may be of any length, and whoever is followed needn't play. Distances
 are from where people stand on the written count, and notes still form chords by written count.
 
+A new lead may play a performer's notes out of order, which isn't flagged. At tempo 120, with a lead of
+0.15 s from count 16, their note on 15.75 is played at 7.875 s and the one on 16 at 7.85 s.
+
 `with_cues` refuses a cue, by its index, if it names someone who isn't in the band, has a count or lead
 out of range, or is a performer's second on that count. It also refuses cues that ever have someone
 following themselves, directly or around a circle, with the first such count and the lowest performer
@@ -376,6 +379,10 @@ in order, with none repeated or empty.
   to keep their intervals in any turn of up to 165°.
 - A file of sixteen is caught partway around a right angle in 464 ways, and has to keep to it. Generated
   files with any number of points inside them have to march the line through those points.
+- Drills that are exactly at a limit of a route, and generated ones on a grid, are moved up to 9,900 yards
+  and turned. They have to be refused or marched the same in every place, which isn't proved.
+- Generated notes have their chords, cues and passages compared with a model that counts in whole ticks, on
+  any count up to a million.
 - Generated tempos are compared with a sum of a thousand parts a count, and arrivals with a second
   formula, out to the ends of every range.
 - Generated shows of six have their circles, arrivals and advice compared with a slow model

@@ -1,4 +1,5 @@
 # Reviews
+The bugs and questions in both of these reviews have since been fixed, or settled by the owner.
 
 ## 2027-01-07, after waits were added (3c1dde6)
 Two small bugs. No wrong position, stride, near collision or time was found in an accepted show.

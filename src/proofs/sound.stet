@@ -106,8 +106,6 @@ proof fn all_are_split(chords: [Chord], by_count: [Arrival], arrivals: [Arrival]
 
   prove every i, each in by_count {
     if is_gap(by_count, i) { follows_gap(each.note.count, by_count) }
-  } by {
-    gap_parts_notes(by_count, i)
   }
 
   prove every i, each in by_count {

@@ -299,8 +299,9 @@ After the last formation they stand still. `positions_at_seconds` gives the same
 that `count_at` gives.
 - That someone with no route goes straight is only tested.
 
-**A route's points.** A route's path goes through all of its points, to within a millionth of a yard, in
-the order that's given above for `path_through`. Each performer starts at their own place in that order.
+**A route's points.** A route's path goes through all of its points, to within a millionth of a yard and
+a rounding error, in the order that's given above for `path_through`. Each performer starts at their own
+place in that order.
 A show is refused if a route has a point that's out of range, or one for someone who isn't among its
 followers.
 - That performers keep to the path is only tested: that the leader marches all of it, through each `via`
@@ -353,7 +354,8 @@ is halfway between them.
 **Sound.** Each note is heard as long after it's played as sound takes from where its player stands on
 its written count.
 Each note is in just one chord, and two that are within a thousandth of a count are in the same one,
-whatever other notes there are. A new chord begins after each wider gap, on its earliest note's count.
+whatever other notes there are. A new chord begins after each gap that's wider, beyond rounding, and its
+count is its earliest note's.
 Its spread runs exactly from the first of its notes that's heard to the last, and each is within its own
 section's delay. These calls fail only for a note with no performer or a listener who's out of range.
 - The proof about spreads and delays takes the arrival times to be finite, which is only tested. So are the

@@ -1,10 +1,5 @@
 # Notes
 
-## Open questions
-- Should the promise of 200 MB cover every pile that's within its limits on formations and notes? One on
-  curves, in hundreds of sections, or whose notes all have different counts can take 205 to 280 MB. For
-  now the promise leaves those out, and README.md says so.
-
 ## Rules that must always hold
 1. Everyone is on their written spot on exactly its count, whatever the tempo does, and marches there
    without a jump. Someone who waits is exactly on their old spot until they step off.
@@ -69,9 +64,6 @@
 - A troublesome count lists the first 100 pairs that are close on it, in the order of `near_collisions`,
   which lists them all. If there are more, one trouble right after those pairs says how many were left
   out. Long strides and ragged chords are never left out, and don't count toward the 100.
-- `troublesome_counts` takes under 200 MB at the peak for 400 performers who stay piled up for 1,600
-  counts, with formations at least eight counts apart and up to 1.3 million notes. That doesn't cover a
-  pile that scatters and forms again, or the shows in the open question.
 - A curve is a centripetal Catmull-Rom spline, marched as short lines within 0.005 yards of it.
 - A route's point is ignored if it repeats the one before it, to within a millionth of a yard. Two that
   are further apart, by over 1e-11 yards, are both kept.

@@ -397,4 +397,4 @@ The ranges of numbers are checked on each call, and `Show::new` checks that each
 100,000 yards of the origin on each axis. A bug in the library would come back as an error for that
 call, since it isn't proved never to panic.
 
-NOTES.md has the open questions and the smaller rules.
+NOTES.md has the rules that must always hold, and the smaller ones.

@@ -388,7 +388,7 @@ in order, with none repeated or empty.
 - Generated tempos are compared with a sum of a thousand parts a count, and arrivals with a second
   formula, out to the ends of every range.
 - Generated shows of six have their circles, arrivals and advice compared with a slow model
-  (tests/rehearsal.tests). Circles are also checked in all 7,776 ways that five can follow each other.
+  (tests/helpers/sextets.tests). Circles are also checked in all 7,776 ways that five can follow each other.
 - test/hosts.sh calls the built crate from Rust, with up to 400 performers. It splits a curve on each of
   63 counts with `along`, and the file has to march just as it did in one move.
 

@@ -1,12 +1,12 @@
 import ./src/route { InsidePoint, Route }
-import ./src/sketch {
-  Cell, formation, in_front_of, is_near, on_grid, player, point, points, waiting,
+import ./tests/helpers/sketch {
+  Cell, apart, file_of, formation, in_front_of, is_near, on_grid, player, point, points, seat,
+  steady, waiting,
 }
+import ./tests/helpers/shows { one_move, trumpets }
 import ./src/tempo { CountsPerMinute }
 import ./src/trouble { Trouble }
 import ./src/waits { Wait }
-
-const steady = [TempoChange { count: 0, per_minute: 120.0 }]
 
 test "a show needs as many performers as spots" {
   opening = formation(0, [(0.0, 0.0), (2.0, 0.0)])
@@ -22,14 +22,11 @@ test "playback moves smoothly between counts, at the tempo of the moment" {
   expect show.positions_at_seconds(seconds) == [point(count, 0.0)]
 }
 
-const front_row = Listener { point: point(0.0, -10.0), height: 0.0 }
-
 test "trumpets forty yards behind the drums are 107 milliseconds late, at any tempo" {
   tempos = [TempoChange { count: 0, per_minute: each(60.0, 180.0) }]
   show =
     Show.new([player(:trumpet), player(:snare)], [formation(0, [(0.0, 40.0), (0.0, 0.0)])], tempos)
-  chords =
-    show.chords([Note { performer: 0, count: 8.0 }, Note { performer: 1, count: 8.0 }], front_row)
+  chords = show.chords([Note { performer: 0, count: 8.0 }, Note { performer: 1, count: 8.0 }], seat)
   expect chords.size == 1 and chords[0].spread.is_near(0.1066, 1e-4)
   expect chords[0].sections.map(delay => (delay.section, delay.earliest))
     == [("snare", 0.0), ("trumpet", chords[0].spread)]
@@ -39,8 +36,8 @@ test "a note leaves from where its performer is as it's played" {
   formations = [formation(0, [(0.0, 0.0)]), formation(16, [(0.0, 16.0)])]
   tempos = steady[..] + [TempoChange { count: 4, per_minute: 60.0 }]
   show = Show.new([player(:flute)], formations, tempos)
-  (count, played, yards) = each((0.0, 0.0, 10.0), (6.5, 4.5, 16.5), (20.0, 18.0, 26.0))
-  for arrival in show.arrivals([Note { performer: 0, count }], front_row) {
+  (count, played, yards) = each((0.0, 0.0, 20.0), (6.5, 4.5, 26.5), (20.0, 18.0, 36.0))
+  for arrival in show.arrivals([Note { performer: 0, count }], seat) {
     expect arrival.played == played and arrival.heard.is_near(played + yards / 375.344, 1e-6)
   }
 }
@@ -48,13 +45,13 @@ test "a note leaves from where its performer is as it's played" {
 test "a note needs a performer, and a listener needs a place" {
   show = Show.new([player(:flute)], [formation(0, [(0.0, 0.0)])], steady)
   notes = [Note { performer: 0, count: 0.0 }, Note { performer: 1, count: 0.0 }]
-  expect show.chords(notes, front_row) fails :note_without_performer(1)
+  expect show.chords(notes, seat) fails :note_without_performer(1)
   expect show.chords([], Listener {
-    ..front_row,
+    ..seat,
     point: point(F64.nan(), 0.0),
   }) fails :listener_out_of_range
 
-  expect show.chords([], front_row) == []
+  expect show.chords([], seat) == []
 }
 
 test "troublesome counts gather every kind of trouble, and leave out the clean counts" {
@@ -68,9 +65,9 @@ test "troublesome counts gather every kind of trouble, and leave out the clean c
   notes = [(0, 0.0), (1, 0.0), (1, 2.75), (2, 2.75), (1, 9.0), (2, 9.0 - 1e-12)].map(
     ((performer, count)) => Note { performer, count }
   )
-  [_, early, late] = show.chords(notes, front_row) else panic("there are three chords")
+  [_, early, late] = show.chords(notes, seat) else panic("there are three chords")
   crossing = trouble.Trouble.near_collision(0, 1)
-  expect show.troublesome_counts(notes, front_row, Tolerances {}) == [
+  expect show.troublesome_counts(notes, seat, Tolerances {}) == [
     TroublesomeCount { count: 1, troubles: [crossing] },
     TroublesomeCount { count: 2, troubles: [crossing, :ragged_chord(2.75, early.spread)] },
     TroublesomeCount { count: 3, troubles: [crossing] },
@@ -79,7 +76,7 @@ test "troublesome counts gather every kind of trouble, and leave out the clean c
   ]
 
   lenient = Tolerances { clearance: 0.5, spread: late.spread }
-  expect show.troublesome_counts(notes, front_row, lenient) == [
+  expect show.troublesome_counts(notes, seat, lenient) == [
     TroublesomeCount { count: 2, troubles: [crossing] },
     TroublesomeCount { count: 4, troubles: [:long_stride(0)] },
   ]
@@ -89,8 +86,8 @@ test "a chord that's exactly as wide as is allowed isn't ragged when it's played
   show =
     Show.new([player(:trumpet), player(:snare)], [formation(0, [(0.0, 40.0), (0.0, 0.0)])], steady)
   notes = List.filled_by(128, i => Note { performer: i % 2, count: F64(i / 2) })
-  tolerances = Tolerances { spread: show.chords(notes, front_row)[0].spread }
-  expect show.troublesome_counts(notes, front_row, tolerances).map(each => each.count) == []
+  tolerances = Tolerances { spread: show.chords(notes, seat)[0].spread }
+  expect show.troublesome_counts(notes, seat, tolerances).map(each => each.count) == []
 }
 
 // Returns the spots of piles of these sizes, which are ten yards apart.
@@ -100,49 +97,45 @@ fn piles(sizes: [Size]) -> List<(F64, F64)> {
   spots
 }
 
-fn trumpets_in(formations: [Formation]) -> Show {
-  Show.new(List.filled(formations[0].spots.size, player(:trumpet)), formations, steady)
-}
-
 fn as_troubles(found: [NearCollision]) -> List<Trouble> {
   found.map(near => Trouble.near_collision(near.performers.0, near.performers.1))
 }
 
 test "a count lists its first hundred close pairs, and then how many were left out" {
-  show = trumpets_in([formation(0, piles([16])), formation(4, piles([16]))])
+  show = trumpets([formation(0, piles([16])), formation(4, piles([16]))])
   pairs = as_troubles(show.near_collisions(1.0))
   expect pairs.size == 120
   expect pairs[0] == :near_collision(0, 1) and pairs[99] == :near_collision(9, 10)
 
   troubles = pairs[..100] + [Trouble.more_near_collisions(20)]
-  expect show.troublesome_counts([], front_row, Tolerances {})
+  expect show.troublesome_counts([], seat, Tolerances {})
     == List.filled_by(5, count => TroublesomeCount { count, troubles })
 }
 
 test "nothing is left out of a hundred close pairs, and one is of a hundred and one" {
   has_extra = each(false, true)
   spots = piles([14, 4, 3, if has_extra { 2 } else { 0 }])
-  show = trumpets_in([formation(0, spots), formation(4, spots)])
+  show = trumpets([formation(0, spots), formation(4, spots)])
   var troubles = as_troubles(show.near_collisions(1.0)[..100])
   if has_extra { troubles.push(:more_near_collisions(1)) }
-  expect show.troublesome_counts([], front_row, Tolerances {})
+  expect show.troublesome_counts([], seat, Tolerances {})
     == List.filled_by(5, count => TroublesomeCount { count, troubles })
 }
 
 test "a pile crowds out the pairs who meet later, but not a long stride or a ragged chord" {
   pile = piles([16])
-  show = trumpets_in([
+  show = trumpets([
     formation(0, [(0.0, 40.0), (2.0, 40.0)] + pile),
     formation(1, [(0.0, 40.0), (0.0, 40.0)] + pile),
   ])
 
   notes = [0, 2].map(performer => Note { performer, count: 1.0 })
-  troubles = show.troublesome_counts(notes, front_row, Tolerances {})[1].troubles
+  troubles = show.troublesome_counts(notes, seat, Tolerances {})[1].troubles
   expect troubles[..2] == [:long_stride(1), :near_collision(2, 3)]
   expect troubles[100..] == [
     :near_collision(11, 12),
     :more_near_collisions(21),
-    :ragged_chord(1.0, show.chords(notes, front_row)[0].spread),
+    :ragged_chord(1.0, show.chords(notes, seat)[0].spread),
   ]
 }
 
@@ -157,53 +150,47 @@ test "a path is drawn in the order of its points, which all have to be in range"
 // A file of three whose leader has turned a corner at the origin, and where they're all headed.
 const caught = [(0.0, 2.0), (-2.0, 0.0), (-6.0, 0.0)]
 const around = [(0.0, 10.0), (0.0, 6.0), (0.0, 2.0)]
-const cutting = Route { leader: 0, followers: [1, 2], via: [], shape: :straight }
+const cutting = file_of(3)
 const turning = Route { ..cutting, inside: in_front_of(1, [(0.0, 0.0)]) }
 const bystander = [(0.5, -0.5)]
 
-fn one_move(
-  from: [(F64, F64)],
-  to: [(F64, F64)],
-  route: Route,
-  counts: units.WholeCount = 16,
-  instrument: roster.Instrument = :trumpet,
-) -> Show {
-  band = List.filled(from.size, player(instrument))
-  Show.new(band, [formation(0, from), formation(counts, to, [route])], steady)
-}
-
 test "a file that's caught partway around a corner turns it, if its route gives the corner" {
-  show = one_move(caught, around, turning)
+  show = one_move(caught, around, [turning])
   expect show.positions(4.0) == points([(0.0, 4.0), (0.0, 0.0), (-4.0, 0.0)])
   expect show.positions(12.0) == points([(0.0, 8.0), (0.0, 4.0), (0.0, 0.0)])
-  expect is_near(one_move(caught, around, cutting).positions(4.0)[1], point(-0.793, 1.207), 1e-3)
+  expect is_near(one_move(caught, around, [cutting]).positions(4.0)[1], point(-0.793, 1.207), 1e-3)
 }
 
 test "a follower can stop short of a corner that's inside the file" {
   ends = [(0.0, 7.0), (0.0, 3.0), (-1.0, 0.0)]
-  show = one_move(caught, ends, turning, 8)
+  show = one_move(caught, ends, [turning], counts: 8)
   expect show.positions(4.0) == points([(0.0, 4.5), (0.0, 0.5), (-3.5, 0.0)])
-  expect one_move(caught, ends, cutting, 8) fails :bad_route(1, :off_path(2))
+  expect one_move(caught, ends, [cutting], counts: 8) fails :bad_route(1, :off_path(2))
+}
+
+fn tenors_take(route: Route) -> Show {
+  formations = [formation(0, caught), formation(10, around, [route])]
+  Show.new(List.filled(3, player(:tenors)), formations, steady)
 }
 
 test "strides are measured around a corner that's inside the file" {
-  strides = one_move(caught, around, turning, 10, :tenors).long_strides()
+  strides = tenors_take(turning).long_strides()
   expect strides.size == 30 and strides.all(stride => stride.length.is_near(0.8, 1e-9))
 
-  shorter = one_move(caught, around, cutting, 10, :tenors).long_strides()
+  shorter = tenors_take(cutting).long_strides()
   expect shorter.size == 10 and shorter.all(stride => stride.performer == 0)
 }
 
 test "near collisions are found at a corner that's inside the file" {
-  found = one_move(caught[..] + bystander, around[..] + bystander, turning).near_collisions(1.0)
+  found = one_move(caught[..] + bystander, around[..] + bystander, [turning]).near_collisions(1.0)
   expect found.map(near => (near.performers, near.first_count, near.last_count, near.closest_count))
     == [((1, 3), 4, 5, 4.0), ((2, 3), 12, 13, 12.0)]
   expect found.all(near => near.distance.is_near(0.707, 1e-3))
 }
 
 test "a follower in a countermarch takes the points in front of them in order" {
-  route = Route { ..cutting, followers: [1], inside: in_front_of(1, [(0.0, 0.0), (0.0, 2.0)]) }
-  show = one_move([(-1.0, 2.0), (-1.0, 0.0)], [(-5.0, 2.0), (-1.0, 2.0)], route, 8)
+  route = Route { ..file_of(2), inside: in_front_of(1, [(0.0, 0.0), (0.0, 2.0)]) }
+  show = one_move([(-1.0, 2.0), (-1.0, 0.0)], [(-5.0, 2.0), (-1.0, 2.0)], [route], counts: 8)
   expect show.positions(2.0) == points([(-2.0, 2.0), (0.0, 0.0)])
   expect show.positions(4.0) == points([(-3.0, 2.0), (0.0, 1.0)])
   expect show.positions(6.0) == points([(-4.0, 2.0), (0.0, 2.0)])
@@ -216,7 +203,7 @@ fn is_on_line(place: Point, line: [Point]) -> Bool {
 }
 
 test "a curve through a point inside the file is the one that the editor draws" {
-  show = one_move(caught, around, Route { ..turning, via: [point(0.0, 6.0)], shape: :curved })
+  show = one_move(caught, around, [Route { ..turning, via: [point(0.0, 6.0)], shape: :curved }])
   given = points([(-6.0, 0.0), (-2.0, 0.0), (0.0, 0.0), (0.0, 2.0), (0.0, 6.0), (0.0, 10.0)])
   drawn = path_through(given, :curved)
   for tick in 0..=320 {
@@ -228,13 +215,13 @@ test "a point inside a file has to be for one of its followers" {
   who: Size = each(0, 3, 9)
   route = Route { ..turning, inside: turning.inside + in_front_of(who, [(0.0, 0.0)]) }
   (from, to) = (caught[..] + bystander, around[..] + bystander)
-  expect one_move(from, to, route) fails :bad_route(1, :not_a_follower(named)) and named == who
+  expect one_move(from, to, [route]) fails :bad_route(1, :not_a_follower(named)) and named == who
 }
 
 test "a point inside a file has to be in range" {
   bad = each(20_000.0, F64.nan(), F64.infinity())
   route = Route { ..cutting, inside: in_front_of(1, [each((bad, 0.0), (0.0, -bad))]) }
-  expect one_move(caught, around, route) fails :bad_route(1, :point_out_of_range(0))
+  expect one_move(caught, around, [route]) fails :bad_route(1, :point_out_of_range(0))
 }
 
 // The tests below generate whole shows, and check them against nothing but closely spaced
@@ -340,8 +327,6 @@ fn film(show: Show, count: Int) -> List<List<Point>> {
     show.positions(max(0.0, F64(count - 1) + F64(frame) / F64(frames_per_count)))
   })
 }
-
-fn apart(a: Point, b: Point) -> F64 { (a.x - b.x).hypot(a.y - b.y) }
 
 // Returns how far a performer moves from each frame to the next.
 fn hops(frames: [List<Point>], who: Int) -> List<F64> {
@@ -509,11 +494,11 @@ test "a note is heard a finite time after it's played, wherever the listener and
     ],
   )
 
-  seat = Listener { point: point(places[2].0, places[2].1), height, celsius }
-  arrival = show.arrivals([Note { performer: 0, count }], seat)[0]
+  listener = Listener { point: point(places[2].0, places[2].1), height, celsius }
+  arrival = show.arrivals([Note { performer: 0, count }], listener)[0]
 
   // In dry air, sound travels 20.046 meters a second for each root of a kelvin.
-  meters = apart(show.positions(count)[0], seat.point).hypot(height) * 0.9144
+  meters = apart(show.positions(count)[0], listener.point).hypot(height) * 0.9144
   delay = meters / (20.046 * (celsius + 273.15).sqrt())
   expect 0.0 <= arrival.played <= arrival.heard < 1e8
   expect (arrival.heard - arrival.played).is_near(delay, 1e-4 * delay + 1e-7)
@@ -526,11 +511,11 @@ test "whether a chord is ragged doesn't depend on when it's played" (
 ) {
   opening = Formation { count: 0, spots: on_grid(spots) }
   show = Show.new(band_of(2), [opening], [TempoChange { count: 0, per_minute }])
-  own = show.chords([0, 1].map(performer => Note { performer, count: 0.0 }), front_row)[0].spread
+  own = show.chords([0, 1].map(performer => Note { performer, count: 0.0 }), seat)[0].spread
   spread = max(own - each(0.0, 1e-5), 0.0)
 
   notes = [0, 1].map(performer => Note { performer, count })
-  found = show.troublesome_counts(notes, front_row, Tolerances { spread })
+  found = show.troublesome_counts(notes, seat, Tolerances { spread })
   is_ragged = found.any(each => each.troubles.any(one => one is :ragged_chord(_, _)))
   expect is_ragged == (own - spread > 1e-6)
 }
@@ -542,12 +527,12 @@ test "the pairs that are listed and left out are all of them, as performers move
   places: [[Pile; 24]; 3],
   counts: Counts,
 ) {
-  show = trumpets_in(List.filled_by(3, index => {
+  show = trumpets(List.filled_by(3, index => {
     formation(index * counts, places[index].map(pile => (3.0 * F64(pile), 0.0)))
   }))
 
   (strides, found) = (show.long_strides(), show.near_collisions(1.0))
-  listed = show.troublesome_counts([], front_row, Tolerances {})
+  listed = show.troublesome_counts([], seat, Tolerances {})
   expect listed.size == 2 * counts + 1
   for count, entry in listed {
     close = found.filter(near => near.first_count <= count <= near.last_count)

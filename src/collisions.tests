@@ -1,5 +1,5 @@
 import ./route { Route }
-import ./sketch { formation, point }
+import ../tests/helpers/sketch { formation, point }
 
 fn counts_of(found: [NearCollision]) -> List<(Int, Int)> {
   found.map(near => (near.first_count, near.last_count))

@@ -1,4 +1,4 @@
-import ./sketch { following, leading }
+import ../tests/helpers/sketch { following, leading }
 
 test "a cue holds until that performer's next, in whatever order they're given" {
   cues = [leading(1, 16, 0.3), following(1, 4, 0), leading(0, 18, 0.5), leading(1, 20, 0.0)]

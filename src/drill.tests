@@ -1,4 +1,4 @@
-import ./sketch { formation, is_near, point, points }
+import ../tests/helpers/sketch { formation, is_near, point, points }
 
 test "everyone marches straight and evenly, and stays in the last formation" {
   drill = Drill.new([

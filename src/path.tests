@@ -1,5 +1,5 @@
 import math { pi }
-import ./sketch { Cell, is_near, on_grid, point, points }
+import ../tests/helpers/sketch { Cell, is_near, on_grid, point, points }
 
 test "a path passes through each of its points, in order" (
   first: (Cell, Cell),

@@ -1,10 +1,10 @@
-import ./sketch { Cell, in_front_of, is_near, point, points }
+import ../tests/helpers/sketch { Cell, file_of, in_front_of, is_near, point, points, turned }
 
 // Three performers in a line that faces along the x axis, with the leader in front.
 const line = points([(4.0, 0.0), (2.0, 0.0), (0.0, 0.0)])
 
 fn follow(via: [(F64, F64)], ends: [(F64, F64)], shape: Shape = :straight) -> List<Leg> {
-  plan_legs(line, points(ends), [Route { leader: 0, followers: [1, 2], via: points(via), shape }])
+  plan_legs(line, points(ends), [file_of(3, points(via), shape)])
 }
 
 fn are_at(legs: [Leg], fraction: F64, spots: [(F64, F64)]) -> Bool {
@@ -97,7 +97,7 @@ test "a follower who holds can drift sideways" {
 
 test "a follower who holds on a corner can drift across it, but not back along either side" {
   bent = points([(2.0, 2.0), (2.0, 0.0), (0.0, 0.0)])
-  routes = [Route { leader: 0, followers: [1, 2], via: [], shape: each(Shape.all) }]
+  routes = [file_of(3, [], each(Shape.all))]
   across = each(point(2.1, -0.1), point(1.9, 0.1))
   expect is_near(plan_legs(bent, [bent[0], across, bent[2]], routes)[1].at(1.0), across)
 
@@ -113,7 +113,7 @@ test "a follower can't cut a corner to a spot that's ahead of the one in front" 
 
 test "a drift that's sideways at the spot can't take a follower past before the turn" {
   close = points([(0.05, 0.0), (0.0, 0.0)])
-  routes = [Route { leader: 0, followers: [1], via: [point(9.0, 0.0)], shape: :straight }]
+  routes = [file_of(2, [point(9.0, 0.0)])]
   expect plan_legs(close, points([(9.0, 1.05), (9.15, 1.0)]), routes) fails :out_of_order(1)
   expect plan_legs(close, points([(9.0, 1.05), (8.85, 1.0)]), routes) succeeds
 }
@@ -121,7 +121,7 @@ test "a drift that's sideways at the spot can't take a follower past before the 
 test "a drift can't take a follower past in the middle of a jog, though both ends are safe" {
   close = points([(0.05, 0.0), (0.0, 0.0)])
   jog = points([(1.0, 0.0), (1.0, 9.0)])
-  routes = [Route { leader: 0, followers: [1], via: jog, shape: :straight }]
+  routes = [file_of(2, jog)]
   expect plan_legs(close, points([(2.05, 9.0), (2.0, 9.15)]), routes) fails :out_of_order(1)
   expect plan_legs(close, points([(2.05, 9.0), (2.0, 8.85)]), routes) succeeds
 }
@@ -155,7 +155,7 @@ test "followers stay on a winding path and in order, however their gaps change" 
   path = Path.through(line.reversed() + via + [goal], shape)
   second = 3.0 + (path.length() - 4.0) * shares[0]
   ends = [goal, path.point_at(second), path.point_at((second - 1.0) * shares[1])]
-  legs = plan_legs(line, ends, [Route { leader: 0, followers: [1, 2], via, shape }])
+  legs = plan_legs(line, ends, [file_of(3, via, shape)])
 
   for tick in 0..=32 {
     places = legs.map(leg => leg.at(F64(tick) / 32.0))
@@ -194,15 +194,6 @@ fn file_along_x(places: Places, advance: Int) -> (List<Point>, List<Point>) {
   (starts, ends)
 }
 
-fn turned(spot: Point, degrees: Int) -> Point {
-  angle = F64(degrees).to_radians()
-  point(angle.cos(), angle.sin()) * spot.x + point(-angle.sin(), angle.cos()) * spot.y
-}
-
-fn route_for(places: Places, via: [Point], shape: Shape) -> Route {
-  Route { leader: 0, followers: List.filled_by(places.size, i => Size(i + 1)), via, shape }
-}
-
 test "a straight file is refused just when a spot is backward, and otherwise keeps its order" (
   places: Places,
   advance: Gap?,
@@ -213,7 +204,7 @@ test "a straight file is refused just when a spot is backward, and otherwise kee
   backward = List.filled_by(starts.size, who => ends[who].x < starts[who].x).find(true)
   from = starts.map(spot => turned(spot, degrees))
   to = ends.map(spot => turned(spot, degrees))
-  legs = plan_legs(from, to, [route_for(places, [], shape)]) catch fault {
+  legs = plan_legs(from, to, [file_of(from.size, [], shape)]) catch fault {
     who = backward else panic("a good file was refused: {fault}")
     miss = max(starts[places.size].x - ends[who].x, 0.0).hypot(ends[who].y)
     expect fault == if miss > 0.15625 { :off_path(who) } else { :out_of_order(who) }
@@ -235,7 +226,7 @@ test "a tight file that's let around a corner keeps its order on both sides of i
   (from, beyond) = file_along_x(places, 100)
   corner = point(5.0, 0.0)
   to = beyond.map(spot => corner + turned(spot, 90))
-  legs = plan_legs(from, to, [route_for(places, [corner], :straight)]) catch fault {
+  legs = plan_legs(from, to, [file_of(from.size, [corner], :straight)]) catch fault {
     // Before the corner, their drift would gain as much as the gap that they're to end with.
     expect fault is :out_of_order(who)
       and to[who].x - to[who - 1].x >= to[who - 1].y - to[who].y - 1e-9
@@ -259,8 +250,7 @@ fn march_together(from: [Point], via: [Point], goal: Point, shape: Shape) -> Lis
   path = Path.through(from.reversed() + via + [goal], shape)
   starts = path.marks[..from.size].reversed()
   to = starts.map(start => path.point_at(start + path.length() - starts[0]))
-  followers = List.filled_by(from.size - 1, i => Size(i + 1))
-  plan_legs(from, to, [Route { leader: 0, followers, via, shape }])
+  plan_legs(from, to, [file_of(from.size, via, shape)])
 }
 
 test "a file that's written to keep its intervals keeps them, wherever it stops in a turn" (
@@ -297,14 +287,14 @@ test "a leader's spot that's a rounding error from the last point doesn't bend t
 
 test "a point can't be given for someone who follows in another route" {
   four = line + [point(-2.0, 0.0)]
-  front = Route { leader: 0, followers: [1], via: [], shape: :straight }
+  front = file_of(2)
   back = Route { ..front, leader: 2, followers: [3], inside: in_front_of(1, [(3.0, 0.0)]) }
   expect plan_legs(four, four, [front, back]) fails :not_a_follower(1)
 }
 
 // Plans a move for a file whose leader is two yards around a corner at the origin.
 fn finish_turn(inside: [(F64, F64)], ends: [(F64, F64)], shape: Shape = :straight) -> List<Leg> {
-  route = Route { leader: 0, followers: [1, 2], via: [], shape, inside: in_front_of(1, inside) }
+  route = Route { ..file_of(3), shape, inside: in_front_of(1, inside) }
   plan_legs(points([(0.0, 2.0), (-2.0, 0.0), (-6.0, 0.0)]), points(ends), [route])
 }
 
@@ -345,9 +335,8 @@ test "a file of sixteen keeps to a right angle, wherever a formation catches it"
   advance = 0.625 * each(1.0, 8.0, 16.0, 32.0)
   from = around_right_angle(past, interval)
   next = from.find_where(spot => spot.x < 0.0) else panic("someone hasn't turned yet")
-  followers = List.filled_by(15, i => Size(i + 1))
   inside = in_front_of(next, [(0.0, 0.0)])
-  route = Route { leader: 0, followers, via: [], shape: :straight, inside }
+  route = Route { ..file_of(16), inside }
 
   legs = plan_legs(from, around_right_angle(past + advance, interval), [route])
   for tick in 0..=32 {
@@ -387,11 +376,10 @@ test "a file marches the line through its performers and the points between them
   starts = stands_on.map(index => path.marks[index])
   advance = path.length() - starts[0]
 
-  followers = List.filled_by(last, i => Size(i + 1))
   legs = plan_legs(
     stands_on.map(index => drawn[index]),
     starts.map(start => path.point_at(start + advance)),
-    [Route { leader: 0, followers, via: [], shape, inside }],
+    [Route { ..file_of(last + 1), shape, inside }],
   )
 
   for tick in 0..=16 {

@@ -1,4 +1,4 @@
-import ./sketch { player, point }
+import ../tests/helpers/sketch { player, point }
 
 test "sound travels 343.2 meters a second at 20 degrees, and 331.3 at freezing" {
   // The source is 130 yards away, or 118.872 meters.

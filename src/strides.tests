@@ -1,6 +1,6 @@
 import ./roster { Instrument }
 import ./route { Route }
-import ./sketch { formation, player, point }
+import ../tests/helpers/sketch { formation, player, point }
 
 fn flagged(drill: Drill, performers: [Performer]) -> List<(Int, Int)> {
   find_long_strides(drill, performers).map(stride => (stride.count, Int(stride.performer)))

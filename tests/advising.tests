@@ -3,11 +3,10 @@
 import /band { Show }
 import /src/advice { Advice }
 import /src/roster { Performer }
-import /src/sketch { following, formation, leading, point }
 import /src/sound { Listener, Note }
-import ./rehearsal {
-  Seat, Sextet, When, Who, are_ms, beat_heard, chord_on, seat, sections, steady, trio,
-}
+import ./helpers/sextets { Seat, Sextet, When, Who, beat_heard, sections }
+import ./helpers/shows { trio }
+import ./helpers/sketch { are_ms, chord_on, following, formation, leading, point, seat, steady }
 
 const both_ends = chord_on(0.0) + chord_on(16.0)
 

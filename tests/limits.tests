@@ -5,27 +5,16 @@ import /src/curve { Shape }
 import /src/drill { Formation }
 import /src/point as field { Point }
 import /src/route { Route }
-import /src/sketch { Cell, is_near, player, point, points }
-import /src/units { WholeCount }
-import ./rehearsal { steady }
-
-const pair = Route { leader: 0, followers: [1], via: [], shape: :straight }
-
-fn one_move(from: [Point], to: [Point], route: Route, counts: WholeCount) -> Show {
-  formations = [
-    Formation { count: 0, spots: from },
-    Formation { count: counts, spots: to, routes: [route] },
-  ]
-  Show.new(List.filled(from.size, player(:trumpet)), formations, steady)
-}
+import ./helpers/shows { one_move, trumpets }
+import ./helpers/sketch { Cell, file_of, is_near, point, points, turned }
 
 fn yards(thousandths: Int) -> F64 { F64(thousandths) / 1000.0 }
 
 // In thousandths of a yard, the turn is at x = `corner` and the follower's spot is `short` of it.
 fn hairpin(corner: Int, short: Int) -> Show {
-  from = points([(yards(corner - 5000), 0.0), (yards(corner - 7500), 0.0)])
-  to = points([(yards(corner - 2500), 0.5), (yards(corner - short), 0.0)])
-  one_move(from, to, Route { ..pair, via: [point(yards(corner), 0.0)] }, 8)
+  from = [(yards(corner - 5000), 0.0), (yards(corner - 7500), 0.0)]
+  to = [(yards(corner - 2500), 0.5), (yards(corner - short), 0.0)]
+  one_move(from, to, [file_of(2, [point(yards(corner), 0.0)])], counts: 8)
 }
 
 test "a follower whose spot is exactly a step before a hairpin stops there" {
@@ -43,7 +32,7 @@ test "a follower whose spot is over a step before a hairpin goes around it" {
 
 // A file marches along `y`, and the follower's spot is on `spot_y`.
 fn beside_line(y: F64, spot_y: F64) -> Show {
-  one_move(points([(2.0, y), (0.0, y)]), points([(10.0, y), (8.0, spot_y)]), pair, 16)
+  one_move([(2.0, y), (0.0, y)], [(10.0, y), (8.0, spot_y)], [file_of(2)])
 }
 
 test "a spot that's exactly a quarter step off the path is accepted" {
@@ -69,16 +58,16 @@ type Degrees = Int where 0 <= it < 360
 data Placing { x: Tenths, y: Tenths, degrees: Degrees }
 
 fn Placing.put(self, written: Point) -> Point {
-  angle = F64(@degrees).to_radians()
-  point(F64(@x), F64(@y)) / 10.0
-    + point(angle.cos(), angle.sin()) * written.x
-    + point(-angle.sin(), angle.cos()) * written.y
+  point(F64(@x), F64(@y)) / 10.0 + turned(written, @degrees)
 }
 
 // Returns a show with this move, of eight counts, put in its place.
 fn Placing.show(self, from: [Point], to: [Point], route: Route) -> Show {
   placed = Route { ..route, via: route.via.map(each => @put(each)) }
-  one_move(from.map(each => @put(each)), to.map(each => @put(each)), placed, 8)
+  trumpets([
+    Formation { count: 0, spots: from.map(each => @put(each)) },
+    Formation { count: 8, spots: to.map(each => @put(each)), routes: [placed] },
+  ])
 }
 
 // The degrees between a hairpin's two sides, which are then within a quarter step at a step from
@@ -92,7 +81,7 @@ test "wherever a hairpin is, a follower goes around it just if it's over a step 
   angle = F64(opening).to_radians() * each(1.0, -1.0)
   short = each(0.62499, 0.625, 0.62501)
   to = [point(-angle.cos(), angle.sin()) * 3.0, point(-short, 0.0)]
-  route = Route { ..pair, via: [point(0.0, 0.0)] }
+  route = file_of(2, [point(0.0, 0.0)])
   show = placing.show(points([(-4.0, 0.0), (-6.0, 0.0)]), to, route)
 
   // Someone who stops before the turn goes straight there.
@@ -108,7 +97,7 @@ test "wherever a file is, a spot is off its path just if it's over a quarter ste
   advance: Advance,
   shape: Shape,
 ) {
-  (from, route) = (points([(2.0, 0.0), (0.0, 0.0)]), Route { ..pair, shape })
+  (from, route) = (points([(2.0, 0.0), (0.0, 0.0)]), file_of(2, [], shape))
   (goal, side) = (point(10.0, 0.0), each(1.0, -1.0))
   spot = point(F64(advance) / 10.0, 0.15625 * side)
   show = placing.show(from, [goal, spot], route)
@@ -125,7 +114,7 @@ test "wherever a file is, a spot is off its path just if it's over a quarter ste
 fn stop_at_corner(placing: Placing) -> Show {
   from = points([(-2.0, 0.0), (-4.0, 0.0), (-6.0, 0.0)])
   to = points([(0.0, 2.0), (0.15625, 0.0), (-0.125, 0.15)])
-  placing.show(from, to, Route { ..pair, followers: [1, 2], via: [point(0.0, 0.0)] })
+  placing.show(from, to, file_of(3, [point(0.0, 0.0)]))
 }
 
 // This curve bends exactly as much as ten lines allow.
@@ -136,7 +125,7 @@ fn stop_beside_arch(placing: Placing, line: Size) -> Show {
   drawn = path_through(arch, :curved)
   heading = drawn[line].heading_to(drawn[line + 1])
   spot = drawn[line] + point(-heading.y, heading.x) * 0.15625
-  placing.show([arch[1], arch[0]], [arch[2], spot], Route { ..pair, shape: :curved })
+  placing.show([arch[1], arch[0]], [arch[2], spot], file_of(2, [], :curved))
 }
 
 test "a spot that's a quarter step from a corner is accepted all along the field" {
@@ -192,7 +181,7 @@ test "a drill on a grid is refused or marched the same, wherever it's put" (
   given = cells.map(((x, y)) => point(F64(x), F64(y)) * unit)
   from = given[..3].reversed()
   to = [given[6]] + [0, 1].map(i => given[4 - i] + point(asides[i].x, asides[i].y))
-  route = Route { leader: 0, followers: [1, 2], via: given[3..6], shape }
+  route = file_of(3, given[3..6], shape)
   plain = unmoved.show(from, to, route) catch problem {
     expect placing.show(from, to, route) fails same and same == problem
     return

@@ -1,13 +1,11 @@
 // How cues change the times that notes are played and heard.
 
-import /src/sketch { following, leading, point }
 import /src/sound { Listener, Note }
 import /src/tempo { TempoChange }
 import /src/trouble { Tolerances, TroublesomeCount }
-import ./rehearsal {
-  Seat, Sextet, When, Who, are_ms, beat, beat_heard, chord_on, first_circle, holding, seat, steady,
-  trio,
-}
+import ./helpers/sextets { Seat, Sextet, When, Who, beat, beat_heard, first_circle, holding }
+import ./helpers/shows { trio }
+import ./helpers/sketch { are_ms, chord_on, following, leading, point, seat, steady }
 
 test "a pit that listens back is heard with the drums" {
   [drums, _, pit] =

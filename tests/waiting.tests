@@ -1,34 +1,14 @@
 // How waits change where performers are, and which are refused.
 
 import /band { Show }
-import /src/drill { Formation }
 import /src/route { Route }
-import /src/sketch { formation, player, point, points, waiting }
 import /src/sound { Note }
 import /src/tempo { TempoChange }
-import /src/trouble { Tolerances }
-import ./rehearsal { are_ms, seat, steady }
-
-fn trumpets(formations: [Formation], tempos: [TempoChange] = steady) -> Show {
-  Show.new(List.filled(formations[0].spots.size, player(:trumpet)), formations, tempos)
-}
-
-// A show with one move, of sixteen counts.
-fn one_move(
-  from: [(F64, F64)],
-  to: [(F64, F64)],
-  waits: [(Size, Int)],
-  routes: [Route] = [],
-) -> Show {
-  trumpets([formation(0, from), waiting(formation(16, to, routes), waits)])
-}
+import ./helpers/shows { one_move, troublesome, trumpets }
+import ./helpers/sketch { are_ms, file_of, formation, point, points, seat, steady, waiting }
 
 fn solo(waits: [(Size, Int)], yards: F64 = 12.0) -> Show {
-  one_move([(0.0, 0.0)], [(yards, 0.0)], waits)
-}
-
-fn troublesome(show: Show) -> List<Int> {
-  show.troublesome_counts([], seat, Tolerances {}).map(entry => entry.count)
+  one_move([(0.0, 0.0)], [(yards, 0.0)], waits: waits)
 }
 
 test "a performer stands through their wait, and marches evenly in the counts that are left" {
@@ -49,7 +29,7 @@ test "a longer wait makes longer strides, on just the counts that are marched" {
 
 test "a line steps off two counts apart, and arrives together" {
   (from, to) = ([0.0, 2.0, 4.0, 6.0].map(x => (x, 0.0)), [0.0, 2.0, 4.0, 6.0].map(x => (x, 10.0)))
-  show = one_move(from, to, [(3, 6), (0, 0), (2, 4), (1, 2)])
+  show = one_move(from, to, waits: [(3, 6), (0, 0), (2, 4), (1, 2)])
   for who, y in [5.0, 4.2857, 3.3333, 2.0] {
     place = show.positions(8.0)[who]
     expect place.x == from[who].0 and place.y.is_near(y, 5e-5)
@@ -60,15 +40,15 @@ test "a line steps off two counts apart, and arrives together" {
 
 test "a wait can let someone cross first" {
   (from, to) = ([(-5.0, 0.0), (0.0, -5.0)], [(5.0, 0.0), (0.0, 5.0)])
-  expect one_move(from, to, []).near_collisions(1.0) is [near]
+  expect one_move(from, to).near_collisions(1.0) is [near]
     and (near.first_count, near.last_count) == (7, 10)
-  expect one_move(from, to, [(1, 6)]).near_collisions(1.0) == []
+  expect one_move(from, to, waits: [(1, 6)]).near_collisions(1.0) == []
 }
 
 test "someone who waits can be run into" {
   (from, to) = ([(-2.5, 0.0), (0.0, 0.0)], [(7.5, 0.0), (0.0, 8.0)])
-  expect one_move(from, to, []).near_collisions(1.0) == []
-  expect one_move(from, to, [(1, 8)]).near_collisions(1.0) is [near]
+  expect one_move(from, to).near_collisions(1.0) == []
+  expect one_move(from, to, waits: [(1, 8)]).near_collisions(1.0) is [near]
     and (near.first_count, near.last_count, near.closest_count, near.distance) == (3, 6, 4.0, 0.0)
 }
 
@@ -126,11 +106,16 @@ test "a wait has to fit its own move, and the first that's bad is named" {
   expect trumpets([formation(0, pair), formation(16, pair), last]) fails :bad_wait(2, 1, :too_long)
 }
 
-const file = Route { leader: 0, followers: [1, 2], via: [], shape: :straight }
+const file = file_of(3)
 
 // A file of three, two yards apart, that marches eight yards along the x axis.
 fn advance(waits: [(Size, Int)]) -> Show {
-  one_move([4.0, 2.0, 0.0].map(x => (x, 0.0)), [12.0, 10.0, 8.0].map(x => (x, 0.0)), waits, [file])
+  one_move(
+    [4.0, 2.0, 0.0].map(x => (x, 0.0)),
+    [12.0, 10.0, 8.0].map(x => (x, 0.0)),
+    [file],
+    waits: waits,
+  )
 }
 
 test "a file can step off from the front, or from the back while there's room" {
@@ -149,10 +134,12 @@ test "a follower can't draw level with someone who waits, or pass them" {
 test "a drift can't take a follower past someone who waits" {
   // Along the path, the follower is 0.05 yards behind on count 8, when half their drift is added.
   from = [(4.05, 0.0), (0.0, 0.0)]
-  flank = Route { ..file, followers: [1], via: [point(6.0, 0.0)] }
-  expect one_move(from, [(6.0, 4.0), (each(6.0, 6.09, 5.85), 2.0)], [(0, 8)], [flank]) succeeds
-  expect one_move(from, [(6.0, 4.0), (6.15, 2.0)], [], [flank]) succeeds
-  expect one_move(from, [(6.0, 4.0), (6.15, 2.0)], [(0, 8)], [flank]) fails :bad_route(
+  flank = file_of(2, [point(6.0, 0.0)])
+  expect one_move(from, [(6.0, 4.0), (each(6.0, 6.09, 5.85), 2.0)], [flank], waits: [
+    (0, 8),
+  ]) succeeds
+  expect one_move(from, [(6.0, 4.0), (6.15, 2.0)], [flank]) succeeds
+  expect one_move(from, [(6.0, 4.0), (6.15, 2.0)], [flank], waits: [(0, 8)]) fails :bad_route(
     1,
     :out_of_order(1),
   )
@@ -161,7 +148,7 @@ test "a drift can't take a follower past someone who waits" {
 test "a file on a lap isn't cut short to make room for a wait" {
   spots = [(4.0, 0.0), (2.0, 0.0), (0.0, 0.0)]
   lap = Route { ..file, via: points([(4.0, 4.0), (0.0, 4.0), (0.0, 0.0)]) }
-  expect one_move(spots, spots, [(0, 8)], [lap]) fails :bad_route(1, :out_of_order(1))
+  expect one_move(spots, spots, [lap], waits: [(0, 8)]) fails :bad_route(1, :out_of_order(1))
 }
 
 type Yards = Int where 1 <= it <= 12
@@ -195,7 +182,7 @@ test "a straight file is refused just when its waits would bring a follower leve
   })
 
   waits = List.filled_by(places.size, who => (Size(who), Int(places[who].wait)))
-  show = one_move(from, to, waits, [Route { ..file, leader, followers }]) catch problem {
+  show = one_move(from, to, [Route { ..file, leader, followers }], waits: waits) catch problem {
     expect caught is some(who) and problem == :bad_route(1, :out_of_order(who))
     return
   }

@@ -1,4 +1,4 @@
-// Small shows for the tests of cues and advice, and a slow model of their beats.
+// Generated shows of six for the tests of cues and advice, and a slow model of their beats.
 
 import /band { Show }
 import /src/chains { Timekeeper }
@@ -6,38 +6,10 @@ import /src/cues { Cue }
 import /src/drill { Formation }
 import /src/point { Point }
 import /src/roster { Performer }
-import /src/sketch { Cell, formation }
-import /src/sound { Celsius, Height, Listener, Note }
+import /src/sound { Celsius, Height, Listener }
 import /src/tempo { CountsPerMinute, TempoChange }
 import /src/units { Count }
-
-pub const seat = Listener { point: Point { x: 0.0, y: -20.0 }, height: 0.0 }
-pub const steady = [TempoChange { count: 0, per_minute: 120.0 }]
-
-// The trumpets start fifty yards behind the pit, and are `depth` behind it from count 16.
-pub fn trio(cues: [Cue], depth: F64 = 50.0, tempos: [TempoChange] = steady) -> Show {
-  performers = [
-    Performer { section: "drums", instrument: :snare },
-    Performer { section: "trumpets", instrument: :trumpet },
-    Performer { section: "pit", instrument: :front_ensemble },
-  ]
-
-  formations = [
-    formation(0, [(0.0, 10.0), (0.0, 50.0), (0.0, 0.0)]),
-    formation(16, [(0.0, 10.0), (0.0, depth), (0.0, 0.0)]),
-  ]
-
-  Show.new(performers, formations, tempos).with_cues(cues)
-}
-
-pub fn chord_on(count: Count, size: Size = 3) -> List<Note> {
-  List.filled_by(size, performer => Note { performer, count })
-}
-
-// Whether `seconds` are these milliseconds, to the nearest tenth of one.
-pub fn are_ms(seconds: [F64], ms: [F64]) -> Bool {
-  seconds.map(each => (each * 1e4).round() / 10.0) == ms
-}
+import ./sketch { Cell }
 
 pub const sections = ["brass", "drums", "brass", "pit", "drums", "pit"]
 

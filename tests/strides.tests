@@ -1,6 +1,15 @@
-import ./roster { Instrument }
-import ./route { Route }
-import ../tests/helpers/sketch { formation, player, point }
+// Which strides are too long.
+
+import /band { Show }
+import /src/drill { Drill, Formation }
+import /src/roster { Instrument, Performer }
+import /src/route { Route }
+import /src/strides { LongStride, find_long_strides }
+import ./helpers/drills {
+  BandSize, DrawnMove, Spot, band_of, film, frames_per_count, hops, largest_band, quartet_limits,
+  write_formations,
+}
+import ./helpers/sketch { formation, player, point, steady }
 
 fn flagged(drill: Drill, performers: [Performer]) -> List<(Int, Int)> {
   find_long_strides(drill, performers).map(stride => (stride.count, Int(stride.performer)))
@@ -68,4 +77,38 @@ test "a follower who has to catch up is flagged, and the leader isn't" {
     formation(2, [(5.0, 0.0), (3.0, 0.0)], [file]),
   ])
   expect flagged(drill, [player(:trumpet), player(:trumpet)]) == [(1, 1), (2, 1)]
+}
+
+// Returns how many of the editor's points a performer may turn at, in the move that has `count`.
+fn turns(formations: [Formation], who: Size, count: Int) -> Int {
+  next = formations.first_where(each => each.count >= count) else return 0
+  route =
+    next.routes.first_where(each => each.leader == who or each.followers.has(who)) else return 0
+  route.followers.size + route.inside.size + route.via.size
+}
+
+test "the strides that are flagged are those that are seen to be too long" (
+  size: BandSize,
+  opening: [Spot; largest_band],
+  moves: [DrawnMove; 2],
+) {
+  formations = write_formations(opening[..size], moves)
+  show = Show.new(band_of(size), formations, steady)
+  flagged = show.long_strides()
+  expect flagged.map(stride => (stride.count, stride.performer)).is_sorted()
+  for count in 0..=formations[2].count + 1 {
+    frames = film(show, count)
+    for who in 0..size {
+      (seen, limit) = (hops(frames, who).sum(), quartet_limits[who % 4])
+      if flagged.first_where(stride => stride.count == count and stride.performer == who)
+          is some(stride) {
+        // The frames cut each sharp turn by at most one hop, and a curve's bends by one more.
+        cut = F64(turns(formations, who, count) + 1) / F64(frames_per_count)
+        expect stride.length > limit and stride.limit == limit
+        expect stride.length * (1.0 - cut) <= seen <= stride.length + 1e-9
+      } else {
+        expect seen <= limit + 1e-6
+      }
+    }
+  }
 }

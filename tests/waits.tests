@@ -4,8 +4,11 @@ import /band { Show }
 import /src/route { Route }
 import /src/sound { Note }
 import /src/tempo { TempoChange }
+import ./helpers/drills { BandSize, DrawnMove, Spot, band_of, film, largest_band, write_formations }
 import ./helpers/shows { one_move, troublesome, trumpets }
-import ./helpers/sketch { are_ms, file_of, formation, point, points, seat, steady, waiting }
+import ./helpers/sketch {
+  are_ms, file_of, formation, is_near, point, points, seat, steady, waiting,
+}
 
 fn solo(waits: [(Size, Int)], yards: F64 = 12.0) -> Show {
   one_move([(0.0, 0.0)], [(yards, 0.0)], waits: waits)
@@ -191,4 +194,45 @@ test "a straight file is refused just when its waits would bring a follower leve
   for count in 0..17 {
     for who, here in show.positions(F64(count)) { expect here.x.is_near(tracks[who][count], 1e-9) }
   }
+}
+
+test "a wait only changes when that performer marches that move" (
+  size: BandSize,
+  opening: [Spot; largest_band],
+  moves: [DrawnMove; 3],
+) {
+  formations = write_formations(opening[..size], moves)
+  show = Show.new(band_of(size), formations, steady)
+  plain = Show.new(band_of(size), formations.map(each => waiting(each, [])), steady)
+  for index, move in moves {
+    (from, to) = (formations[index], formations[index + 1])
+    for tick in 0..=8 * move.counts {
+      gone = F64(tick) / 8.0
+      for who, place in show.positions(F64(from.count) + gone) {
+        wait = F64(to.waits.first_where(each => each.performer == who)?.counts else 0)
+        if wait == 0.0 {
+          expect place == plain.positions(F64(from.count) + gone)[who]
+        } else if gone <= wait {
+          expect place == from.spots[who]
+        } else {
+          unhurried = (gone - wait) * F64(move.counts) / (F64(move.counts) - wait)
+          expect is_near(place, plain.positions(F64(from.count) + unhurried)[who])
+        }
+      }
+    }
+  }
+}
+
+test "a wait of 0 changes nothing" (
+  size: BandSize,
+  opening: [Spot; largest_band],
+  move: DrawnMove,
+) {
+  [from, to] = write_formations(opening[..size], [move]) else panic("there's one move")
+  zeros = List.filled_by(size, who => (Size(who), 0))
+  show = Show.new(band_of(size), [from, waiting(to, zeros)], steady)
+  plain = Show.new(band_of(size), [from, waiting(to, [])], steady)
+  expect show.long_strides() == plain.long_strides()
+  expect show.near_collisions(1.0) == plain.near_collisions(1.0)
+  for count in 1..=to.count { expect film(show, count) == film(plain, count) }
 }

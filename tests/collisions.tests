@@ -1,5 +1,13 @@
-import ./route { Route }
-import ../tests/helpers/sketch { formation, point }
+// Which pairs come too close, and when.
+
+import /band { Show }
+import /src/collisions { NearCollision, find_near_collisions }
+import /src/drill { Drill }
+import /src/route { Route }
+import ./helpers/drills {
+  BandSize, DrawnMove, Spot, band_of, film, frames_per_count, hops, largest_band, write_formations,
+}
+import ./helpers/sketch { apart, formation, point, steady }
 
 fn counts_of(found: [NearCollision]) -> List<(Int, Int)> {
   found.map(near => (near.first_count, near.last_count))
@@ -66,4 +74,49 @@ test "marching side by side at exactly the clearance is allowed" {
     Drill.new([formation(0, [(0.1, 0.0), (1.35, 0.0)]), formation(7, [(3.4, 2.9), (4.65, 2.9)])])
   expect find_near_collisions(drill, 1.25) == []
   expect counts_of(find_near_collisions(drill, 1.251)) == [(0, 7)]
+}
+
+fn pairs_in(size: BandSize) -> List<(Size, Size)> {
+  var pairs = List<(Size, Size)>()
+  for second in 0..size {
+    for first in 0..second { pairs.push((first, second)) }
+  }
+
+  pairs
+}
+
+test "the pairs that are flagged are those that are seen to be too close" (
+  size: BandSize,
+  opening: [Spot; largest_band],
+  moves: [DrawnMove; 2],
+  is_roomy: Bool,
+) {
+  clearance = if is_roomy { 2.0 } else { 0.5 }
+  formations = write_formations(opening[..size], moves)
+  show = Show.new(band_of(size), formations, steady)
+  flagged = show.near_collisions(clearance)
+  expect flagged.map(near => (near.first_count, near.performers)).is_sorted()
+  for near in flagged {
+    places = show.positions(near.closest_count)
+    expect apart(places[near.performers.0], places[near.performers.1]).is_near(near.distance, 1e-9)
+    expect near.distance < clearance
+    expect F64(near.first_count - 1) <= near.closest_count <= F64(near.last_count)
+  }
+
+  for count in 0..=formations[2].count {
+    frames = film(show, count)
+    for (a, b) in pairs_in(size) {
+      seen = frames.map(places => apart(places[a], places[b])).min() else panic("there are frames")
+      covering = flagged.filter(
+        near => near.performers == (a, b) and near.first_count <= count <= near.last_count
+      )
+      if covering is [near] {
+        // Between frames, they can only get nearer by what they move in one.
+        blur = (hops(frames, a).sum() + hops(frames, b).sum()) / F64(frames_per_count)
+        expect near.distance - 1e-9 <= seen < clearance + blur
+      } else {
+        expect covering.is_empty() and seen >= clearance - 1e-6
+      }
+    }
+  }
 }

@@ -1,3 +1,11 @@
+// How counts are timed, and played back in seconds.
+
+import /band { Show }
+import /src/tempo { CountsPerMinute, TempoChange, TempoMap }
+import /src/units { WholeCount }
+import ./helpers/drills { BandSize, DrawnMove, Spot, band_of, largest_band, write_formations }
+import ./helpers/sketch { apart, formation, player, point, steady }
+
 fn sudden(count: WholeCount, per_minute: CountsPerMinute) -> TempoChange {
   TempoChange { count, per_minute }
 }
@@ -74,6 +82,40 @@ test "any run of sudden and gradual changes takes as long as its many small part
       count = F64(from.count) + F64(part) / 1000.0
       expect tempo.seconds_at(count).is_near(seconds, 1e-5)
       expect tempo.count_at(seconds).is_near(count, 1e-4)
+    }
+  }
+}
+
+test "playback moves smoothly between counts, at the tempo of the moment" {
+  formations = [formation(0, [(0.0, 0.0)]), formation(8, [(8.0, 0.0)])]
+  tempos = steady[..] + [TempoChange { count: 4, per_minute: 60.0 }]
+  show = Show.new([player(:flute)], formations, tempos)
+  (seconds, count) = each((0.125, 0.25), (2.75, 4.75))
+  expect show.count_at(seconds) == count
+  expect show.positions_at_seconds(seconds) == [point(count, 0.0)]
+}
+
+test "everyone marches onto each spot on its count, whatever the tempo does" (
+  size: BandSize,
+  opening: [Spot; largest_band],
+  moves: [DrawnMove; 3],
+  tempos: [(CountsPerMinute, Bool); 4],
+) {
+  formations = write_formations(opening[..size], moves)
+  changes = List.filled_by(4, i => TempoChange {
+    count: 3 * i,
+    per_minute: tempos[i].0,
+    is_gradual: tempos[i].1,
+  })
+
+  show = Show.new(band_of(size), formations, changes)
+  for written in formations {
+    count = F64(written.count)
+    expect show.positions_at_seconds(show.seconds_at(count)) == written.spots
+
+    // Nobody gets there, or leaves, by a jump.
+    for nearby in [max(0.0, count - 1e-9), count + 1e-9] {
+      for who, place in show.positions(nearby) { expect apart(place, written.spots[who]) < 1e-6 }
     }
   }
 }

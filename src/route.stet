@@ -55,11 +55,11 @@ fn Span.is_behind_at(self, mine: F64, ahead: Span, theirs: F64) -> Bool {
 
 // One performer's march between two formations, at an even pace.
 pub type Leg {
-  path: Frozen<Path>,
-  span: Span,
+  pub readonly path: Frozen<Path>,
+  pub readonly span: Span,
   // From the end of the span to the written spot. It's spread over the move, so that a follower
   // whose spot is just off the path arrives without a jump.
-  drift: Point,
+  pub readonly drift: Point,
 }
 
 fn Leg.new(path: Frozen<Path>, span: Span, spot: Point) -> Leg {

@@ -5,7 +5,7 @@ import /src/curve { Shape }
 import /src/drill { Formation }
 import /src/point as field { Point }
 import /src/roster { Instrument, Performer }
-import /src/route { InsidePoint, Route }
+import /src/route { InsidePoint, Leg, Route }
 import /src/sound { Listener, Note }
 import /src/tempo { TempoChange }
 import /src/units { Count, WholeCount }
@@ -23,6 +23,9 @@ pub fn turned(spot: Point, degrees: Int) -> Point {
   angle = F64(degrees).to_radians()
   point(angle.cos(), angle.sin()) * spot.x + point(-angle.sin(), angle.cos()) * spot.y
 }
+
+// Three performers in a line that faces along the x axis, with the leader in front.
+pub const lined_up = points([(4.0, 0.0), (2.0, 0.0), (0.0, 0.0)])
 
 pub fn formation(count: WholeCount, spots: [(F64, F64)], routes: [Route] = []) -> Formation {
   Formation { count, spots: points(spots), routes }
@@ -62,6 +65,14 @@ pub fn apart(a: Point, b: Point) -> F64 { (a.x - b.x).hypot(a.y - b.y) }
 
 pub fn is_near(a: Point, b: Point, tolerance: F64 = 1e-9) -> Bool { apart(a, b) <= tolerance }
 
+pub fn are_at(legs: [Leg], fraction: F64, spots: [(F64, F64)]) -> Bool {
+  for who, spot in points(spots) {
+    if not is_near(legs[who].at(fraction), spot) { return false }
+  }
+
+  true
+}
+
 // Whether `seconds` are these milliseconds, to the nearest tenth of one.
 pub fn are_ms(seconds: [F64], ms: [F64]) -> Bool {
   seconds.map(each => (each * 1e4).round() / 10.0) == ms
@@ -73,3 +84,7 @@ pub type Cell = Int where -4 <= it <= 4
 pub fn on_grid(cells: [(Cell, Cell)]) -> List<Point> {
   cells.map(((x, y)) => point(F64(x) * 1.1, F64(y) * 1.1))
 }
+
+// A generated fraction, and a generated distance to either side of a line.
+pub type Share = F64 where 0.0 <= it <= 1.0
+pub type Swerve = F64 where -1.0 <= it <= 1.0

@@ -1,18 +1,15 @@
-import ../tests/helpers/sketch { Cell, file_of, in_front_of, is_near, point, points, turned }
+// Where followers stop on their path, and how they keep their order.
 
-// Three performers in a line that faces along the x axis, with the leader in front.
-const line = points([(4.0, 0.0), (2.0, 0.0), (0.0, 0.0)])
-
-fn follow(via: [(F64, F64)], ends: [(F64, F64)], shape: Shape = :straight) -> List<Leg> {
-  plan_legs(line, points(ends), [file_of(3, points(via), shape)])
+import /src/curve { Shape }
+import /src/path { Path }
+import /src/point as field { Point }
+import /src/route { Leg, plan_legs }
+import ./helpers/sketch {
+  Cell, Share, Swerve, are_at, file_of, is_near, lined_up, point, points, turned,
 }
 
-fn are_at(legs: [Leg], fraction: F64, spots: [(F64, F64)]) -> Bool {
-  for who, spot in points(spots) {
-    if not is_near(legs[who].at(fraction), spot) { return false }
-  }
-
-  true
+fn follow(via: [(F64, F64)], ends: [(F64, F64)], shape: Shape = :straight) -> List<Leg> {
+  plan_legs(lined_up, points(ends), [file_of(3, points(via), shape)])
 }
 
 test "followers turn where the leader turned" {
@@ -131,19 +128,6 @@ test "followers on a straight path can end close together on either side of it" 
   expect are_at(follow([], ends), 1.0, ends)
 }
 
-test "followers have to be in the band, and in one route each" {
-  plain = Route { leader: 0, via: [], shape: :straight }
-  expect plan_legs(line, line, [Route { ..plain, followers: [3] }]) fails :unknown_performer(3)
-  expect plan_legs(line, line, [Route { ..plain, followers: [1, 0] }]) fails :routed_twice(0)
-  expect plan_legs(line, line, [
-    Route { ..plain, followers: [1] },
-    Route { ..plain, leader: 1 },
-  ]) fails :routed_twice(1)
-}
-
-type Share = F64 where 0.0 <= it <= 1.0
-type Swerve = F64 where -1.0 <= it <= 1.0
-
 // The path always heads along the x axis, so the order along it can be read from x alone.
 test "followers stay on a winding path and in order, however their gaps change" (
   swerves: [Swerve; 4],
@@ -152,10 +136,10 @@ test "followers stay on a winding path and in order, however their gaps change" 
 ) {
   via = List.filled_by(4, i => point(8.0 + 4.0 * F64(i), 2.0 * swerves[i]))
   goal = point(24.0, 0.0)
-  path = Path.through(line.reversed() + via + [goal], shape)
+  path = Path.through(lined_up.reversed() + via + [goal], shape)
   second = 3.0 + (path.length() - 4.0) * shares[0]
   ends = [goal, path.point_at(second), path.point_at((second - 1.0) * shares[1])]
-  legs = plan_legs(line, ends, [file_of(3, via, shape)])
+  legs = plan_legs(lined_up, ends, [file_of(3, via, shape)])
 
   for tick in 0..=32 {
     places = legs.map(leg => leg.at(F64(tick) / 32.0))
@@ -168,7 +152,7 @@ test "followers stay on a winding path and in order, however their gaps change" 
   }
 
   for who, leg in legs {
-    expect is_near(leg.at(0.0), line[who]) and is_near(leg.at(1.0), ends[who])
+    expect is_near(leg.at(0.0), lined_up[who]) and is_near(leg.at(1.0), ends[who])
   }
 }
 
@@ -261,7 +245,7 @@ test "a file that's written to keep its intervals keeps them, wherever it stops 
   // The first follower ends about `past` beyond the corner.
   corner = point(10.0, 0.0)
   goal = corner + turned(point(2.0 + F64(past) / 20.0, 0.0), degrees)
-  legs = march_together(line, [corner], goal, shape)
+  legs = march_together(lined_up, [corner], goal, shape)
   for leg in legs {
     expect (leg.span.end - leg.span.start).is_near(legs[0].span.end - legs[0].span.start, 1e-6)
     expect leg.drift.is_within(1e-6)
@@ -277,115 +261,10 @@ test "a file whose spots are in order on its path is accepted, however the path 
   // On a flat grid, the path keeps doubling back along itself.
   depth = if is_flat { 0.0 } else { 1.0 }
   places = (via + [goal]).map(((x, y)) => point(F64(x), F64(y) * depth))
-  expect march_together(line, places[..via.size], places[via.size], shape) succeeds
+  expect march_together(lined_up, places[..via.size], places[via.size], shape) succeeds
 }
 
 test "a leader's spot that's a rounding error from the last point doesn't bend the path away" {
   via = points([(-4.0, 3.0), (0.0, -4.0), (2.0, 3.0)])
-  expect march_together(line, via, via[2], :curved) succeeds
-}
-
-test "a point can't be given for someone who follows in another route" {
-  four = line + [point(-2.0, 0.0)]
-  front = file_of(2)
-  back = Route { ..front, leader: 2, followers: [3], inside: in_front_of(1, [(3.0, 0.0)]) }
-  expect plan_legs(four, four, [front, back]) fails :not_a_follower(1)
-}
-
-// Plans a move for a file whose leader is two yards around a corner at the origin.
-fn finish_turn(inside: [(F64, F64)], ends: [(F64, F64)], shape: Shape = :straight) -> List<Leg> {
-  route = Route { ..file_of(3), shape, inside: in_front_of(1, inside) }
-  plan_legs(points([(0.0, 2.0), (-2.0, 0.0), (-6.0, 0.0)]), points(ends), [route])
-}
-
-test "the rules on spots, order and drift hold on a path with a point inside the file" {
-  corner = [(0.0, 0.0)]
-  lead = (0.0, 4.0)
-  expect finish_turn(corner, [lead, (-1.0, 1.0), (-4.0, 0.0)]) fails :off_path(1)
-  expect finish_turn(corner, [lead, (-1.0, 0.0), (0.0, 1.0)]) fails :out_of_order(2)
-  expect finish_turn(corner, [lead, (-2.001, 0.0), (-4.0, 0.0)]) fails :out_of_order(1)
-
-  legs = finish_turn(corner, [lead, (0.1, 2.0), (-4.0, 0.0)])
-  expect are_at(legs, 0.5, [(0.0, 3.0), (0.05, 0.0), (-5.0, 0.0)])
-}
-
-test "a point inside the file is ignored if it repeats another, or a performer's place" {
-  (ends, shape) = ([(0.0, 6.0), (0.0, 2.0), (-2.0, 0.0)], each(Shape.all))
-  hair = each(0.0, 1e-12)
-  plain = finish_turn([(0.0, 0.0)], ends, shape)
-  repeated = finish_turn([(-2.0, hair), (0.0, 0.0), (hair, 0.0), (hair, 2.0)], ends, shape)
-  for who, leg in repeated {
-    for tick in 0..=8 {
-      expect is_near(leg.at(F64(tick) / 8.0), plain[who].at(F64(tick) / 8.0))
-    }
-  }
-}
-
-// Returns the spots of a file of sixteen whose leader is `past` yards around a right angle.
-fn around_right_angle(past: F64, interval: F64) -> List<Point> {
-  List.filled_by(16, who => {
-    along = past - interval * F64(who)
-    point(min(along, 0.0), max(along, 0.0))
-  })
-}
-
-test "a file of sixteen keeps to a right angle, wherever a formation catches it" {
-  interval = 0.625 * each(2.0, 2.5, 3.0, 4.0)
-  past = 0.625 * F64(each(1..30))
-  advance = 0.625 * each(1.0, 8.0, 16.0, 32.0)
-  from = around_right_angle(past, interval)
-  next = from.find_where(spot => spot.x < 0.0) else panic("someone hasn't turned yet")
-  inside = in_front_of(next, [(0.0, 0.0)])
-  route = Route { ..file_of(16), inside }
-
-  legs = plan_legs(from, around_right_angle(past + advance, interval), [route])
-  for tick in 0..=32 {
-    fraction = F64(tick) / 32.0
-    for who, spot in around_right_angle(past + advance * fraction, interval) {
-      expect is_near(legs[who].at(fraction), spot)
-    }
-  }
-}
-
-// The path always heads along the x axis, so it only passes each spot once.
-test "a file marches the line through its performers and the points between them" (
-  stops: List<(Swerve, Bool)>,
-  share: Share,
-  is_front_first: Bool,
-  shape: Shape,
-) {
-  // From the last follower on, each stop is either a follower or a point in front of one.
-  last = 1 + stops.count(stop => stop.1)
-  var drawn = points([(0.0, 0.0)]), stands_on: List<Size> = [0], inside = List<InsidePoint>()
-  for (swerve, is_follower) in stops {
-    here = point(2.0 * F64(drawn.size), swerve)
-    if is_follower {
-      stands_on.insert(0, drawn.size)
-    } else {
-      inside.push(InsidePoint { in_front_of: last + 1 - stands_on.size, point: here })
-    }
-
-    drawn.push(here)
-  }
-
-  if is_front_first { inside.sort_by(given => given.in_front_of) }
-  stands_on.insert(0, drawn.size)
-  lead = point(2.0 * F64(drawn.size), 0.0)
-  drawn.push(lead)
-  path = Path.through(drawn + [lead + point(1.0 + 9.0 * share, 0.0)], shape)
-  starts = stands_on.map(index => path.marks[index])
-  advance = path.length() - starts[0]
-
-  legs = plan_legs(
-    stands_on.map(index => drawn[index]),
-    starts.map(start => path.point_at(start + advance)),
-    [Route { ..file_of(last + 1), shape, inside }],
-  )
-
-  for tick in 0..=16 {
-    fraction = F64(tick) / 16.0
-    for who, leg in legs {
-      expect is_near(leg.at(fraction), path.point_at(starts[who] + advance * fraction))
-    }
-  }
+  expect march_together(lined_up, via, via[2], :curved) succeeds
 }

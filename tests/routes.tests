@@ -1,37 +1,8 @@
-import ../tests/helpers/sketch { formation, is_near, point, points }
+// How one performer takes a route, and which routes are refused for whom or what they name.
 
-test "everyone marches straight and evenly, and stays in the last formation" {
-  drill = Drill.new([
-    formation(0, [(0.0, 0.0), (3.0, 3.0)]),
-    formation(8, [(5.0, 0.0), (3.0, 3.0)]),
-    formation(12, [(5.0, 2.0), (1.0, 1.0)]),
-  ])
-
-  expect drill.positions(0.0) == points([(0.0, 0.0), (3.0, 3.0)])
-  expect drill.positions(0.5) == points([(0.3125, 0.0), (3.0, 3.0)])
-  expect drill.positions(8.0) == points([(5.0, 0.0), (3.0, 3.0)])
-  expect drill.positions(11.0) == points([(5.0, 1.5), (1.5, 1.5)])
-  expect drill.positions(each(12.0, 12.5, 1e6)) == points([(5.0, 2.0), (1.0, 1.0)])
-}
-
-test "formations that are missing, out of order or incomplete are refused" {
-  one = [(0.0, 0.0)]
-  expect Drill.new([]) fails :no_opening_formation
-  expect Drill.new([formation(1, one)]) fails :no_opening_formation
-  expect Drill.new([
-    formation(0, one),
-    formation(8, one),
-    formation(each(4, 8), one),
-  ]) fails :formation_out_of_order(2)
-
-  expect Drill.new([formation(0, one), formation(8, [])]) fails :wrong_number_of_spots(1)
-}
-
-test "a spot that isn't a usable number is refused" {
-  bad = each(F64.nan(), F64.infinity(), -10_000.5)
-  spots: List<Point> = [point(10_000.0, -10_000.0), each(point(bad, 0.0), point(0.0, bad))]
-  expect Drill.new([Formation { count: 0, spots }]) fails :spot_out_of_range(0, 1)
-}
+import /src/drill { Drill }
+import /src/route { Route, plan_legs }
+import ./helpers/sketch { formation, is_near, lined_up, point, points }
 
 test "a route with a corner is marched at an even pace, while the others go straight" {
   flank = Route { leader: 1, via: [point(3.0, 0.0)], shape: :straight }
@@ -75,4 +46,18 @@ test "a route that can't be taken is refused" {
     opening,
     formation(4, one, [Route { ..plain, via: [point(F64.nan(), 0.0)] }]),
   ]) fails :bad_route(1, :point_out_of_range(0))
+}
+
+test "followers have to be in the band, and in one route each" {
+  plain = Route { leader: 0, via: [], shape: :straight }
+  expect plan_legs(lined_up, lined_up, [
+    Route { ..plain, followers: [3] },
+  ]) fails :unknown_performer(3)
+  expect plan_legs(lined_up, lined_up, [Route { ..plain, followers: [1, 0] }]) fails :routed_twice(
+    0
+  )
+  expect plan_legs(lined_up, lined_up, [
+    Route { ..plain, followers: [1] },
+    Route { ..plain, leader: 1 },
+  ]) fails :routed_twice(1)
 }

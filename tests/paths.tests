@@ -1,5 +1,10 @@
+// The line that a path takes through its points.
+
 import math { pi }
-import ../tests/helpers/sketch { Cell, is_near, on_grid, point, points }
+import /band { path_through }
+import /src/curve { Shape }
+import /src/path { Path }
+import ./helpers/sketch { Cell, is_near, on_grid, point, points }
 
 test "a path passes through each of its points, in order" (
   first: (Cell, Cell),
@@ -60,4 +65,10 @@ test "rounding errors in a path's points don't move it, even where they repeat" 
       [exact, rounded].map(path => path.point_at((path.marks[index - 1] + path.marks[index]) / 2.0))
     expect is_near(halfway[0], halfway[1], 0.01)
   }
+}
+
+test "a path is drawn in the order of its points, which all have to be in range" {
+  bend = [point(0.0, 0.0), point(3.0, 0.0), point(3.0, 4.0)]
+  expect path_through(bend, :straight) == bend
+  expect path_through([bend[0], point(each(F64.nan(), 10_001.0), 0.0)], :curved) fails :bad_path
 }

@@ -1,8 +1,110 @@
-// Which notes are one chord, when their parts round the count differently.
+// Which notes are one chord, how widely it's spread, and when that's ragged.
 
-import /src/sound { Note }
+import /band { Show }
+import /src/drill { Formation }
+import /src/sound { Arrival, Chord, Note, SectionDelay, chords_of }
+import /src/tempo { CountsPerMinute, TempoChange }
+import /src/trouble { Tolerances }
+import /src/units { Count }
+import ./helpers/drills { Spot, band_of }
+import ./helpers/sextets { sections }
 import ./helpers/shows { three_trumpets, troublesome }
-import ./helpers/sketch { are_ms, leading, seat }
+import ./helpers/sketch { are_ms, formation, leading, on_grid, player, seat, steady }
+
+test "trumpets forty yards behind the drums are 107 milliseconds late, at any tempo" {
+  tempos = [TempoChange { count: 0, per_minute: each(60.0, 180.0) }]
+  show =
+    Show.new([player(:trumpet), player(:snare)], [formation(0, [(0.0, 40.0), (0.0, 0.0)])], tempos)
+  chords = show.chords([Note { performer: 0, count: 8.0 }, Note { performer: 1, count: 8.0 }], seat)
+  expect chords.size == 1 and chords[0].spread.is_near(0.1066, 1e-4)
+  expect chords[0].sections.map(delay => (delay.section, delay.earliest))
+    == [("snare", 0.0), ("trumpet", chords[0].spread)]
+}
+
+const players = [player(:trumpet), player(:snare), player(:trumpet)]
+
+fn arrival(performer: Size, count: Count, heard: F64) -> Arrival {
+  Arrival { note: Note { performer, count }, played: 0.0, heard }
+}
+
+test "a chord lists its sections in the order that they're heard" {
+  arrivals = [
+    arrival(0, 4.0, 2.5),
+    arrival(0, 0.0, 0.25),
+    arrival(2, 4.0, 2.25),
+    arrival(1, 4.0, 2.125),
+  ]
+  expect chords_of(arrivals, players) == [
+    Chord {
+      count: 0.0,
+      first_heard: 0.25,
+      spread: 0.0,
+      sections: [SectionDelay { section: "trumpet", earliest: 0.0, latest: 0.0 }],
+    },
+    Chord {
+      count: 4.0,
+      first_heard: 2.125,
+      spread: 0.375,
+      sections: [
+        SectionDelay { section: "snare", earliest: 0.0, latest: 0.0 },
+        SectionDelay { section: "trumpet", earliest: 0.125, latest: 0.375 },
+      ],
+    },
+  ]
+}
+
+test "triplets that are rounded differently are one chord, and a grace note isn't part of it" {
+  arrivals = [arrival(0, 1.0 / 3.0, 1.0), arrival(1, 1.0 - 2.0 / 3.0, 1.5), arrival(2, 0.33, 1.0)]
+  expect chords_of(arrivals, players).map(chord => chord.spread) == [0.0, 0.5]
+}
+
+type Few = Int where 0 <= it <= 2
+
+test "each chord and section spans exactly its own notes, in whatever order they come" (
+  notes: List<(Few, Few, u8)>,
+) {
+  arrivals = notes.map(((who, count, heard)) => arrival(who, F64(count), F64(heard)))
+  chords = chords_of(arrivals, players)
+  expect chords.map(chord => chord.count)
+    == [0.0, 1.0, 2.0].filter(count => arrivals.any(each => each.note.count == count))
+
+  for chord in chords {
+    own = arrivals.filter(each => each.note.count == chord.count)
+    expect own.map(each => each.heard).min() == chord.first_heard
+    expect own.map(each => each.heard).max() == chord.first_heard + chord.spread
+    for name in ["trumpet", "snare"] {
+      lates = own
+        .filter(each => players[each.note.performer].section == name)
+        .map(each => each.heard - chord.first_heard)
+      delay = chord.sections.first_where(each => each.section == name)
+      expect delay?.earliest == lates.min() and delay?.latest == lates.max()
+    }
+  }
+}
+
+test "a chord that's exactly as wide as is allowed isn't ragged when it's played again" {
+  show =
+    Show.new([player(:trumpet), player(:snare)], [formation(0, [(0.0, 40.0), (0.0, 0.0)])], steady)
+  notes = List.filled_by(128, i => Note { performer: i % 2, count: F64(i / 2) })
+  tolerances = Tolerances { spread: show.chords(notes, seat)[0].spread }
+  expect show.troublesome_counts(notes, seat, tolerances).map(each => each.count) == []
+}
+
+test "whether a chord is ragged doesn't depend on when it's played" (
+  spots: [Spot; 2],
+  per_minute: CountsPerMinute,
+  count: Count,
+) {
+  opening = Formation { count: 0, spots: on_grid(spots) }
+  show = Show.new(band_of(2), [opening], [TempoChange { count: 0, per_minute }])
+  own = show.chords([0, 1].map(performer => Note { performer, count: 0.0 }), seat)[0].spread
+  spread = max(own - each(0.0, 1e-5), 0.0)
+
+  notes = [0, 1].map(performer => Note { performer, count })
+  found = show.troublesome_counts(notes, seat, Tolerances { spread })
+  is_ragged = found.any(each => each.troubles.any(one => one is :ragged_chord(_, _)))
+  expect is_ragged == (own - spread > 1e-6)
+}
 
 // The performers take the counts in turn.
 fn notes_on(counts: [F64]) -> List<Note> {

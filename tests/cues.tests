@@ -1,4 +1,10 @@
-import ../tests/helpers/sketch { following, leading }
+// Which cue holds on a count, and which cues are refused.
+
+import /src/chains { Timekeeper, first_in_circle }
+import /src/cues { CueSheet }
+import /src/problem { CueFault }
+import ./helpers/sextets { Sextet, first_circle }
+import ./helpers/sketch { following, leading }
 
 test "a cue holds until that performer's next, in whatever order they're given" {
   cues = [leading(1, 16, 0.3), following(1, 4, 0), leading(0, 18, 0.5), leading(1, 20, 0.0)]
@@ -56,4 +62,44 @@ test "nobody can follow themselves" {
 test "of several circles, the earliest is refused" {
   cues = [following(0, 9, 0), following(3, 8, 3)] + tangle[..]
   expect CueSheet.new(cues, 4) fails :circle_of_cues(8, 1)
+}
+
+test "a show is refused for just the circle that the model finds" (sextet: Sextet) {
+  (plain, cues) = (sextet.without_cues(), sextet.wished_cues())
+  if first_circle(cues) is some(circle) {
+    expect plain.with_cues(cues) fails :circle_of_cues(count, who) and (count, who) == circle
+  } else {
+    _ = plain.with_cues(cues)
+  }
+}
+
+fn comes_back(follows: [Timekeeper], start: Int) -> Bool {
+  var who = start
+  for _ in follows {
+    :performer(other) = follows[who] else return false
+    if other == start { return true }
+    who = other
+  }
+
+  false
+}
+
+test "the lowest performer in a circle is found, in every way that five can follow each other" {
+  for way in 0..6.pow(5) {
+    follows = List.filled_by(5, who => {
+      other = way / 6.pow(who) % 6
+      if other == 5 { Timekeeper.conductor } else { Timekeeper.performer(other) }
+    })
+
+    expect first_in_circle(follows) == [0, 1, 2, 3, 4].find_where(who => comes_back(follows, who))
+  }
+}
+
+test "a chain or a circle can be very long" {
+  var follows = List.filled_by(100_000, who => Timekeeper.performer(who + 1))
+  follows.push(:conductor)
+  expect first_in_circle(follows) is none
+
+  follows[100_000] = :performer(7)
+  expect first_in_circle(follows) == 7
 }

@@ -1,22 +1,17 @@
-import ./src/route { InsidePoint, Route }
-import ./tests/helpers/sketch {
-  Cell, apart, file_of, formation, in_front_of, is_near, on_grid, player, point, points, seat,
-  steady, waiting,
-}
-import ./tests/helpers/drills { Spot, band_of }
-import ./tests/helpers/shows { one_move, trumpets }
-import ./src/tempo { CountsPerMinute }
-import ./src/trouble { Trouble }
-import ./src/waits { Wait }
+// How long a note takes to reach a listener.
 
-test "trumpets forty yards behind the drums are 107 milliseconds late, at any tempo" {
-  tempos = [TempoChange { count: 0, per_minute: each(60.0, 180.0) }]
-  show =
-    Show.new([player(:trumpet), player(:snare)], [formation(0, [(0.0, 40.0), (0.0, 0.0)])], tempos)
-  chords = show.chords([Note { performer: 0, count: 8.0 }, Note { performer: 1, count: 8.0 }], seat)
-  expect chords.size == 1 and chords[0].spread.is_near(0.1066, 1e-4)
-  expect chords[0].sections.map(delay => (delay.section, delay.earliest))
-    == [("snare", 0.0), ("trumpet", chords[0].spread)]
+import /band { Show }
+import /src/sound { Listener, Note }
+import /src/tempo { CountsPerMinute, TempoChange }
+import /src/units { Count }
+import ./helpers/sketch { Cell, apart, formation, player, point, seat, steady }
+
+test "sound travels 343.2 meters a second at 20 degrees, and 331.3 at freezing" {
+  // The source is 130 yards away, or 118.872 meters.
+  listener = Listener { point: point(30.0, -100.0), height: 40.0 }
+  expect listener.delay_from(point(0.0, 20.0)).is_near(118.872 / 343.2, 1e-4)
+  expect Listener { ..listener, celsius: 0.0 }.delay_from(point(0.0, 20.0))
+    .is_near(118.872 / 331.3, 1e-9)
 }
 
 test "a note leaves from where its performer is as it's played" {
@@ -39,14 +34,6 @@ test "a note needs a performer, and a listener needs a place" {
   }) fails :listener_out_of_range
 
   expect show.chords([], seat) == []
-}
-
-test "a chord that's exactly as wide as is allowed isn't ragged when it's played again" {
-  show =
-    Show.new([player(:trumpet), player(:snare)], [formation(0, [(0.0, 40.0), (0.0, 0.0)])], steady)
-  notes = List.filled_by(128, i => Note { performer: i % 2, count: F64(i / 2) })
-  tolerances = Tolerances { spread: show.chords(notes, seat)[0].spread }
-  expect show.troublesome_counts(notes, seat, tolerances).map(each => each.count) == []
 }
 
 test "a note is heard a finite time after it's played, wherever the listener and whatever the tempo" (
@@ -77,20 +64,4 @@ test "a note is heard a finite time after it's played, wherever the listener and
   delay = meters / (20.046 * (celsius + 273.15).sqrt())
   expect 0.0 <= arrival.played <= arrival.heard < 1e8
   expect (arrival.heard - arrival.played).is_near(delay, 1e-4 * delay + 1e-7)
-}
-
-test "whether a chord is ragged doesn't depend on when it's played" (
-  spots: [Spot; 2],
-  per_minute: CountsPerMinute,
-  count: Count,
-) {
-  opening = Formation { count: 0, spots: on_grid(spots) }
-  show = Show.new(band_of(2), [opening], [TempoChange { count: 0, per_minute }])
-  own = show.chords([0, 1].map(performer => Note { performer, count: 0.0 }), seat)[0].spread
-  spread = max(own - each(0.0, 1e-5), 0.0)
-
-  notes = [0, 1].map(performer => Note { performer, count })
-  found = show.troublesome_counts(notes, seat, Tolerances { spread })
-  is_ragged = found.any(each => each.troubles.any(one => one is :ragged_chord(_, _)))
-  expect is_ragged == (own - spread > 1e-6)
 }

@@ -3,7 +3,7 @@
 import /src/sound { Listener, Note }
 import /src/tempo { TempoChange }
 import /src/trouble { Tolerances, TroublesomeCount }
-import ./helpers/sextets { Seat, Sextet, When, Who, beat, beat_heard, first_circle, holding }
+import ./helpers/sextets { Seat, Sextet, When, Who, beat, beat_heard, holding }
 import ./helpers/shows { trio }
 import ./helpers/sketch { are_ms, chord_on, following, leading, point, seat, steady }
 
@@ -63,15 +63,6 @@ test "distances are from where people stand on the written count" {
 
 test "new cues replace the ones that a show had" {
   expect trio(chain).with_cues([]).arrivals(chord_on(16.0), seat).all(each => each.played == 8.0)
-}
-
-test "a show is refused for just the circle that the model finds" (sextet: Sextet) {
-  (plain, cues) = (sextet.without_cues(), sextet.wished_cues())
-  if first_circle(cues) is some(circle) {
-    expect plain.with_cues(cues) fails :circle_of_cues(count, who) and (count, who) == circle
-  } else {
-    _ = plain.with_cues(cues)
-  }
 }
 
 test "notes in any order are played and heard when the model says" (

@@ -5,7 +5,7 @@ import /src/advice { Advice }
 import /src/roster { Performer }
 import /src/sound { Listener, Note }
 import ./helpers/sextets { Seat, Sextet, When, Who, beat_heard, sections }
-import ./helpers/shows { trio }
+import ./helpers/shows { three_trumpets, trio, trumpets }
 import ./helpers/sketch { are_ms, chord_on, following, formation, leading, point, seat, steady }
 
 const both_ends = chord_on(0.0) + chord_on(16.0)
@@ -70,6 +70,23 @@ test "advice refuses any bad note or seat, even if the passage doesn't need it" 
 
   seats = [seat, Listener { ..seat, point: point(each(10_001.0, F64.nan()), 0.0) }]
   expect trio([]).advice([], 16.0, 16.0, seats, 0) fails :listener_out_of_range
+}
+
+test "advice is refused for no seat, and then for the anchor, the passage, a seat and a note" {
+  (show, stray) = (three_trumpets(), [Note { performer: 9, count: 16.0 }])
+  far = Listener { ..seat, point: point(20_000.0, 0.0) }
+  expect show.advice(stray, 16.0, 15.0, [], 3) fails :no_seat
+  expect show.advice(stray, 16.0, 15.0, [far], 3) fails :unknown_anchor(3)
+  expect show.advice(stray, 16.0, 15.0, [far], 0) fails :backward_passage
+  expect show.advice(stray, 16.0, 16.0, [far], 0) fails :listener_out_of_range
+  expect show.advice(stray, 16.0, 16.0, [seat], 0) fails :note_without_performer(0)
+}
+
+test "advice can be for a longer lead than a cue may have" {
+  show = trumpets([formation(0, [(0.0, 0.0), (0.0, 500.0)])])
+  advice = show.advice([Note { performer: 1, count: 16.0 }], 16.0, 16.0, [seat], 0)
+  expect are_ms(advice.map(each => each.earlier_by), [1332.1])
+  expect show.with_cues([leading(1, 0, advice[0].earlier_by)]) fails :bad_cue(0, :lead_out_of_range)
 }
 
 test "advice agrees with the model, from seats that each have their own air" (

@@ -169,6 +169,19 @@ test "a note that's two thousandths short of a count is outside its passage and 
   expect cued.arrivals(notes, seat)[1].played.is_near(7.999, 1e-9)
 }
 
+test "a chord is listed by its earliest note, but a passage and a cue go by each note's own count" {
+  counts = [16.0, 15.9992, 15.9984]
+  expect listed_under(counts) == [15] and are_one_chord(counts, 106.8)
+
+  notes = notes_on(counts)
+  expect three_trumpets().advice(notes, 16.0, 16.0, [seat], 0) is [advice]
+    and are_ms([advice.least, advice.greatest], [106.6, 106.6])
+
+  cued = three_trumpets().with_cues([leading(1, 16, 0.1), leading(2, 16, 0.1)])
+  arrivals = cued.arrivals(notes, seat)
+  expect arrivals[1].played.is_near(7.8996, 1e-9) and arrivals[2].played.is_near(7.9992, 1e-9)
+}
+
 // The tests below count in whole ticks, of which a thousandth of a count has four. So what they
 // expect has no rounding.
 type Ticks = Int where -12 <= it <= 12

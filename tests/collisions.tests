@@ -7,6 +7,7 @@ import /src/route { Route }
 import ./helpers/drills {
   BandSize, DrawnMove, Spot, band_of, film, frames_per_count, hops, largest_band, write_formations,
 }
+import ./helpers/shows { trumpets }
 import ./helpers/sketch { apart, formation, point, steady }
 
 fn counts_of(found: [NearCollision]) -> List<(Int, Int)> {
@@ -54,6 +55,22 @@ test "a pair is reported once for each time that they meet, even across a format
   found = find_near_collisions(drill, 1.5)
   expect counts_of(found) == [(3, 6), (11, 12)]
   expect found.map(near => (near.closest_count, near.distance)) == [(4.0, 0.5), (12.0, 0.25)]
+}
+
+// Performer 0 stands on the origin, and performer 1 is on the next of these spots on each count.
+fn passing(spots: [(F64, F64)]) -> List<NearCollision> {
+  formations = List.filled_by(spots.size, count => formation(count, [(0.0, 0.0), spots[count]]))
+  trumpets(formations).near_collisions(1.0)
+}
+
+test "meetings in two steps running are one near collision, and with a step between are two" {
+  once = passing([(-3.0, 0.5), (3.0, 0.5), (-3.0, -0.5)])
+  expect counts_of(once) == [(1, 2)]
+  expect once.map(near => (near.closest_count, near.distance)) == [(1.5, 0.0)]
+
+  twice = passing([(-3.0, 0.5), (3.0, 0.5), (3.0, 0.5), (-3.0, -0.5)])
+  expect counts_of(twice) == [(1, 1), (3, 3)]
+  expect twice.map(near => (near.closest_count, near.distance)) == [(0.5, 0.5), (2.5, 0.0)]
 }
 
 test "the opening formation is checked, even if nobody moves" {

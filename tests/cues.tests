@@ -4,6 +4,7 @@ import /src/chains { Timekeeper, first_in_circle }
 import /src/cues { CueSheet }
 import /src/problem { CueFault }
 import ./helpers/sextets { Sextet, first_circle }
+import ./helpers/shows { three_trumpets }
 import ./helpers/sketch { following, leading }
 
 test "a cue holds until that performer's next, in whatever order they're given" {
@@ -57,6 +58,12 @@ test "cues on one count take effect together" {
 
 test "nobody can follow themselves" {
   expect CueSheet.new([following(0, 0, 0)], 3) fails :circle_of_cues(0, 0)
+}
+
+test "a bad cue is refused before a circle that's earlier in the list" {
+  (show, circle) = (three_trumpets(), following(0, 0, 0))
+  expect show.with_cues([circle, leading(1, 8, 2.0)]) fails :bad_cue(1, :lead_out_of_range)
+  expect show.with_cues([circle, leading(1, 8, 1.0)]) fails :circle_of_cues(0, 0)
 }
 
 test "of several circles, the earliest is refused" {

@@ -4,6 +4,7 @@ import /src/curve { Shape }
 import /src/path { Path }
 import /src/point as field { Point }
 import /src/route { Leg, plan_legs }
+import ./helpers/shows { one_move }
 import ./helpers/sketch {
   Cell, Share, Swerve, are_at, file_of, is_near, lined_up, point, points, turned,
 }
@@ -54,6 +55,16 @@ test "a follower whose spot is just short of a sharp turn doesn't go around it" 
   // The way back is 0.15 yards from (9.7, 0), which the way out runs right through.
   ends = [(10.0 - 2.0 * 3.0.sqrt(), 2.0), (9.7, 0.0), (7.7, 0.0)]
   expect are_at(follow([(10.0, 0.0)], ends)[1..], 0.5, [(5.85, 0.0), (3.85, 0.0)])
+}
+
+test "a spot that's a little off the path can send a follower around a sharp turn" {
+  (from, routes) = ([(-6.0, 0.0), (-8.0, 0.0)], [file_of(2, [point(0.0, 0.0)])])
+  around = one_move(from, [(-1.2, 0.4), (-0.75, 0.1)], routes, counts: 8)
+  expect around.long_strides().map(stride => stride.count) == [1, 2, 3, 4, 5, 6, 7, 8]
+  expect around.long_strides().all(stride => stride.performer == 1)
+
+  short = one_move(from, [(-1.2, 0.4), (-0.75, 0.0)], routes, counts: 8)
+  expect short.long_strides() == [] and is_near(short.positions(4.0)[1], point(-4.375, 0.0))
 }
 
 test "a follower on a path that doubles straight back stops on the way back" {

@@ -5,8 +5,8 @@ import /src/collisions { NearCollision }
 import /src/sound { Note }
 import /src/trouble { Tolerances, Trouble, TroublesomeCount }
 import ./helpers/drills { Counts }
-import ./helpers/shows { trumpets }
-import ./helpers/sketch { formation, player, seat, steady }
+import ./helpers/shows { one_move, trumpets }
+import ./helpers/sketch { are_ms, formation, player, seat, steady }
 
 expect Tolerances {} == Tolerances { clearance: 1.0, spread: 0.05 }
 
@@ -36,6 +36,18 @@ test "troublesome counts gather every kind of trouble, and leave out the clean c
     TroublesomeCount { count: 2, troubles: [crossing] },
     TroublesomeCount { count: 4, troubles: [:long_stride(0)] },
   ]
+}
+
+test "after the last formation, a ragged chord is still listed but a close pair isn't" {
+  spots = [(0.0, 0.0), (0.5, 0.0), (0.0, 40.0)]
+  show = one_move(spots, spots, counts: 4)
+  notes = [0, 2].map(performer => Note { performer, count: 10.0 })
+  listed = show.troublesome_counts(notes, seat, Tolerances {})
+  expect listed.map(entry => entry.count) == [0, 1, 2, 3, 4, 10]
+  expect listed[..5].all(entry => entry.troubles == [:near_collision(0, 1)])
+  expect listed[5].troubles is [:ragged_chord(count, spread)]
+    and count == 10.0
+    and are_ms([spread], [106.6])
 }
 
 // Returns the spots of piles of these sizes, which are ten yards apart.

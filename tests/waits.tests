@@ -121,6 +121,12 @@ fn advance(waits: [(Size, Int)]) -> Show {
   )
 }
 
+test "a bad wait is refused before a bad route" {
+  (from, to) = ([(2.0, 0.0), (0.0, 0.0)], [(10.0, 0.0), (8.0, 1.0)])
+  expect one_move(from, to, [file_of(2)], waits: [(1, 16)]) fails :bad_wait(1, 1, :too_long)
+  expect one_move(from, to, [file_of(2)], waits: [(1, 4)]) fails :bad_route(1, :off_path(1))
+}
+
 test "a file can step off from the front, or from the back while there's room" {
   expect advance([(1, 8), (2, 12)]).positions(12.0) == points([(10.0, 0.0), (6.0, 0.0), (0.0, 0.0)])
   expect advance([(0, 3)]).positions(3.0) == points([(4.0, 0.0), (3.5, 0.0), (1.5, 0.0)])

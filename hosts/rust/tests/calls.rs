@@ -1,14 +1,9 @@
 //! Calls the library as an editor would.
 
+mod common;
+
+use common::*;
 use stet_band::{stet::Error, *};
-
-fn points(pairs: &[(f64, f64)]) -> Vec<Point> {
-    pairs.iter().map(|&(x, y)| Point { x, y }).collect()
-}
-
-fn formation(count: i64, spots: &[(f64, f64)]) -> Formation {
-    Formation::with_defaults(count, points(spots))
-}
 
 fn show_of(formations: &[Formation]) -> Result<Show, Error<Problem>> {
     let tempos = [
@@ -16,8 +11,8 @@ fn show_of(formations: &[Formation]) -> Result<Show, Error<Problem>> {
         TempoChange::with_defaults(4, 132.0),
         TempoChange { count: 12, per_minute: 71.0, is_gradual: true },
     ];
-    let tuba = Performer::with_defaults("tubas".into(), Instrument::Sousaphone);
-    Show::new(&vec![tuba; formations[0].spots.len()], formations, &tempos)
+    let tubas = section("tubas", Instrument::Sousaphone, formations[0].spots.len());
+    Show::new(&tubas, formations, &tempos)
 }
 
 #[test]
@@ -45,8 +40,7 @@ fn a_refused_show_says_why() {
 #[test]
 fn a_follower_who_would_back_into_the_next_is_refused() {
     let mut last = formation(16, &[(4.0, 0.0), (1.86, 0.0), (1.95, 0.0)]);
-    let file = Route { followers: vec![1, 2], ..Route::with_defaults(0, vec![], Shape::Straight) };
-    last.routes.push(file);
+    last.routes.push(file_of(3, vec![], Shape::Straight));
     let opening = formation(0, &[(4.0, 0.0), (2.0, 0.0), (0.0, 0.0)]);
     let Err(Error::Failed(problem)) = show_of(&[opening, last]) else {
         panic!("the show should have been refused");
@@ -59,8 +53,8 @@ fn a_follower_who_would_back_into_the_next_is_refused() {
 
 #[test]
 fn a_corner_is_charted_across_two_moves() {
-    let corner = Point { x: 0.0, y: 0.0 };
-    let file = Route { followers: vec![1, 2], ..Route::with_defaults(0, vec![], Shape::Straight) };
+    let corner = at(0.0, 0.0);
+    let file = file_of(3, vec![], Shape::Straight);
     let mut formations = [
         formation(0, &[(-2.0, 0.0), (-6.0, 0.0), (-10.0, 0.0)]),
         formation(8, &[(0.0, 2.0), (-2.0, 0.0), (-6.0, 0.0)]),
@@ -130,7 +124,7 @@ fn two_who_trade_places_collide_between_counts() {
 fn a_chord_is_spread_by_the_distance_between_its_players() {
     let show = show_of(&[formation(0, &[(0.0, 40.0), (0.0, 0.0)])]).unwrap();
     let notes = [0, 1].map(|performer| Note { performer, count: 4.0 });
-    let seat = Listener::with_defaults(Point { x: 0.0, y: -10.0 }, 0.0);
+    let seat = seat_in_front(10.0, 0.0);
     let arrivals = show.arrivals(&notes, &seat).unwrap();
     let chords = show.chords(&notes, &seat).unwrap();
     assert_eq!(chords[0].spread, arrivals[0].heard - arrivals[1].heard);

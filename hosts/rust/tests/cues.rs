@@ -1,10 +1,9 @@
 //! Times a chord with cues and advice, as an editor would.
 
-use stet_band::*;
+mod common;
 
-fn at(x: f64, y: f64) -> Point {
-    Point { x, y }
-}
+use common::*;
+use stet_band::*;
 
 fn trio() -> Show {
     let band = [
@@ -12,8 +11,8 @@ fn trio() -> Show {
         Performer::with_defaults("trumpets".into(), Instrument::Trumpet),
         Performer::with_defaults("pit".into(), Instrument::FrontEnsemble),
     ];
-    let opening = Formation::with_defaults(0, vec![at(0.0, 10.0), at(0.0, 50.0), at(0.0, 0.0)]);
-    Show::new(&band, &[opening], &[TempoChange::with_defaults(0, 120.0)]).unwrap()
+    let opening = formation(0, &[(0.0, 10.0), (0.0, 50.0), (0.0, 0.0)]);
+    Show::new(&band, &[opening], &steady(120.0)).unwrap()
 }
 
 fn ms(seconds: f64) -> f64 {
@@ -24,7 +23,7 @@ fn ms(seconds: f64) -> f64 {
 fn a_ragged_chord_is_mended_as_advised() {
     let show = trio();
     let notes = [0, 1, 2].map(|performer| Note { performer, count: 16.0 });
-    let seats = [Listener::with_defaults(at(0.0, -20.0), 0.0)];
+    let seats = [seat_in_front(20.0, 0.0)];
     let advice = show.advice(&notes, 16.0, 16.0, &seats, 0).unwrap();
     let figures: Vec<_> = advice.iter().map(|each| (&*each.section, ms(each.earlier_by))).collect();
     assert_eq!(figures, [("trumpets", 106.6), ("pit", -26.6)]);

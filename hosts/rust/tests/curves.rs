@@ -1,10 +1,9 @@
 //! Charts a curve across two moves, as README.md shows.
 
-use stet_band::*;
+mod common;
 
-fn apart(a: Point, b: Point) -> f64 {
-    (a.x - b.x).hypot(a.y - b.y)
-}
+use common::*;
+use stet_band::*;
 
 /// The route along `line` for a file that stands on it, and whose leader goes to `goal`.
 fn along(line: &[Point], file: &[Point], goal: Point) -> Route {
@@ -38,9 +37,6 @@ fn before_end(line: &[Point], mut yards: f64) -> Point {
 
 #[test]
 fn a_file_keeps_to_a_curve_wherever_a_formation_catches_it() {
-    let at = |x, y| Point { x, y };
-    let band = vec![Performer::with_defaults("trumpets".into(), Instrument::Trumpet); 4];
-    let tempos = [TempoChange::with_defaults(0, 120.0)];
     let start = [0.0, -2.0, -4.0, -6.0].map(|x| at(x, 0.0)).to_vec();
     let (via, goal) = (vec![at(10.0, 6.0), at(20.0, 0.0)], at(30.0, 6.0));
     let points: Vec<Point> = start.iter().rev().chain(&via).chain([&goal]).copied().collect();
@@ -52,8 +48,8 @@ fn a_file_keeps_to_a_curve_wherever_a_formation_catches_it() {
         routes: vec![route],
         ..Formation::with_defaults(count, spots.to_vec())
     };
-    let curve = Route { followers: vec![1, 2, 3], ..Route::with_defaults(0, via, Shape::Curved) };
-    let whole = Show::new(&band, &[opening.clone(), by(curve, 64, &end)], &tempos).unwrap();
+    let curve = file_of(4, via, Shape::Curved);
+    let whole = trumpet_show(&[opening.clone(), by(curve, 64, &end)]).unwrap();
 
     for count in 1..64 {
         let caught = whole.positions(count as f64).unwrap();
@@ -62,7 +58,7 @@ fn a_file_keeps_to_a_curve_wherever_a_formation_catches_it() {
             by(along(&line, &start, caught[0]), count, &caught),
             by(along(&line, &caught, goal), 64, &end),
         ];
-        let split = Show::new(&band, &formations, &tempos).unwrap();
+        let split = trumpet_show(&formations).unwrap();
         assert_eq!(split.positions(count as f64).unwrap(), caught);
         assert_eq!(split.positions(64.0).unwrap(), end);
         for tick in 0..=512 {

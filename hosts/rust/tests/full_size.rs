@@ -1,6 +1,9 @@
 //! Runs a show that's larger than any high school's: 400 performers, 1,600 counts and a note from
 //! everyone on each half count. Add `--nocapture` to see the times.
 
+mod common;
+
+use common::*;
 use std::time::{Duration, Instant};
 use stet_band::*;
 
@@ -11,7 +14,7 @@ const COUNTS_PER_MOVE: i64 = 16;
 /// A performer's spot in a block that's been turned about its center.
 fn spot(who: usize, angle: f64) -> Point {
     let [x, y] = [who % SIDE, who / SIDE].map(|place| 2.0 * place as f64 - 19.0);
-    Point { x: x * angle.cos() - y * angle.sin(), y: x * angle.sin() + y * angle.cos() }
+    at(x * angle.cos() - y * angle.sin(), x * angle.sin() + y * angle.cos())
 }
 
 /// The block keeps turning, with everyone on a curve of their own.
@@ -36,17 +39,17 @@ fn timed<T>(name: &str, work: impl FnOnce() -> T) -> T {
 
 #[test]
 fn a_large_show_is_checked_in_full() {
-    let mut band = vec![Performer::with_defaults("brass".into(), Instrument::Trumpet); SIDE * SIDE];
+    let mut band = trumpets(SIDE * SIDE);
     band[0].instrument = Instrument::FrontEnsemble;
     let formations: Vec<Formation> = (0..=MOVES).map(formation).collect();
-    let tempos = [TempoChange::with_defaults(0, 144.0)];
+    let tempos = steady(144.0);
     let counts = (MOVES * COUNTS_PER_MOVE) as usize;
     let notes: Vec<Note> = (0..2 * counts)
         .flat_map(|half| {
             (0..band.len()).map(move |performer| Note { performer, count: half as f64 / 2.0 })
         })
         .collect();
-    let seat = Listener::with_defaults(Point { x: 0.0, y: -50.0 }, 10.0);
+    let seat = seat_in_front(50.0, 10.0);
 
     let show = timed("new", || Show::new(&band, &formations, &tempos).unwrap());
     assert_eq!(timed("positions", || show.positions(801.5).unwrap()).len(), band.len());
@@ -70,7 +73,6 @@ fn a_large_show_is_checked_in_full() {
 #[test]
 fn the_whole_band_can_wait_in_every_move() {
     let size = SIDE * SIDE;
-    let band = vec![Performer::with_defaults("brass".into(), Instrument::Trumpet); size];
 
     // The block marches ten yards out and back, with each column a count later than the last.
     let wait = |performer| Wait { performer, counts: (performer % SIDE % 8) as i64 };
@@ -82,8 +84,7 @@ fn the_whole_band_can_wait_in_every_move() {
             Formation { waits, ..Formation::with_defaults(index * COUNTS_PER_MOVE, spots) }
         })
         .collect();
-    let tempos = [TempoChange::with_defaults(0, 120.0)];
-    let show = timed("new, with waits", || Show::new(&band, &formations, &tempos).unwrap());
+    let show = timed("new, with waits", || trumpet_show(&formations).unwrap());
 
     // Two columns wait seven counts, which leaves them nine for ten yards.
     let strides = timed("long_strides, with waits", || show.long_strides().unwrap());
@@ -97,24 +98,23 @@ fn the_whole_band_can_follow_one_leader_around_a_circle() {
     let size = SIDE * SIDE;
     let on_circle = |place: usize| {
         let angle = place as f64 / 100.0;
-        Point { x: 150.0 * angle.cos(), y: 150.0 * angle.sin() }
+        at(150.0 * angle.cos(), 150.0 * angle.sin())
     };
     let spots = |moved: usize| (0..size).rev().map(|place| on_circle(place + moved)).collect();
     let via = (size..size + 499).map(on_circle).collect();
-    let file =
-        Route { followers: (1..size).collect(), ..Route::with_defaults(0, via, Shape::Curved) };
+    let file = file_of(size, via, Shape::Curved);
     let mut formations = [
         Formation::with_defaults(0, spots(0)),
         Formation { count: 1000, spots: spots(500), routes: vec![file], waits: vec![] },
     ];
-    let band = vec![Performer::with_defaults("tubas".into(), Instrument::Sousaphone); size];
+    let band = section("tubas", Instrument::Sousaphone, size);
 
-    let tempos = [TempoChange::with_defaults(0, 120.0)];
+    let tempos = steady(120.0);
     let show = timed("new, in one file", || Show::new(&band, &formations, &tempos).unwrap());
     assert_eq!(show.long_strides().unwrap(), []);
     assert_eq!(show.near_collisions(1.4).unwrap(), []);
     for (here, expected) in show.positions(500.0).unwrap().iter().zip::<Vec<Point>>(spots(250)) {
-        assert!((here.x - expected.x).hypot(here.y - expected.y) < 0.01);
+        assert!(apart(*here, expected) < 0.01);
     }
 
     // They can also step off a count apart.
@@ -128,11 +128,9 @@ fn the_whole_band_can_follow_one_leader_around_a_circle() {
 #[test]
 fn a_band_that_is_piled_on_one_spot_gets_a_small_answer() {
     let size = SIDE * SIDE;
-    let band = vec![Performer::with_defaults("brass".into(), Instrument::Trumpet); size];
-    let pile = |count| Formation::with_defaults(count, vec![Point { x: 0.0, y: 0.0 }; size]);
-    let formations: Vec<Formation> = (0..=MOVES).map(|i| pile(i * COUNTS_PER_MOVE)).collect();
-    let show = Show::new(&band, &formations, &[TempoChange::with_defaults(0, 120.0)]).unwrap();
-    let seat = Listener::with_defaults(Point { x: 0.0, y: -50.0 }, 10.0);
+    let formations = pile(size, MOVES * COUNTS_PER_MOVE, COUNTS_PER_MOVE as usize);
+    let show = trumpet_show(&formations).unwrap();
+    let seat = seat_in_front(50.0, 10.0);
 
     let listed = timed("troublesome_counts, in one pile", || {
         show.troublesome_counts(&[], &seat, &Tolerances::with_defaults()).unwrap()
@@ -147,22 +145,17 @@ fn a_band_that_is_piled_on_one_spot_gets_a_small_answer() {
 #[test]
 fn the_whole_band_can_listen_back_along_one_chain() {
     let (size, counts) = (SIDE * SIDE, MOVES * COUNTS_PER_MOVE);
-    let band = vec![Performer::with_defaults("brass".into(), Instrument::Trumpet); size];
-    let file: Vec<Point> = (0..size).map(|who| Point { x: 0.0, y: who as f64 }).collect();
+    let file: Vec<Point> = (0..size).map(|who| at(0.0, who as f64)).collect();
     let formations = [0, counts].map(|count| Formation::with_defaults(count, file.clone()));
-    let plain = Show::new(&band, &formations, &[TempoChange::with_defaults(0, 120.0)]).unwrap();
+    let plain = trumpet_show(&formations).unwrap();
     let cues: Vec<Cue> = (1..size)
         .map(|next| Cue::with_defaults(next - 1, 0, Timekeeper::Performer(next)))
         .collect();
     let show = timed("with_cues", || plain.with_cues(&cues).unwrap());
 
     // The notes come a part at a time, so no two in a row share a count.
-    let notes: Vec<Note> = (0..size)
-        .flat_map(|performer| {
-            (0..2 * counts).map(move |half| Note { performer, count: half as f64 / 2.0 })
-        })
-        .collect();
-    let seat = Listener::with_defaults(Point { x: 0.0, y: -20.0 }, 0.0);
+    let notes = parts(size, 2 * counts);
+    let seat = seat_in_front(20.0, 0.0);
 
     let chords = show.chords(&notes, &seat).unwrap();
     assert!(chords.len() as i64 == 2 * counts && chords.iter().all(|chord| chord.spread < 1e-6));

@@ -1,5 +1,8 @@
 //! Measures the peak memory that README.md promises. It's alone here to have a process of its own.
 
+mod common;
+
+use common::*;
 use stet_band::*;
 
 fn peak_megabytes() -> u64 {
@@ -11,13 +14,9 @@ fn peak_megabytes() -> u64 {
 #[test]
 #[ignore = "memory depends on the machine, so it's measured by hand, on Linux"]
 fn a_pile_with_a_formation_every_eight_counts_takes_under_200_mb() {
-    let band = vec![Performer::with_defaults("trumpets".into(), Instrument::Trumpet); 400];
-    let pile = |count| Formation::with_defaults(count, vec![Point { x: 0.0, y: 0.0 }; 400]);
-    let formations: Vec<Formation> = (0..=1600).step_by(8).map(pile).collect();
-    let show = Show::new(&band, &formations, &[TempoChange::with_defaults(0, 120.0)]).unwrap();
-    let part = |performer| (0..=3200).map(move |half| Note { performer, count: half as f64 / 2.0 });
-    let notes: Vec<Note> = (0..400).flat_map(part).collect();
-    let seat = Listener::with_defaults(Point { x: 0.0, y: -20.0 }, 0.0);
+    let formations = pile(400, 1600, 8);
+    let show = trumpet_show(&formations).unwrap();
+    let (notes, seat) = (parts(400, 3201), seat_in_front(20.0, 0.0));
 
     let listed = show.troublesome_counts(&notes, &seat, &Tolerances::with_defaults()).unwrap();
     assert_eq!(listed.len(), 1601);

@@ -1,16 +1,18 @@
 //! Charts a ripple, as an editor would.
 
+mod common;
+
+use common::*;
 use stet_band::{stet::Error, *};
 
 /// Four trumpets in a line march ten yards in sixteen counts.
 fn line_with(waits: Vec<Wait>) -> Result<Show, Error<Problem>> {
-    let band = vec![Performer::with_defaults("trumpets".into(), Instrument::Trumpet); 4];
-    let line = |y| [0.0, 2.0, 4.0, 6.0].map(|x| Point { x, y }).to_vec();
+    let line = |y| [0.0, 2.0, 4.0, 6.0].map(|x| at(x, y)).to_vec();
     let formations = [
         Formation::with_defaults(0, line(0.0)),
         Formation { waits, ..Formation::with_defaults(16, line(10.0)) },
     ];
-    Show::new(&band, &formations, &[TempoChange::with_defaults(0, 120.0)])
+    trumpet_show(&formations)
 }
 
 #[test]

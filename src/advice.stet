@@ -2,9 +2,10 @@
 
 part proofs/advice
 
+import ./allowances { count_rounding }
 import ./roster { Performer }
 import ./sound { Arrival, Note }
-import ./units { Count, count_rounding }
+import ./units { Count }
 
 // How late one section's notes are heard, in seconds after the anchor's beat would be. A figure
 // that's negative is early.

@@ -2,10 +2,10 @@
 
 part proofs/collisions
 
+import ./allowances { rounding }
 import ./drill { Drill }
 import ./point { Point }
 import ./step { Step }
-import ./units { rounding }
 
 // The least distance that's allowed between two performers' centers, in yards.
 pub type Clearance = F64 where 0.01 <= it <= 10_000.0

@@ -2,9 +2,10 @@
 
 part proofs/cues
 
+import ./allowances { whole_count_of }
 import ./chains { Timekeeper, all_lead_back, first_in_circle }
 import ./problem { CueFault, Problem }
-import ./units { Count, count_rounding, max_count }
+import ./units { Count, max_count }
 
 // How a performer keeps time, from `count` until their next cue. The numbers' ranges are checked by
 // `with_cues` and not by their types, so that a refusal can say which cue is wrong.
@@ -153,7 +154,7 @@ pub fn CueSheet.cue_on(self, who: Size, count: Count) -> Cue {
   claim result.performer == who
     and identical((result.follows, result.lead), timing(@given, who, cued_count(count)))
 
-  latest_cue(@by_performer, who, Int((count + count_rounding).floor()))
+  latest_cue(@by_performer, who, whole_count_of(count))
 }
 
 fn latest_cue(by_performer: [List<Cue>], who: Size, count: Int) -> Cue {

@@ -1,7 +1,7 @@
 // Turns the points that an editor gives into the corners of a line that can be marched.
 
+import ./allowances { line_rounding, repeat_reach }
 import ./point { Point }
-import ./units { rounding }
 
 // How a path gets from each of its points to the next.
 pub type Shape =
@@ -12,10 +12,6 @@ pub type Shape =
 
 // A curve is marched as short straight lines, which stay within this many yards of it.
 const flatness = 0.005
-
-// A point repeats another that's within a millionth of a yard. The extra keeps exactly a millionth
-// within it, anywhere on the field.
-const repeat_reach = 1.00001e-6
 
 // Returns the corners of the path through `points`. Each of the points is a corner, and the second
 // list says which.
@@ -112,9 +108,8 @@ fn add_corners(edit corners: List<Point>, piece: Piece) {
     (piece.out - piece.into * 2.0 + piece.to).length(),
   )
 
-  // Round coordinates often need exactly a whole number, and rounding mustn't then add a part.
   needed = (0.75 * bend / flatness).sqrt()
-  parts = (needed - rounding).ceil().to_int() else panic("the points are in range")
+  parts = (needed - line_rounding).ceil().to_int() else panic("the points are in range")
   for part in 1..parts { corners.push(piece.at(F64(part) / F64(parts))) }
   corners.push(piece.to)
 }

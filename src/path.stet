@@ -2,9 +2,10 @@
 
 part proofs/path
 
+import ./allowances { heading_reach, miss_rounding, rounding }
 import ./curve { Shape, corners_through, is_same_place }
 import ./point { Point }
-import ./units { rounding }
+import ./units { standard_step }
 
 // `along` is the distance from the start of the path.
 pub data Corner { point: Point, along: F64 }
@@ -106,15 +107,12 @@ pub fn Path.headings(self, low: F64, high: F64) -> List<Point> {
 
 // It looks a little way to each side, so on a corner the heading is halfway through the turn.
 fn Path.heading_at(self, along: F64) -> Point {
-  @point_at(max(along - 1e-4, 0.0)).heading_to(@point_at(along + 1e-4))
+  @point_at(max(along - heading_reach, 0.0)).heading_to(@point_at(along + heading_reach))
 }
 
-// A path has left a spot once it's more than an 8-to-5 step away, so both sides of a sharp turn
-// beside the spot are one pass.
-const pass_reach = 0.625
-
-// Two misses are tied if they differ by less than this, which is more than a point's own rounding.
-const tie = 1e-10
+// A path has left a spot once it's more than a step away, so both sides of a sharp turn beside the
+// spot are one pass.
+const pass_reach = standard_step
 
 // Finds the last time that the path comes within `tolerance` of `spot`, between the distances `low`
 // and `high`, and returns the distance along it at which it's then nearest. A tie goes to the
@@ -137,7 +135,7 @@ pub fn Path.last_pass(
     fraction = spot.nearest_fraction(from.point, to.point)
     nearest = from.along + (to.along - from.along) * fraction
     miss = spot.distance_to(from.point.toward(to.point, fraction))
-    if miss <= tolerance + rounding and miss < least_miss - tie and is_allowed(nearest) {
+    if miss <= tolerance + rounding and miss < least_miss - miss_rounding and is_allowed(nearest) {
       (found, least_miss) = (nearest, miss)
     }
 

@@ -1,3 +1,5 @@
+import ./allowances { least_heading_distance, longest_heading }
+
 // A place on the field, in yards. Any origin and axes will do.
 pub data Point { x: F64, y: F64 }
 pub Point is vector
@@ -22,7 +24,11 @@ pub fn Point.heading_to(self, other: Point) -> Point {
 
   distance = @distance_to(other)
   heading = (other - self) / distance
-  if distance > 1e-9 and heading.is_within(1.001) { heading } else { Point { x: 0.0, y: 0.0 } }
+  if distance > least_heading_distance and heading.is_within(longest_heading) {
+    heading
+  } else {
+    Point { x: 0.0, y: 0.0 }
+  }
 }
 
 // Returns the point that's `fraction` of the way to `other`.

@@ -2,12 +2,13 @@
 
 part proofs/route
 
+import ./allowances { rounding }
 import ./curve { Shape }
 import ./path { Corner, Path, is_at_mark, path_has_no_gap, stays_in_range }
 import ./point { Point }
 import ./problem { RouteFault }
 import ./step { Step, Waypoint }
-import ./units { WholeCount, rounding }
+import ./units { WholeCount, standard_step }
 import ./waits { fraction_is_bounded, fraction_marched, is_even_after, is_even_until, is_partway }
 
 // A way to the next formation, other than straight there. Its path runs from the last follower,
@@ -29,9 +30,8 @@ pub data Route {
 // A point on the path between the follower `in_front_of` and the performer whom they follow.
 pub data InsidePoint { in_front_of: Size, point: Point }
 
-// How far a follower's spot may be from the path, in yards. It's a quarter of an 8-to-5 step, which
-// is what drill charts are rounded to.
-pub const path_tolerance = 0.15625
+// How far a follower's spot may be from the path. Drill charts are rounded to a quarter step.
+pub const path_tolerance = standard_step / 4.0
 
 // The part of a path that one performer marches, as distances along it.
 pub data Span { start: F64, end: F64 }
@@ -157,7 +157,8 @@ fn Leg.never_backs_up(self) -> Bool {
   @path.headings(@span.start, @span.end).all(heading => @progress(heading).is_forward())
 }
 
-// The most that a slight drift can add to a span or take from it, in yards.
+// The most that a slight drift can add to a span or take from it, in yards. Each of the two axes
+// gives at most `path_tolerance * longest_heading`. That comes to 0.313, which is rounded up here.
 const most_sway = 0.32
 
 fn Leg.has_slight_drift(self) -> Bool { @drift.is_within(path_tolerance) }

@@ -2,9 +2,10 @@
 
 part proofs/sound
 
+import ./allowances { count_rounding }
 import ./point { Point }
 import ./roster { Performer }
-import ./units { Count, count_rounding }
+import ./units { Count }
 
 pub type Celsius = F64 where -100.0 <= it <= 100.0
 pub type Height = F64 where -10_000.0 <= it <= 10_000.0

@@ -1,9 +1,9 @@
 // Finds the strides that are too long for a performer's instrument.
 
+import ./allowances { rounding }
 import ./drill { Drill }
 import ./roster { Performer }
 import ./step { Step, yards_through }
-import ./units { rounding }
 
 // The step that lands on `count` is too long. The lengths are in yards.
 pub data LongStride { count: Int, performer: Size, length: F64, limit: F64 }

@@ -2,10 +2,11 @@
 
 part proofs/trouble
 
+import ./allowances { rounding, whole_count_of }
 import ./collisions { Clearance, NearCollision }
 import ./sound { Chord }
 import ./strides { LongStride }
-import ./units { Seconds, count_rounding, rounding }
+import ./units { Seconds }
 
 // What the arranger will put up with.
 pub data Tolerances {
@@ -66,8 +67,7 @@ pub fn gather_troubles(
 
     // A spread is the gap between two times in the show, so its rounding differs on each count.
     if chord.spread <= widest_spread + rounding { continue }
-    count = (chord.count + count_rounding).floor().to_int() else panic("a note's count is in range")
-    add(edit by_count, count, :ragged_chord(chord.count, chord.spread))
+    add(edit by_count, whole_count_of(chord.count), :ragged_chord(chord.count, chord.spread))
   }
 
   in_order(by_count)

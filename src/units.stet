@@ -1,5 +1,8 @@
-// The ranges of the numbers that come in. They're far beyond any real show, and are there to keep
-// out NaN and to keep rounding errors too small to matter.
+// The units that a show is measured in. Their ranges are far beyond any real show, and are there to
+// keep out NaN and to keep rounding errors within what allowances.stet allows.
+
+// A step of 8 to 5 yards, or 22.5 inches, in yards.
+pub const standard_step = 5.0 / 8.0
 
 pub const max_count = 1_000_000
 
@@ -11,10 +14,3 @@ pub type Count = F64 where 0.0 <= it <= F64(max_count)
 
 // A time in seconds. The range covers every count at the slowest tempo.
 pub type Seconds = F64 where 0.0 <= it <= 1e8
-
-// Yards or seconds that differ by less than this are taken to be the same.
-pub const rounding = 1e-6
-
-// Each part may round a note's count differently, so counts within a thousandth are taken to be the
-// same. The extra billionth keeps exactly a thousandth within it, on any count.
-pub const count_rounding = 0.001_000_001

@@ -4,6 +4,9 @@ import ./src/advice {
   Advice, Ranges, considered, ends_on, in_band_order, is_considered, is_in_band_order, spans, widen,
 }
 import ./src/beats { ahead_by, net_leads }
+import ./src/chords {
+  Chord, are_finite, are_split_at_gaps, chords_of, gap_is_wide, span_their_notes,
+}
 import ./src/collisions {
   Clearance, NearCollision, find_near_collisions, is_real_collision, lists_all,
 }
@@ -13,10 +16,7 @@ import ./src/drill { Drill, Formation, has_good_waits, is_well_formed }
 import ./src/point { Point }
 import ./src/problem { Problem }
 import ./src/roster { Performer }
-import ./src/sound {
-  Arrival, Chord, Listener, Note, are_chords_of, are_finite, are_split_at_gaps, chords_of,
-  gap_is_wide, travel_time,
-}
+import ./src/sound { Arrival, Listener, Note, travel_time }
 import ./src/strides { LongStride, find_long_strides, is_flagged, is_real_stride, oversteps }
 import ./src/tempo { TempoChange, TempoMap, are_playable, count_is_reached_on_time }
 import ./src/trouble {
@@ -214,7 +214,8 @@ spec fn Show.can_hear(self, notes: [Note], listener: Listener) -> Bool {
   listener.point.is_within(10_000.0) and every note in notes { note.performer < @performers.size }
 }
 
-// Returns a chord for each count on which notes begin, in order, with how late each section sounds.
+// Returns the chords in order of count, with how late each section sounds. A note joins the chord
+// of the one just before it if it's within a thousandth of a count.
 export fn Show.chords(self, notes: [Note], listener: Listener) -> List<Chord> fails Problem {
   claim succeeds == @can_hear(notes, listener)
   claim if succeeds and @arrivals(notes, listener) returns arrivals {
@@ -223,7 +224,7 @@ export fn Show.chords(self, notes: [Note], listener: Listener) -> List<Chord> fa
 
   // No note is left out. That every arrival time is a finite number is only tested.
   claim if succeeds and @arrivals(notes, listener) returns arrivals and are_finite(arrivals) {
-    are_chords_of(result, arrivals, @performers)
+    span_their_notes(result, arrivals, @performers)
   }
 
   // No chord begins between two notes that are within a thousandth of a count, whatever other notes

@@ -3,8 +3,8 @@
 part proofs/trouble
 
 import ./allowances { rounding, whole_count_of }
+import ./chords { Chord }
 import ./collisions { Clearance, NearCollision }
-import ./sound { Chord }
 import ./strides { LongStride }
 import ./units { Seconds }
 

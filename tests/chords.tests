@@ -1,13 +1,13 @@
 // Which notes are one chord, how widely it's spread, and when that's ragged.
 
 import /band { Show }
+import /src/chords { Chord, SectionDelay, chords_of }
 import /src/drill { Formation }
-import /src/sound { Arrival, Chord, Note, SectionDelay, chords_of }
+import /src/sound { Arrival, Note }
 import /src/tempo { CountsPerMinute, TempoChange }
 import /src/trouble { Tolerances }
 import /src/units { Count }
 import ./helpers/drills { Spot, band_of }
-import ./helpers/sextets { sections }
 import ./helpers/shows { three_trumpets, troublesome }
 import ./helpers/sketch { are_ms, formation, leading, on_grid, player, seat, steady }
 

@@ -1,8 +1,8 @@
 // What the proofs about chords need to know of sorted notes.
 
-part of sound
+part of chords
 
-spec fn is_by_count(arrivals: [Arrival]) -> Bool {
+spec fn are_sorted_by_count(arrivals: [Arrival]) -> Bool {
   every j in 0..arrivals.size {
     every i in 0..j { arrivals[i].note.count <= arrivals[j].note.count }
   }
@@ -29,7 +29,7 @@ spec fn count_from(by_count: [Arrival], index: Int) -> F64 {
 // The chords so far begin at just the gaps before `end`.
 spec fn are_split_until(chords: [Chord], by_count: [Arrival], end: Int) -> Bool {
   is_gap(by_count, end)
-    and are_in_order(chords)
+    and are_counts_rising(chords)
     and (every chord in chords { chord.count < count_from(by_count, end) })
     and (every chord in chords {
       any i in 0..end {
@@ -52,7 +52,7 @@ pub proof fn gap_is_wide(chords: [Chord], arrivals: [Arrival], begins: F64, a: C
 }
 
 proof fn gap_parts_notes(by_count: [Arrival], index: Int) {
-  require is_by_count(by_count), 0 <= index <= by_count.size, is_gap(by_count, index)
+  require are_sorted_by_count(by_count), 0 <= index <= by_count.size, is_gap(by_count, index)
 
   claim every i, each in by_count {
     (i < index) == (each.note.count < count_from(by_count, index))
@@ -62,7 +62,7 @@ proof fn gap_parts_notes(by_count: [Arrival], index: Int) {
 }
 
 proof fn one_more_chord(chords: [Chord], chord: Chord, by_count: [Arrival], start: Int, end: Int) {
-  require is_by_count(by_count), are_split_until(chords, by_count, start)
+  require are_sorted_by_count(by_count), are_split_until(chords, by_count, start)
   require is_run(by_count, start, end), identical(chord.count, by_count[start].note.count)
 
   claim are_split_until(chords + [chord], by_count, end)
@@ -72,7 +72,7 @@ proof fn one_more_chord(chords: [Chord], chord: Chord, by_count: [Arrival], star
 
 // Several notes may share a count, and the gap is then before the first of them.
 proof fn gap_has_chord(chords: [Chord], by_count: [Arrival], index: Int) {
-  require is_by_count(by_count), are_split_until(chords, by_count, by_count.size)
+  require are_sorted_by_count(by_count), are_split_until(chords, by_count, by_count.size)
   require 0 <= index < by_count.size, follows_gap(by_count[index].note.count, by_count)
 
   decreases index
@@ -83,7 +83,9 @@ proof fn gap_has_chord(chords: [Chord], by_count: [Arrival], index: Int) {
 }
 
 proof fn note_has_one_chord(chords: [Chord], arrival: Arrival, from: Int) {
-  require are_in_order(chords), 0 <= from < chords.size, chords[from].count <= arrival.note.count
+  require are_counts_rising(chords),
+    0 <= from < chords.size,
+    chords[from].count <= arrival.note.count
 
   decreases chords.size - from
 
@@ -99,7 +101,7 @@ proof fn note_has_one_chord(chords: [Chord], arrival: Arrival, from: Int) {
 }
 
 proof fn all_are_split(chords: [Chord], by_count: [Arrival], arrivals: [Arrival]) {
-  require is_by_count(by_count), is_permutation(by_count, arrivals)
+  require are_sorted_by_count(by_count), is_permutation(by_count, arrivals)
   require are_split_until(chords, by_count, by_count.size)
 
   claim are_split_at_gaps(chords, arrivals)
@@ -132,7 +134,7 @@ proof fn order_is_ignored(
   claim if chord.is_exact(until, a, performers) { chord.is_exact(until, b, performers) }
 }
 
-spec fn is_in_order(arrivals: [Arrival]) -> Bool {
+spec fn are_sorted_as_heard(arrivals: [Arrival]) -> Bool {
   every j in 0..arrivals.size {
     every i in 0..j + 1 { arrivals[i].heard <= arrivals[j].heard }
   }
@@ -147,7 +149,7 @@ spec fn get_later(arrivals: [Arrival], first_heard: F64) -> Bool {
 }
 
 proof fn lateness_rises(arrivals: [Arrival], first_heard: F64) {
-  require are_finite(arrivals), is_in_order(arrivals), first_heard.is_finite()
+  require are_finite(arrivals), are_sorted_as_heard(arrivals), first_heard.is_finite()
 
   claim get_later(arrivals, first_heard)
 }

@@ -1,9 +1,7 @@
 // Marches a band between formations, and works out how it sounds from the stands.
 
-import ./src/advice {
-  Advice, Ranges, considered, ends_on, in_band_order, is_considered, is_in_band_order, spans, widen,
-}
-import ./src/beats { ahead_by, net_leads }
+import ./src/advice { Advice, advise, considered, is_considered, is_in_band_order }
+import ./src/beats { ahead_by }
 import ./src/chords {
   Chord, are_finite, are_split_at_gaps, chords_of, gap_is_wide, span_their_notes,
 }
@@ -13,6 +11,7 @@ import ./src/collisions {
 import ./src/cues { Cue, CueSheet, are_valid, have_no_circle }
 import ./src/curve { Shape, corners_through }
 import ./src/drill { Drill, Formation, has_good_waits, is_well_formed }
+import ./src/playing { Playing }
 import ./src/point { Point }
 import ./src/problem { Problem }
 import ./src/roster { Performer }
@@ -193,15 +192,10 @@ export fn Show.arrivals(self, notes: [Note], listener: Listener) -> List<Arrival
   }
 
   @check_hearing(notes, [listener])
-
-  leads = net_leads(notes, @cues, @drill, listener.celsius)
-  List.filled_by(notes.size, i => {
-    note = notes[i]
-    played = @seconds_at(note.count) - leads[i]
-    source = @drill.position(note.performer, note.count)
-    Arrival { note, played, heard: played + listener.delay_from(source) }
-  })
+  @playing().arrivals(notes, listener)
 }
+
+fn Show.playing(self) -> Playing { Playing { tempo: @tempo, cues: @cues, drill: @drill } }
 
 fn Show.check_hearing(self, notes: [Note], seats: [Listener]) fails Problem {
   if not seats.all(seat => seat.point.is_in_range()) { fail :listener_out_of_range }
@@ -266,7 +260,7 @@ export fn Show.advice(
   claim if succeeds {
     every seat in seats {
       every note in wanted {
-        late = @lateness(note, seat, anchor)
+        late = @playing().lateness(note, seat, anchor)
         any each in result {
           each.section == @performers[note.performer].section
             and not (late < each.least or late > each.greatest)
@@ -291,44 +285,7 @@ export fn Show.advice(
   if last < first { fail :backward_passage }
   @check_hearing(notes, seats)
 
-  passage = considered(notes, first, last, anchor)
-  beats = passage.map(note => Note { ..note, performer: anchor })
-  var ranges = Ranges()
-  for done, seat in seats {
-    invariant every i in 0..done {
-      every note in passage {
-        spans(ranges, @performers[note.performer].section, @lateness(note, seats[i], anchor))
-      }
-    }
-
-    invariant every section: Text {
-      every late: F64 {
-        if ends_on(ranges, section, late) { @has_lateness(section, late, passage, seats, anchor) }
-      }
-    }
-
-    (heard, due) = (@arrivals(passage, seat), @arrivals(beats, seat))
-    prove every i, note in passage {
-      identical(heard[i].heard - due[i].heard, @lateness(note, seat, anchor))
-    }
-
-    widen(edit ranges, heard, due, @performers)
-  }
-
-  prove every section, range in ranges {
-    ends_on(ranges, section, range.0) and ends_on(ranges, section, range.1)
-  }
-
-  in_band_order(ranges, @performers)
-}
-
-spec fn Show.lateness(self, note: Note, seat: Listener, anchor: Size) -> F64 {
-  @beat_heard(note.performer, note.count, seat) - @beat_heard(anchor, note.count, seat)
-}
-
-spec fn Show.beat_heard(self, who: Size, count: Count, seat: Listener) -> F64 {
-  beat = @seconds_at(count) - ahead_by(who, count, @cues, @drill, seat.celsius)
-  beat + travel_time(@drill.position(who, count), seat)
+  advise(considered(notes, first, last, anchor), seats, anchor, @performers, @playing())
 }
 
 // One of the section's notes is just this late at one of the seats.
@@ -343,7 +300,7 @@ spec fn Show.has_lateness(
   any seat in seats {
     any note in notes {
       @performers[note.performer].section == section
-        and identical(@lateness(note, seat, anchor), late)
+        and identical(@playing().lateness(note, seat, anchor), late)
     }
   }
 }

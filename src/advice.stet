@@ -3,8 +3,9 @@
 part proofs/advice
 
 import ./allowances { count_rounding }
+import ./playing { Playing }
 import ./roster { Performer }
-import ./sound { Arrival, Note }
+import ./sound { Arrival, Listener, Note }
 import ./units { Count }
 
 // How late one section's notes are heard, in seconds after the anchor's beat would be. A figure
@@ -27,11 +28,59 @@ pub fn considered(notes: [Note], first: Count, last: Count, anchor: Size) -> Lis
   )
 }
 
-// The least and greatest lateness that each section has had so far.
-pub type Ranges = Map<Text, (F64, F64)>
+// Returns the advice for each section that has notes in `passage`, over all of the seats.
+pub fn advise(
+  passage: [Note],
+  seats: [Listener],
+  anchor: Size,
+  performers: [Performer],
+  playing: Playing,
+) -> List<Advice> {
+  claim is_in_band_order(result, performers)
+
+  beats = passage.map(note => Note { ..note, performer: anchor })
+  var ranges = Ranges()
+  for done, seat in seats {
+    invariant every i in 0..done {
+      every note in passage {
+        spans(ranges, performers[note.performer].section, playing.lateness(note, seats[i], anchor))
+      }
+    }
+
+    invariant every section: Text {
+      every late: F64 {
+        if ends_on(ranges, section, late) {
+          any each in seats {
+            any note in passage {
+              performers[note.performer].section == section
+                and identical(playing.lateness(note, each, anchor), late)
+            }
+          }
+        }
+      }
+    }
+
+    (heard, due) = (playing.arrivals(passage, seat), playing.arrivals(beats, seat))
+    prove every i, note in passage {
+      identical(heard[i].heard - due[i].heard, playing.lateness(note, seat, anchor))
+    }
+
+    widen(edit ranges, heard, due, performers)
+  }
+
+  prove every section, range in ranges {
+    ends_on(ranges, section, range.least) and ends_on(ranges, section, range.greatest)
+  }
+
+  in_band_order(ranges, performers)
+}
+
+// The least and greatest lateness that a section has had so far.
+type SectionRange { least: F64, greatest: F64 }
+type Ranges = Map<Text, SectionRange>
 
 // Takes in the notes as one seat hears them. `beats` has the anchor's beat for each of them.
-pub fn widen(edit ranges: Ranges, arrivals: [Arrival], beats: [Arrival], performers: [Performer]) {
+fn widen(edit ranges: Ranges, arrivals: [Arrival], beats: [Arrival], performers: [Performer]) {
   claim is_widened(old ranges, ranges, arrivals, beats, performers, arrivals.size)
 
   for i, arrival in arrivals {
@@ -51,13 +100,13 @@ fn take_in(edit ranges: Ranges, section: Text, late: F64) {
     }
   }
 
-  edit range = ranges.get_or_insert(section, (late, late))
-  if late < range.0 { range.0 = late }
-  if late > range.1 { range.1 = late }
+  edit range = ranges.get_or_insert(section, SectionRange { least: late, greatest: late })
+  if late < range.least { range.least = late }
+  if late > range.greatest { range.greatest = late }
 }
 
 // Returns the advice for each section that has a range, in the order of their first performers.
-pub fn in_band_order(take ranges: Ranges, performers: [Performer]) -> List<Advice> {
+fn in_band_order(take ranges: Ranges, performers: [Performer]) -> List<Advice> {
   claim lists_ranges(result, old ranges, performers) and is_in_band_order(result, performers)
 
   var advice = List<Advice>()
@@ -74,7 +123,7 @@ pub fn in_band_order(take ranges: Ranges, performers: [Performer]) -> List<Advic
     }
 
     section = performer.section
-    (least, greatest) = ranges.swap_remove(section) else continue
+    SectionRange { least, greatest } = ranges.swap_remove(section) else continue
     advice.push(Advice { section, least, greatest, earlier_by: (least + greatest) / 2.0 })
   }
 
@@ -94,12 +143,4 @@ pub spec fn is_in_band_order(advice: [Advice], performers: [Performer]) -> Bool 
 
 spec fn first_of(section: Text, performers: [Performer]) -> Int {
   performers.find_where(each => each.section == section) else performers.size
-}
-
-pub spec fn spans(ranges: Ranges, section: Text, late: F64) -> Bool {
-  ranges.get(section) is some(range) and not (late < range.0 or late > range.1)
-}
-
-pub spec fn ends_on(ranges: Ranges, section: Text, late: F64) -> Bool {
-  ranges.get(section) is some(range) and (identical(late, range.0) or identical(late, range.1))
 }

@@ -2,6 +2,15 @@
 
 part of advice
 
+spec fn spans(ranges: Ranges, section: Text, late: F64) -> Bool {
+  ranges.get(section) is some(range) and not (late < range.least or late > range.greatest)
+}
+
+spec fn ends_on(ranges: Ranges, section: Text, late: F64) -> Bool {
+  ranges.get(section) is some(range)
+    and (identical(late, range.least) or identical(late, range.greatest))
+}
+
 spec fn keeps_all(before: Ranges, now: Ranges) -> Bool {
   every section: Text {
     every late: F64 {
@@ -41,7 +50,7 @@ spec fn is_widened(
 spec fn lists_ranges(advice: [Advice], ranges: Ranges, performers: [Performer]) -> Bool {
   (every each in advice {
     ranges.get(each.section) is some(range)
-      and identical(range, (each.least, each.greatest))
+      and identical((range.least, range.greatest), (each.least, each.greatest))
       and identical(each.earlier_by, (each.least + each.greatest) / 2.0)
   })
     and every performer in performers {

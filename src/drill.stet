@@ -2,12 +2,11 @@
 
 part proofs/drill
 
+import ./leg { Leg, leg_has_no_jump, leg_leads_there, step_is_bounded }
+import ./order { check_step_offs, follower_never_passes, steps_off_in_order, trails }
 import ./point { Point }
 import ./problem { Problem }
-import ./route {
-  Leg, Route, check_step_offs, follower_never_passes, is_plan, leg_has_no_jump, leg_leads_there,
-  plan_legs, step_is_bounded,
-}
+import ./route { Route, is_plan, plan_legs }
 import ./step { Step }
 import ./units { WholeCount }
 import ./waits { Wait, are_good_waits, are_step_offs, fraction_marched, plan_step_offs }
@@ -57,7 +56,7 @@ spec fn is_timed(step_offs: [WholeCount], from: Formation, to: Formation) -> Boo
 spec fn is_orderly(legs: [Leg], step_offs: [WholeCount], to: Formation) -> Bool {
   opaque
 
-  every route in to.routes { route.steps_off_in_order(legs, step_offs, to.count) }
+  every route in to.routes { steps_off_in_order(route, legs, step_offs, to.count) }
 }
 
 // Each wait fits the move into its formation, so the opening one has none.

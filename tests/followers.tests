@@ -1,9 +1,10 @@
 // Where followers stop on their path, and how they keep their order.
 
 import /src/curve { Shape }
+import /src/leg { Leg }
 import /src/path { Path }
 import /src/point as field { Point }
-import /src/route { Leg, plan_legs }
+import /src/route { plan_legs }
 import ./helpers/shows { one_move }
 import ./helpers/sketch {
   Cell, Share, Swerve, are_at, file_of, is_near, lined_up, point, points, turned,

@@ -2,9 +2,10 @@
 
 import /band { Show, path_through }
 import /src/curve { Shape }
+import /src/leg { Leg }
 import /src/path { Path }
 import /src/point as field { Point }
-import /src/route { InsidePoint, Leg, Route, plan_legs }
+import /src/route { InsidePoint, Route, plan_legs }
 import ./helpers/shows { one_move }
 import ./helpers/sketch {
   Share, Swerve, apart, are_at, file_of, formation, in_front_of, is_near, lined_up, player, point,

@@ -56,7 +56,8 @@ pub proof fn followers_keep_their_order(
   spec ahead = file[place - 1]
   spec legs = drill.moves[move]
   claim max(who, ahead) < legs.size
-    and legs[who].trails(
+    and trails(
+      legs[who],
       drill.share(move, who, count),
       legs[ahead],
       drill.share(move, ahead, count),
@@ -64,7 +65,7 @@ pub proof fn followers_keep_their_order(
 
   (from, to, starts) = (drill.formations[move], drill.formations[move + 1], drill.step_offs[move])
   prove is_plan(legs, from.spots, to.spots, to.routes)
-  prove to.routes[route].steps_off_in_order(legs, starts, to.count)
+  prove steps_off_in_order(to.routes[route], legs, starts, to.count)
   is_on_leg(drill, move, who, count)
   is_on_leg(drill, move, ahead, count)
   spots = [from.spots[who], to.spots[who], from.spots[ahead], to.spots[ahead]]

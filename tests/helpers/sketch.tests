@@ -3,9 +3,10 @@
 import /src/cues { Cue }
 import /src/curve { Shape }
 import /src/drill { Formation }
+import /src/leg { Leg }
 import /src/point as field { Point }
 import /src/roster { Instrument, Performer }
-import /src/route { InsidePoint, Leg, Route }
+import /src/route { InsidePoint, Route }
 import /src/sound { Listener, Note }
 import /src/tempo { TempoChange }
 import /src/units { Count, WholeCount }

@@ -4,9 +4,10 @@ part proofs/drill
 
 import ./leg { Leg, leg_has_no_jump, leg_leads_there, step_is_bounded }
 import ./order { check_step_offs, follower_never_passes, steps_off_in_order, trails }
+import ./plan { is_plan, plan_legs }
 import ./point { Point }
 import ./problem { Problem }
-import ./route { Route, is_plan, plan_legs }
+import ./route { Route }
 import ./step { Step }
 import ./units { WholeCount }
 import ./waits { Wait, are_good_waits, are_step_offs, fraction_marched, plan_step_offs }

@@ -3,8 +3,8 @@
 import /src/curve { Shape }
 import /src/leg { Leg }
 import /src/path { Path }
+import /src/plan { plan_legs }
 import /src/point as field { Point }
-import /src/route { plan_legs }
 import ./helpers/shows { one_move }
 import ./helpers/sketch {
   Cell, Share, Swerve, are_at, file_of, is_near, lined_up, point, points, turned,

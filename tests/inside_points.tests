@@ -4,8 +4,9 @@ import /band { Show, path_through }
 import /src/curve { Shape }
 import /src/leg { Leg }
 import /src/path { Path }
+import /src/plan { plan_legs }
 import /src/point as field { Point }
-import /src/route { InsidePoint, Route, plan_legs }
+import /src/route { InsidePoint, Route }
 import ./helpers/shows { one_move }
 import ./helpers/sketch {
   Share, Swerve, apart, are_at, file_of, formation, in_front_of, is_near, lined_up, player, point,

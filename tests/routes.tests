@@ -1,7 +1,8 @@
 // How one performer takes a route, and which routes are refused for whom or what they name.
 
 import /src/drill { Drill }
-import /src/route { Route, plan_legs }
+import /src/plan { plan_legs }
+import /src/route { Route }
 import ./helpers/sketch { formation, is_near, lined_up, point, points }
 
 test "a route with a corner is marched at an even pace, while the others go straight" {

@@ -10,7 +10,8 @@ import ./src/collisions {
 }
 import ./src/cues { Cue, CueSheet, are_valid, have_no_circle }
 import ./src/curve { Shape, corners_through }
-import ./src/drill { Drill, Formation, has_good_waits, is_well_formed }
+import ./src/drill { Drill }
+import ./src/formations { Formation, has_good_waits, is_well_formed }
 import ./src/playing { Playing }
 import ./src/point { Point }
 import ./src/problem { Problem }

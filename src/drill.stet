@@ -2,26 +2,15 @@
 
 part proofs/drill
 
+import ./formations { Formation, check_formations, has_good_waits, is_well_formed }
 import ./leg { Leg, leg_has_no_jump, leg_leads_there, step_is_bounded }
 import ./order { check_step_offs, follower_never_passes, steps_off_in_order, trails }
 import ./plan { is_plan, plan_legs }
 import ./point { Point }
 import ./problem { Problem }
-import ./route { Route }
 import ./step { Step }
 import ./units { WholeCount }
-import ./waits { Wait, are_good_waits, are_step_offs, fraction_marched, plan_step_offs }
-
-// Where everyone stands on a count. To hold still, give the same spots again on a later count.
-pub data Formation {
-  count: WholeCount,
-  // A spot for each performer, in the same order in every formation.
-  spots: List<Point>,
-  // How performers get here from the formation before. Those who have no route go straight.
-  routes: List<Route> = [],
-  // Who steps off late on the way here, in any order. The others step off at once.
-  waits: List<Wait> = [],
-}
+import ./waits { are_step_offs, fraction_marched, plan_step_offs }
 
 pub type Drill {
   pub readonly formations: List<Formation>,
@@ -60,26 +49,6 @@ spec fn is_orderly(legs: [Leg], step_offs: [WholeCount], to: Formation) -> Bool 
   every route in to.routes { steps_off_in_order(route, legs, step_offs, to.count) }
 }
 
-// Each wait fits the move into its formation, so the opening one has none.
-pub spec fn has_good_waits(formations: [Formation]) -> Bool {
-  every i, to in formations {
-    if i == 0 {
-      to.waits.is_empty()
-    } else {
-      are_good_waits(to.waits, to.spots.size, to.count - formations[i - 1].count)
-    }
-  }
-}
-
-// The formations begin on count 0, are in order, and have a spot in range for all of the same band.
-pub spec fn is_well_formed(formations: [Formation]) -> Bool {
-  formations.size > 0 and formations[0].count == 0 and every i in 0..formations.size {
-    formations[i].spots.size == formations[0].spots.size
-      and (every spot in formations[i].spots { spot.is_in_range() })
-      and every earlier in 0..i { formations[earlier].count < formations[i].count }
-  }
-}
-
 pub fn Drill.new(formations: [Formation]) -> Drill fails Problem {
   claim if succeeds { identical(result.formations[..], formations) }
   claim if succeeds { has_good_waits(formations) }
@@ -102,28 +71,6 @@ pub fn Drill.new(formations: [Formation]) -> Drill fails Problem {
   }
 
   Drill { formations, moves, step_offs }
-}
-
-fn check_formations(formations: [Formation]) fails Problem {
-  claim succeeds
-    == (is_well_formed(formations)
-      and formations[0].routes.is_empty()
-      and formations[0].waits.is_empty())
-
-  if formations.is_empty() or formations[0].count != 0 { fail :no_opening_formation }
-  if not formations[0].routes.is_empty() { fail :route_into_opening }
-  if formations[0].waits.first() is some(wait) { fail :bad_wait(0, wait.performer, :into_opening) }
-
-  for index, formation in formations {
-    if index > 0 and formation.count <= formations[index - 1].count {
-      fail :formation_out_of_order(index)
-    }
-
-    if formation.spots.size != formations[0].spots.size { fail :wrong_number_of_spots(index) }
-    if formation.spots.find_where(spot => not spot.is_in_range()) is some(performer) {
-      fail :spot_out_of_range(index, performer)
-    }
-  }
 }
 
 // Returns where a performer is. After the last formation, everyone stays in it.

@@ -2,7 +2,7 @@
 
 import /band { Show }
 import /src/chords { Chord, SectionDelay, chords_of }
-import /src/drill { Formation }
+import /src/formations { Formation }
 import /src/sound { Arrival, Note }
 import /src/tempo { CountsPerMinute, TempoChange }
 import /src/trouble { Tolerances }

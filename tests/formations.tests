@@ -1,7 +1,8 @@
 // How the band marches straight between formations, and which formations are refused.
 
 import /band { Show }
-import /src/drill { Drill, Formation }
+import /src/drill { Drill }
+import /src/formations { Formation }
 import /src/point as field { Point }
 import ./helpers/sketch { formation, player, point, points, steady }
 

@@ -2,7 +2,7 @@
 
 import /band { Show, path_through }
 import /src/curve { Shape }
-import /src/drill { Formation }
+import /src/formations { Formation }
 import /src/point as field { Point }
 import /src/route { Route }
 import ./helpers/shows { one_move, trumpets }

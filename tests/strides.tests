@@ -1,7 +1,8 @@
 // Which strides are too long.
 
 import /band { Show }
-import /src/drill { Drill, Formation }
+import /src/drill { Drill }
+import /src/formations { Formation }
 import /src/roster { Instrument, Performer }
 import /src/route { Route }
 import /src/strides { LongStride, find_long_strides }

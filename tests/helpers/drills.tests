@@ -3,7 +3,7 @@
 
 import /band { Show }
 import /src/curve { Shape }
-import /src/drill { Formation }
+import /src/formations { Formation }
 import /src/point as field { Point }
 import /src/roster { Performer }
 import /src/route { InsidePoint, Route }

@@ -3,7 +3,7 @@
 import /band { Show }
 import /src/chains { Timekeeper }
 import /src/cues { Cue }
-import /src/drill { Formation }
+import /src/formations { Formation }
 import /src/point { Point }
 import /src/roster { Performer }
 import /src/sound { Celsius, Height, Listener }

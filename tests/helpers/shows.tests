@@ -2,7 +2,7 @@
 
 import /band { Show }
 import /src/cues { Cue }
-import /src/drill { Formation }
+import /src/formations { Formation }
 import /src/roster { Performer }
 import /src/route { Route }
 import /src/sound { Note }

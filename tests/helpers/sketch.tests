@@ -2,7 +2,7 @@
 
 import /src/cues { Cue }
 import /src/curve { Shape }
-import /src/drill { Formation }
+import /src/formations { Formation }
 import /src/leg { Leg }
 import /src/point as field { Point }
 import /src/roster { Instrument, Performer }

@@ -5,6 +5,7 @@ part proofs/leg
 import ./path { Corner, Path, is_at_mark, path_has_no_gap, stays_in_range }
 import ./point { Point }
 import ./step { Step, Waypoint }
+import ./units { WholeCount }
 
 // The part of a path that one performer marches, as distances along it.
 pub data Span { start: F64, end: F64 }
@@ -14,7 +15,7 @@ pub fn Span.along(self, fraction: F64) -> F64 { @start + (@end - @start) * fract
 
 pub fn Span.plus(self, yards: F64) -> Span { Span { start: @start, end: @end + yards } }
 
-// One performer's march between two formations, at an even pace.
+// The line that one performer takes between two formations, at an even pace.
 pub type Leg {
   pub readonly path: Frozen<Path>,
   pub readonly span: Span,
@@ -22,6 +23,10 @@ pub type Leg {
   // whose spot is just off the path arrives without a jump.
   pub readonly drift: Point,
 }
+
+// One performer's part in a move. They stand on `from` until the count `step_off`, and then march
+// their leg.
+pub data March { from: Point, step_off: WholeCount, leg: Leg }
 
 pub fn Leg.new(path: Frozen<Path>, span: Span, spot: Point) -> Leg {
   claim identical(result.path, path) and identical(result.span, span) and result.ends_on(spot)

@@ -8,7 +8,7 @@
 part proofs/order
 
 import ./allowances { rounding }
-import ./leg { Leg, Span, leg_is_bounded }
+import ./leg { Leg, March, Span, leg_is_bounded }
 import ./point { Point }
 import ./problem { RouteFault }
 import ./route { Route, path_tolerance }
@@ -97,23 +97,20 @@ fn has_slight_drift(leg: Leg) -> Bool { leg.drift.is_within(path_tolerance) }
 // gives at most `path_tolerance * longest_heading`. That comes to 0.313, which is rounded up here.
 const most_sway = 0.32
 
-// Refuses a follower who'd catch the one in front by stepping off on a different count. The legs
-// already keep those who step off together in order.
-pub fn check_step_offs(routes: [Route], legs: [Leg], step_offs: [WholeCount], end: WholeCount)
-    fails RouteFault {
-  require legs.size == step_offs.size
-
+// Refuses a follower who'd catch the one in front by stepping off on a different count, in a move
+// that lasts until the count `end`.
+pub fn check_step_offs(routes: [Route], marches: [March], end: WholeCount) fails RouteFault {
   claim if succeeds {
-    every route in routes { steps_off_in_order(route, legs, step_offs, end) }
+    every route in routes { steps_off_in_order(route, marches, end) }
   }
 
   for route in routes {
     file = route.file()
     for place in 1..file.size {
-      (who, ahead) = (file[place], file[place - 1])
-      counts = (step_offs[who], step_offs[ahead])
-      if counts.0 != counts.1 and not is_behind_at_step_off(legs[who], legs[ahead], counts, end) {
-        fail :out_of_order(who)
+      follower = marches[file[place]]
+      ahead = marches[file[place - 1]]
+      if follower.step_off != ahead.step_off and not is_behind_at_step_off(follower, ahead, end) {
+        fail :out_of_order(file[place])
       }
     }
   }
@@ -121,44 +118,27 @@ pub fn check_step_offs(routes: [Route], legs: [Leg], step_offs: [WholeCount], en
 
 // Whether a follower is still behind as the later of the two steps off. Their gap changes evenly
 // before that count and after it, so a wait can't bring them level unless it has by then.
-fn is_behind_at_step_off(
-  follower: Leg,
-  ahead: Leg,
-  step_offs: (WholeCount, WholeCount),
-  end: WholeCount,
-) -> Bool {
-  count = F64(max(step_offs.0, step_offs.1))
-  mine = fraction_marched(step_offs.0, end, count)
-  theirs = fraction_marched(step_offs.1, end, count)
-  headings = follower.path.headings(follower.span.start, ahead.span.end)
-  is_behind_at(follower.span, mine, ahead.span, theirs)
-    and headings.all(
-      heading => is_behind_at(progress(follower, heading), mine, progress(ahead, heading), theirs)
-    )
+fn is_behind_at_step_off(follower: March, ahead: March, end: WholeCount) -> Bool {
+  count = F64(max(follower.step_off, ahead.step_off))
+  mine = fraction_marched(follower.step_off, end, count)
+  theirs = fraction_marched(ahead.step_off, end, count)
+  headings = follower.leg.path.headings(follower.leg.span.start, ahead.leg.span.end)
+  is_behind_at(follower.leg.span, mine, ahead.leg.span, theirs) and headings.all(heading => {
+    is_behind_at(progress(follower.leg, heading), mine, progress(ahead.leg, heading), theirs)
+  })
 }
 
-pub spec fn steps_off_in_order(
-  route: Route,
-  legs: [Leg],
-  step_offs: [WholeCount],
-  end: WholeCount,
-) -> Bool {
+pub spec fn steps_off_in_order(route: Route, marches: [March], end: WholeCount) -> Bool {
   every place in 1..route.file().size {
     (who, ahead) = (route.file()[place], route.file()[place - 1])
-    max(who, ahead) < min(legs.size, step_offs.size)
-      and leaves_room(legs[who], legs[ahead], (step_offs[who], step_offs[ahead]), end)
+    max(who, ahead) < marches.size and leaves_room(marches[who], marches[ahead], end)
   }
 }
 
-spec fn leaves_room(
-  follower: Leg,
-  ahead: Leg,
-  step_offs: (WholeCount, WholeCount),
-  end: WholeCount,
-) -> Bool {
+spec fn leaves_room(follower: March, ahead: March, end: WholeCount) -> Bool {
   opaque
 
-  step_offs.0 == step_offs.1 or is_behind_at_step_off(follower, ahead, step_offs, end)
+  follower.step_off == ahead.step_off or is_behind_at_step_off(follower, ahead, end)
 }
 
 // Returns the span with the drift added, as it counts where the path has this heading. A drift

@@ -86,6 +86,9 @@ pub CueFault is Shown {
   }
 }
 
+// Whose wait is wrong in a move, and how.
+pub data BadWait { performer: Size, fault: WaitFault }
+
 // What's wrong with a wait.
 pub type WaitFault = unknown_performer | negative | too_long | given_twice | into_opening
 

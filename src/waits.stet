@@ -2,7 +2,7 @@
 
 part proofs/waits
 
-import ./problem { Problem }
+import ./problem { BadWait }
 import ./units { WholeCount }
 
 // A performer stands for the first `counts` of a move, and marches it in those that are left. The
@@ -18,32 +18,26 @@ pub spec fn are_good_waits(waits: [Wait], band_size: Int, counts: Int) -> Bool {
   }
 }
 
-// Those with a wait step off that many counts after `start`, and everyone else on it.
-pub spec fn are_step_offs(step_offs: [WholeCount], waits: [Wait], start: Int) -> Bool {
-  opaque
-
+// Someone with a wait steps off that many counts after `start`, and anyone else on it.
+pub spec fn is_step_off(count: Int, who: Int, waits: [Wait], start: Int) -> Bool {
   (every wait in waits {
-    wait.performer < step_offs.size and step_offs[wait.performer] == start + wait.counts
-  })
-    and every who, count in step_offs {
-      count == start or any wait in waits { wait.performer == who }
-    }
+    if wait.performer == who { count == start + wait.counts }
+  }) and (count == start or any wait in waits { wait.performer == who })
 }
 
-// Returns the count on which each performer steps off, in the move from count `start` to `end`. A
-// refusal names `formation`, which is the one that the move leads to.
+// Returns the count on which each performer steps off, in the move from count `start` to `end`.
 pub fn plan_step_offs(
   waits: [Wait],
   band_size: Size,
   start: WholeCount,
   end: WholeCount,
-  formation: Size,
-) -> List<WholeCount> fails Problem {
+) -> List<WholeCount> fails BadWait {
   require start < end
 
   claim succeeds == are_good_waits(waits, band_size, end - start)
   claim if succeeds {
-    result.size == band_size and are_step_offs(result, waits, start)
+    result.size == band_size
+      and every who, count in result { is_step_off(count, who, waits, start) }
   }
 
   claim if succeeds {
@@ -53,10 +47,10 @@ pub fn plan_step_offs(
   var step_offs = List.filled(band_size, start), has_wait = List.filled(band_size, false)
   for wait in waits {
     who = wait.performer
-    if who >= band_size { fail :bad_wait(formation, who, :unknown_performer) }
-    if wait.counts < 0 { fail :bad_wait(formation, who, :negative) }
-    if wait.counts >= end - start { fail :bad_wait(formation, who, :too_long) }
-    if has_wait[who] { fail :bad_wait(formation, who, :given_twice) }
+    if who >= band_size { fail BadWait { performer: who, fault: :unknown_performer } }
+    if wait.counts < 0 { fail BadWait { performer: who, fault: :negative } }
+    if wait.counts >= end - start { fail BadWait { performer: who, fault: :too_long } }
+    if has_wait[who] { fail BadWait { performer: who, fault: :given_twice } }
     has_wait[who] = true
     step_offs[who] = start + wait.counts
   }

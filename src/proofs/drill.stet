@@ -6,24 +6,29 @@ part of drill
 // Between any two times in a move, a performer covers no more of their yards than of the counts
 // that they march in, to within 0.02 on each axis. Either time may be during their wait or on a
 // formation's own count, when they're on their spot.
-pub proof fn march_has_no_jump(drill: Drill, move: Size, who: Size, a: F64, b: F64) {
-  require move < drill.moves.size, who < drill.band_size()
-  require every leg in drill.moves[move] { leg.is_ordinary() }
-  require F64(drill.formations[move].count) <= a <= b <= F64(drill.formations[move + 1].count)
+pub proof fn march_has_no_jump(drill: Drill, index: Size, who: Size, a: F64, b: F64) {
+  require index < drill.moves.size, who < drill.band_size()
+  require drill.moves[index].is_ordinary()
+  require F64(drill.formations[index].count) <= a <= b <= F64(drill.formations[index + 1].count)
 
-  claim who < drill.moves[move].size
+  claim who < drill.moves[index].marches.size
     and (drill.position(who, b) - drill.position(who, a)).is_within(
-      drill.moves[move][who].yards() * (drill.share(move, who, b) - drill.share(move, who, a)).abs()
+      drill.moves[index].marches[who].leg.yards()
+          * (drill.moves[index].share(who, b) - drill.moves[index].share(who, a)).abs()
         + 0.02
     )
 
-  is_on_leg(drill, move, who, a)
-  is_on_leg(drill, move, who, b)
-  (leg, f, g) = (drill.moves[move][who], drill.share(move, who, a), drill.share(move, who, b))
+  is_on_leg(drill, index, who, a)
+  is_on_leg(drill, index, who, b)
+  (leg, f, g) = (
+    drill.moves[index].marches[who].leg,
+    drill.moves[index].share(who, a),
+    drill.moves[index].share(who, b),
+  )
   leg_has_no_jump(
     leg,
-    drill.formations[move].spots[who],
-    drill.formations[move + 1].spots[who],
+    drill.formations[index].spots[who],
+    drill.formations[index + 1].spots[who],
     f,
     g,
   )
@@ -41,78 +46,79 @@ pub proof fn march_has_no_jump(drill: Drill, move: Size, who: Size, a: F64, b: F
 // Whoever waits, each follower is behind the one in front at every moment of a move.
 pub proof fn followers_keep_their_order(
   drill: Drill,
-  move: Size,
+  index: Size,
   route: Size,
   place: Size,
   count: F64,
 ) {
-  require move < drill.moves.size, route < drill.formations[move + 1].routes.size
-  require 1 <= place < drill.formations[move + 1].routes[route].file().size
-  require every leg in drill.moves[move] { leg.is_ordinary() }
-  require F64(drill.formations[move].count) <= count <= F64(drill.formations[move + 1].count)
+  require index < drill.moves.size, route < drill.formations[index + 1].routes.size
+  require 1 <= place < drill.formations[index + 1].routes[route].file().size
+  require drill.moves[index].is_ordinary()
+  require F64(drill.formations[index].count) <= count <= F64(drill.formations[index + 1].count)
 
-  spec file = drill.formations[move + 1].routes[route].file()
+  spec file = drill.formations[index + 1].routes[route].file()
   spec who = file[place]
   spec ahead = file[place - 1]
-  spec legs = drill.moves[move]
-  claim max(who, ahead) < legs.size
+  spec move = drill.moves[index]
+  claim max(who, ahead) < move.marches.size
     and trails(
-      legs[who],
-      drill.share(move, who, count),
-      legs[ahead],
-      drill.share(move, ahead, count),
+      move.marches[who].leg,
+      move.share(who, count),
+      move.marches[ahead].leg,
+      move.share(ahead, count),
     )
 
-  (from, to, starts) = (drill.formations[move], drill.formations[move + 1], drill.step_offs[move])
-  prove is_plan(legs, from.spots, to.spots, to.routes)
-  prove steps_off_in_order(to.routes[route], legs, starts, to.count)
-  is_on_leg(drill, move, who, count)
-  is_on_leg(drill, move, ahead, count)
-  spots = [from.spots[who], to.spots[who], from.spots[ahead], to.spots[ahead]]
+  (from, to) = (drill.formations[index], drill.formations[index + 1])
+  prove steps_off_in_order(to.routes[route], move.marches, move.end)
+  is_on_leg(drill, index, who, count)
+  is_on_leg(drill, index, ahead, count)
   follower_never_passes(
-    legs[who],
-    legs[ahead],
-    spots,
-    (starts[who], starts[ahead]),
-    to.count,
+    move.marches[who],
+    to.spots[who],
+    move.marches[ahead],
+    to.spots[ahead],
+    move.end,
     count,
   )
 }
 
-proof fn step_is_marched(drill: Drill, move: Size, who: Size, count: WholeCount, step: Step) {
-  require move < drill.moves.size, who < drill.band_size(), who < drill.moves[move].size
+proof fn step_is_marched(drill: Drill, index: Size, who: Size, count: WholeCount, step: Step) {
+  require index < drill.moves.size, who < drill.band_size(), who < drill.moves[index].marches.size
   require drill.is_ordinary(),
-    drill.step_offs[move][who] < count <= drill.formations[move + 1].count
-  require drill.moves[move][who].is_step(
+    drill.moves[index].marches[who].step_off < count <= drill.formations[index + 1].count
+  require drill.moves[index].marches[who].leg.is_step(
     step.waypoints,
-    drill.share(move, who, F64(count - 1)),
-    drill.share(move, who, F64(count)),
+    drill.moves[index].share(who, F64(count - 1)),
+    drill.moves[index].share(who, F64(count)),
   )
 
   claim step.is_bounded() and drill.is_between_positions(step, who, count)
 
-  is_on_leg(drill, move, who, F64(count - 1))
-  is_on_leg(drill, move, who, F64(count))
-  (from, to) = (drill.formations[move].spots[who], drill.formations[move + 1].spots[who])
-  (f, g) = (drill.share(move, who, F64(count - 1)), drill.share(move, who, F64(count)))
-  step_is_bounded(drill.moves[move][who], from, to, step, f, g)
+  is_on_leg(drill, index, who, F64(count - 1))
+  is_on_leg(drill, index, who, F64(count))
+  (from, to) = (drill.formations[index].spots[who], drill.formations[index + 1].spots[who])
+  (f, g) =
+    (drill.moves[index].share(who, F64(count - 1)), drill.moves[index].share(who, F64(count)))
+  step_is_bounded(drill.moves[index].marches[who].leg, from, to, step, f, g)
 }
 
-proof fn is_on_leg(drill: Drill, move: Size, who: Size, count: F64) {
-  require move < drill.moves.size, who < drill.band_size()
-  require every leg in drill.moves[move] { leg.is_ordinary() }
-  require F64(drill.formations[move].count) <= count <= F64(drill.formations[move + 1].count)
+proof fn is_on_leg(drill: Drill, index: Size, who: Size, count: F64) {
+  require index < drill.moves.size, who < drill.band_size()
+  require drill.moves[index].is_ordinary()
+  require F64(drill.formations[index].count) <= count <= F64(drill.formations[index + 1].count)
 
-  spec from = drill.formations[move]
-  spec to = drill.formations[move + 1]
-  spec share = drill.share(move, who, count)
-  claim who < drill.moves[move].size
-    and drill.moves[move][who].is_sound(from.spots[who], to.spots[who])
+  spec from = drill.formations[index]
+  spec to = drill.formations[index + 1]
+  spec share = drill.moves[index].share(who, count)
+  claim who < drill.moves[index].marches.size
+    and drill.moves[index].marches[who].leg.is_sound(from.spots[who], to.spots[who])
   claim 0.0 <= share <= 1.0 and drill.position(who, count).is_within(1e6)
-  claim who < drill.moves[move].size
-    and (drill.moves[move][who].at(share) - drill.position(who, count)).is_within(0.005)
+  claim who < drill.moves[index].marches.size
+    and (drill.moves[index].marches[who].leg.at(share) - drill.position(who, count)).is_within(
+      0.005
+    )
 
-  (leg, start) = (drill.moves[move][who], drill.step_offs[move][who])
+  (leg, start) = (drill.moves[index].marches[who].leg, drill.moves[index].marches[who].step_off)
   share_runs_from_0_to_1(start, to.count, count)
   leg_leads_there(leg, from.spots[who], to.spots[who], share)
   leg_has_no_jump(leg, from.spots[who], to.spots[who], share, share)

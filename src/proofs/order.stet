@@ -12,28 +12,29 @@ pub spec fn trails(follower: Leg, mine: F64, ahead: Leg, theirs: F64) -> Bool {
     }
 }
 
-// A follower is behind at every moment of the move.
+// A follower is behind at every moment of the move, on the way to `my_spot`.
 pub proof fn follower_never_passes(
-  follower: Leg,
-  ahead: Leg,
-  spots: [Point; 4],
-  step_offs: (WholeCount, WholeCount),
+  mine: March,
+  my_spot: Point,
+  theirs: March,
+  their_spot: Point,
   end: WholeCount,
   count: F64,
 ) {
-  require follows(follower, ahead), leaves_room(follower, ahead, step_offs, end)
-  require step_offs.0 < end, step_offs.1 < end, 0.0 <= count <= F64(end)
-  require follower.is_sound(spots[0], spots[1]), ahead.is_sound(spots[2], spots[3])
+  require follows(mine.leg, theirs.leg), leaves_room(mine, theirs, end)
+  require mine.step_off < end, theirs.step_off < end, 0.0 <= count <= F64(end)
+  require mine.leg.is_sound(mine.from, my_spot), theirs.leg.is_sound(theirs.from, their_spot)
 
-  spec f = fraction_marched(step_offs.0, end, count)
-  spec g = fraction_marched(step_offs.1, end, count)
-  claim trails(follower, f, ahead, g)
+  spec f = fraction_marched(mine.step_off, end, count)
+  spec g = fraction_marched(theirs.step_off, end, count)
+  claim trails(mine.leg, f, theirs.leg, g)
 
-  leg_is_bounded(follower, spots[0], spots[1])
-  leg_is_bounded(ahead, spots[2], spots[3])
-  fraction_is_bounded(step_offs.0, end, count)
-  fraction_is_bounded(step_offs.1, end, count)
-  stays_in_order(follower.span, ahead.span, step_offs, end, count)
+  (follower, ahead) = (mine.leg, theirs.leg)
+  leg_is_bounded(follower, mine.from, my_spot)
+  leg_is_bounded(ahead, theirs.from, their_spot)
+  fraction_is_bounded(mine.step_off, end, count)
+  fraction_is_bounded(theirs.step_off, end, count)
+  stays_in_order(follower.span, ahead.span, mine.step_off, theirs.step_off, end, count)
   gap_means_behind(follower.span, 0.0, f, ahead.span, 0.0, g)
   prove every heading in follower.path.headings(follower.span.start, ahead.span.end) {
     follower.span.along(f) + follower.drift.dot(heading) * f
@@ -41,7 +42,14 @@ pub proof fn follower_never_passes(
   } by {
     gain_is_bounded(follower.drift, heading)
     gain_is_bounded(ahead.drift, heading)
-    stays_in_order(progress(follower, heading), progress(ahead, heading), step_offs, end, count)
+    stays_in_order(
+      progress(follower, heading),
+      progress(ahead, heading),
+      mine.step_off,
+      theirs.step_off,
+      end,
+      count,
+    )
     gap_means_behind(
       follower.span,
       follower.drift.dot(heading),
@@ -54,27 +62,28 @@ pub proof fn follower_never_passes(
 }
 
 // There's a gap at each end of the move and as the later steps off, and it changes evenly between.
+// `mine` and `theirs` are the counts on which the two step off.
 proof fn stays_in_order(
   follower: Span,
   ahead: Span,
-  step_offs: (WholeCount, WholeCount),
+  mine: WholeCount,
+  theirs: WholeCount,
   end: WholeCount,
   count: F64,
 ) {
   require follower.is_within(3e6), ahead.is_within(3e6), is_behind(follower, ahead)
-  require step_offs.0 < end, step_offs.1 < end, 0.0 <= count <= F64(end)
-  require step_offs.0 == step_offs.1
+  require mine < end, theirs < end, 0.0 <= count <= F64(end)
+  require mine == theirs
     or is_behind_at(
       follower,
-      fraction_marched(step_offs.0, end, F64(max(step_offs.0, step_offs.1))),
+      fraction_marched(mine, end, F64(max(mine, theirs))),
       ahead,
-      fraction_marched(step_offs.1, end, F64(max(step_offs.0, step_offs.1))),
+      fraction_marched(theirs, end, F64(max(mine, theirs))),
     )
 
-  spec now = (fraction_marched(step_offs.0, end, count), fraction_marched(step_offs.1, end, count))
+  spec now = (fraction_marched(mine, end, count), fraction_marched(theirs, end, count))
   claim gap(follower, ahead, now) >= 5e-7
 
-  (mine, theirs) = step_offs
   (earlier, later) = (min(mine, theirs), max(mine, theirs))
   then = (fraction_marched(mine, end, F64(later)), fraction_marched(theirs, end, F64(later)))
   if mine == theirs {

@@ -3,7 +3,7 @@
 part proofs/drill
 
 import ./formations { Formation, check_formations, has_good_waits, is_well_formed }
-import ./leg { Leg, leg_has_no_jump, leg_leads_there, step_is_bounded }
+import ./leg { leg_has_no_jump, leg_leads_there, step_is_bounded }
 import ./moves { Move, share_of }
 import ./order { follower_never_passes, steps_off_in_order, trails }
 import ./point { Point }

@@ -122,8 +122,10 @@ fn is_behind_at_step_off(follower: March, ahead: March, end: WholeCount) -> Bool
   count = F64(max(follower.step_off, ahead.step_off))
   mine = fraction_marched(follower.step_off, end, count)
   theirs = fraction_marched(ahead.step_off, end, count)
+  if not is_behind_at(follower.leg.span, mine, ahead.leg.span, theirs) { return false }
+
   headings = follower.leg.path.headings(follower.leg.span.start, ahead.leg.span.end)
-  is_behind_at(follower.leg.span, mine, ahead.leg.span, theirs) and headings.all(heading => {
+  headings.all(heading => {
     is_behind_at(progress(follower.leg, heading), mine, progress(ahead.leg, heading), theirs)
   })
 }

@@ -11,36 +11,18 @@ pub proof fn march_has_no_jump(drill: Drill, index: Size, who: Size, a: F64, b: 
   require drill.moves[index].is_ordinary()
   require F64(drill.formations[index].count) <= a <= b <= F64(drill.formations[index + 1].count)
 
-  claim who < drill.moves[index].marches.size
+  spec move = drill.moves[index]
+  claim who < move.marches.size
     and (drill.position(who, b) - drill.position(who, a)).is_within(
-      drill.moves[index].marches[who].leg.yards()
-          * (drill.moves[index].share(who, b) - drill.moves[index].share(who, a)).abs()
-        + 0.02
+      move.marches[who].leg.yards() * (move.share(who, b) - move.share(who, a)).abs() + 0.02
     )
 
   is_on_leg(drill, index, who, a)
   is_on_leg(drill, index, who, b)
-  (leg, f, g) = (
-    drill.moves[index].marches[who].leg,
-    drill.moves[index].share(who, a),
-    drill.moves[index].share(who, b),
-  )
-  leg_has_no_jump(
-    leg,
-    drill.formations[index].spots[who],
-    drill.formations[index + 1].spots[who],
-    f,
-    g,
-  )
-  errors_add_up(
-    drill.position(who, a),
-    leg.at(f),
-    leg.at(g),
-    drill.position(who, b),
-    leg.yards(),
-    f,
-    g,
-  )
+  (leg, f, g) = (move.marches[who].leg, move.share(who, a), move.share(who, b))
+  leg_has_no_jump(leg, move.marches[who].from, drill.formations[index + 1].spots[who], f, g)
+  (at_a, at_b) = (drill.position(who, a), drill.position(who, b))
+  errors_add_up(at_a, leg.at(f), leg.at(g), at_b, leg.yards(), f, g)
 }
 
 // Whoever waits, each follower is behind the one in front at every moment of a move.
@@ -68,7 +50,7 @@ pub proof fn followers_keep_their_order(
       move.share(ahead, count),
     )
 
-  (from, to) = (drill.formations[index], drill.formations[index + 1])
+  to = drill.formations[index + 1]
   prove steps_off_in_order(to.routes[route], move.marches, move.end)
   is_on_leg(drill, index, who, count)
   is_on_leg(drill, index, ahead, count)
@@ -97,9 +79,9 @@ proof fn step_is_marched(drill: Drill, index: Size, who: Size, count: WholeCount
   is_on_leg(drill, index, who, F64(count - 1))
   is_on_leg(drill, index, who, F64(count))
   (from, to) = (drill.formations[index].spots[who], drill.formations[index + 1].spots[who])
-  (f, g) =
-    (drill.moves[index].share(who, F64(count - 1)), drill.moves[index].share(who, F64(count)))
-  step_is_bounded(drill.moves[index].marches[who].leg, from, to, step, f, g)
+  move = drill.moves[index]
+  (f, g) = (move.share(who, F64(count - 1)), move.share(who, F64(count)))
+  step_is_bounded(move.marches[who].leg, from, to, step, f, g)
 }
 
 proof fn is_on_leg(drill: Drill, index: Size, who: Size, count: F64) {
@@ -109,16 +91,14 @@ proof fn is_on_leg(drill: Drill, index: Size, who: Size, count: F64) {
 
   spec from = drill.formations[index]
   spec to = drill.formations[index + 1]
-  spec share = drill.moves[index].share(who, count)
-  claim who < drill.moves[index].marches.size
-    and drill.moves[index].marches[who].leg.is_sound(from.spots[who], to.spots[who])
+  spec move = drill.moves[index]
+  spec share = move.share(who, count)
+  claim who < move.marches.size and move.marches[who].leg.is_sound(from.spots[who], to.spots[who])
   claim 0.0 <= share <= 1.0 and drill.position(who, count).is_within(1e6)
-  claim who < drill.moves[index].marches.size
-    and (drill.moves[index].marches[who].leg.at(share) - drill.position(who, count)).is_within(
-      0.005
-    )
+  claim who < move.marches.size
+    and (move.marches[who].leg.at(share) - drill.position(who, count)).is_within(0.005)
 
-  (leg, start) = (drill.moves[index].marches[who].leg, drill.moves[index].marches[who].step_off)
+  (leg, start) = (move.marches[who].leg, move.marches[who].step_off)
   share_runs_from_0_to_1(start, to.count, count)
   leg_leads_there(leg, from.spots[who], to.spots[who], share)
   leg_has_no_jump(leg, from.spots[who], to.spots[who], share, share)

@@ -10,3 +10,9 @@ for line in 'trumpets 105 to 105 ms late' '16  tubas #10 is too close to tubas #
   'trumpets play 105 ms earlier' "with those cues, it's spread over 0.5 ms"; do
   echo "$report" | grep -qF "$line" || { echo "the demo didn't print: $line"; exit 1; }
 done
+
+# README.md's first example has to be the one that's run here, and to print what's shown.
+first_block() { sed -n "/^\`\`\`$1/,\$p" README.md | sed -e 1d -e '/^```/,$d'; }
+first_block rust | diff - hosts/rust/examples/first_show.rs
+printed=$(cargo run --offline --quiet --release --manifest-path hosts/rust/Cargo.toml --example first_show)
+[ "$printed" = "$(first_block text)" ] || { echo "README.md's example printed: $printed"; exit 1; }

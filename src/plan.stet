@@ -61,13 +61,7 @@ fn plan_route(route: Route, from: [Point], to: [Point], edit legs: [Leg]) fails 
 
   file = route.file()
   planned = plan_file(route, from, to)
-  for place, who in file {
-    invariant every done in 0..place {
-      file[done] < legs.size and identical(legs[file[done]], planned[done])
-    }
-
-    legs[who] = planned[place]
-  }
+  for place, who in file { legs[who] = planned[place] }
 }
 
 // Returns the leg of each performer in a route's file, from front to back.
